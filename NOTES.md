@@ -1,0 +1,14 @@
+# Notes
+
+## Open questions
+- **Does a purge remove a sector's current version too?** SPEC.md speaks both of erasing superseded copies and of a deleted document leaving the drive. `purge` removes every version, so that a successful receipt can't leave the document behind. `purge_history` keeps the current one.
+- **Does the mapping have to survive a power cut?** SPEC.md doesn't say so. The mapping and the simulated chip both live in memory, and end together.
+
+## Rules that must always hold
+1. When a receipt reports success, nobody who reads the raw chip can find an earlier version of those sectors, not even a copy that cleanup made.
+2. Every sector that I didn't purge reads as I last wrote it, whatever was moved or failed, and what I deleted never comes back.
+3. If a block that holds my data won't erase, the receipt names it and reports failure, however long ago it first refused.
+4. A purge moves only the live pages that share a block with what it erases, and each just once, unless refused erases have left it short of room.
+5. Sensitive and ordinary writes never share a block.
+6. A full drive can still be written to and purged.
+7. Tracking costs a few bytes for each page, however long the history is.
