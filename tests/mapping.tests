@@ -1,0 +1,58 @@
+import forgetflash { Drive, Geometry }
+
+import ./helpers { is_on_chip, small, small_drive, text_of }
+
+test "a sector reads as it was last written, and its old versions linger" {
+  var drive = small_drive()
+  expect text_of(drive, 3) is none
+
+  for text in ["ver1", "ver2", "ver3"] { drive.write(3, text, :sensitive) }
+  expect text_of(drive, 3) == "ver3"
+  expect drive.stale_pages(3).map(page => drive.chip.page(page).utf8_lossy()) == ["ver2", "ver1"]
+}
+
+test "deleting a sector hides it, but leaves it on the chip" {
+  var drive = small_drive()
+  drive.write(0, "memo", :sensitive)
+  drive.delete(0)
+  drive.delete(0)
+  expect text_of(drive, 0) is none
+  expect is_on_chip(drive, "memo") and drive.stale_pages(0) == [0]
+}
+
+test "data that looks like an erased page is still data" {
+  var drive = small_drive()
+  drive.write(0, [0xff; 4], :ordinary)
+  expect drive.read(0) is some([0xff, 0xff, 0xff, 0xff])
+}
+
+test "sensitive writes are kept together, even between ordinary ones" {
+  var drive = small_drive()
+  for n in 0..4 {
+    drive.write(n, "ord{n}", :ordinary)
+    drive.write(4 + n, "SEC{n}", :sensitive)
+  }
+
+  expect drive.chip.bytes.starts_with("ord0ord1ord2ord3SEC0SEC1SEC2SEC3")
+}
+
+test "a sector that doesn't exist is refused" {
+  var drive = small_drive()
+  sector = each(-1, 16, Int.max_value())
+  expect drive.read(sector) fails :no_such_sector(_)
+  expect drive.write(sector, "text", :ordinary) fails :no_such_sector(_)
+  expect drive.delete(sector) fails :no_such_sector(_)
+  expect drive.stale_pages(sector) fails :no_such_sector(_)
+}
+
+test "a write of the wrong size changes nothing" {
+  var drive = small_drive()
+  drive.write(0, "kept", :ordinary)
+  expect drive.write(0, each("", "abc", "abcde"), :ordinary) fails :wrong_size(4)
+  expect text_of(drive, 0) == "kept" and drive.stale_pages(0).is_empty()
+}
+
+test "a drive that can't be built is refused" {
+  expect Drive(Geometry { ..small, page_size: 0 }, 1) fails :impossible_geometry
+  expect Drive(small, each(0, 33)) fails :bad_sector_count(32)
+}
