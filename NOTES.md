@@ -12,3 +12,6 @@
 5. Sensitive and ordinary writes never share a block.
 6. A full drive can still be written to and purged.
 7. Tracking costs a few bytes for each page, however long the history is.
+
+## Other rules
+- A write is refused for lack of room only after every stuck block has been tried again. The last free block is never given to a write, since a purge may need it.

@@ -6,6 +6,8 @@
 
 pub module
 
+part cleanup
+
 import bitset { BitSet }
 
 import ./chains { Chains }
@@ -16,25 +18,34 @@ pub type Geometry = chip.Geometry
 pub type Chip = chip.Chip
 pub type Sensitivity = pool.Sensitivity
 
-pub type SetupError = impossible_geometry | bad_sector_count(Int)
+// With two, a block can refuse to erase and leave another for a purge to move pages into.
+const min_reserve_blocks = 2
+
+// One is for ordinary writes, and one for sensitive ones.
+const open_blocks = 2
+
+pub type SetupError = impossible_geometry | reserve_too_small | bad_sector_count(Int)
 
 SetupError is Shown {
   fn text(self) -> Text {
     match self {
       :impossible_geometry => "a chip needs sizes above 0, under 2^31 pages and at most 2^48 bytes"
-      :bad_sector_count(most) => "this chip can hold from 1 to {most} sectors"
+      :reserve_too_small => "reserve_blocks has to be at least {min_reserve_blocks}"
+      :bad_sector_count(most) =>
+        "a drive needs a sector, and with this reserve_blocks the chip can hold {most} at most"
     }
   }
 }
 
-pub type DriveError = no_such_sector(Int) | wrong_size(Int) | no_room
+pub type DriveError = no_such_sector(Int) | no_such_block(Int) | wrong_size(Int) | no_room
 
 DriveError is Shown {
   fn text(self) -> Text {
     match self {
       :no_such_sector(sector) => "the drive has no sector {sector}"
+      :no_such_block(block) => "the chip has no block {block}"
       :wrong_size(page_size) => "a sector takes exactly {page_size} bytes"
-      :no_room => "the drive has no room to write"
+      :no_room => "too many blocks have refused to erase, and the drive has no room to write"
     }
   }
 }
@@ -43,6 +54,10 @@ DriveError is Shown {
 pub unique type Drive {
   pub readonly chip: Chip,
   pub readonly sector_count: Int,
+  pub readonly reserve_blocks: Int,
+
+  // How many live pages have been copied from one block to another.
+  pub readonly pages_moved: Int = 0,
 
   // A chain for each sector, whose items are pages.
   copies: Chains,
@@ -54,16 +69,25 @@ pub unique type Drive {
 }
 
 // Makes a drive on a blank chip. A sector is the size of a page.
-pub fn Drive.new(geometry: Geometry, sector_count: Int) -> Drive fails SetupError {
+//
+// Cleanup keeps `reserve_blocks` free to work in. While fewer blocks than that are stuck, the drive
+// never runs out of room. Those and two more blocks aren't available for sectors.
+pub fn Drive.new(geometry: Geometry, sector_count: Int, reserve_blocks: Int = 4) -> Drive
+    fails SetupError {
   if not geometry.is_possible() { fail :impossible_geometry }
-  if not 1 <= sector_count <= geometry.pages() { fail :bad_sector_count(geometry.pages()) }
+  if reserve_blocks < min_reserve_blocks { fail :reserve_too_small }
+
+  usable_blocks = max(geometry.blocks - reserve_blocks, open_blocks) - open_blocks
+  most = usable_blocks * geometry.pages_per_block
+  if not 1 <= sector_count <= most { fail :bad_sector_count(most) }
 
   Drive {
     chip: Chip(geometry),
     sector_count,
+    reserve_blocks,
     copies: Chains(sector_count, geometry.pages()),
     live: BitSet.of_words(List.filled(geometry.pages().ceil_div(64), u64(0))),
-    pool: Pool(geometry.blocks),
+    pool: Pool(geometry.blocks, geometry.pages_per_block),
   }
 }
 
@@ -78,14 +102,11 @@ pub fn Drive.write(edit self, sector: Int, contents: [u8], sensitivity: Sensitiv
     fails DriveError {
   @check_sector(sector)
   if contents.size != @chip.geometry.page_size { fail :wrong_size(@chip.geometry.page_size) }
-  if @pool.open_block(sensitivity) is none and @pool.free_count() == 0 { fail :no_room }
+  if not @make_room_to_write(sensitivity) { fail :no_room }
 
   block = @pool.destination(sensitivity)
   page = @chip.program(block, contents)
-  @supersede(sector)
-  @copies.push(sector, page)
-  @live.add(page)
-  if @chip.room(block) == 0 { @pool.close(sensitivity) }
+  @make_current(sector, page, block)
 }
 
 // Makes a sector read as none. As on any flash drive, its data stays on the chip.
@@ -100,6 +121,16 @@ pub fn Drive.stale_pages(self, sector: Int) -> List<Int> fails DriveError {
   @copies.items(sector).filter(page => not @live.has(page))
 }
 
+// Returns the blocks that refused their last erase, in order. They aren't written to.
+pub fn Drive.stuck_blocks(self) -> List<Int> { @pool.stuck_blocks() }
+
+// Makes a block of the simulated chip refuse every erase from now on, or stop refusing. The mapping
+// only finds out when it tries to erase that block.
+pub fn Drive.set_erase_fault(edit self, block: Int, refuses: Bool) fails DriveError {
+  if not 0 <= block < @chip.geometry.blocks { fail :no_such_block(block) }
+  @chip.set_erase_fault(block, refuses)
+}
+
 fn Drive.check_sector(self, sector: Int) fails DriveError {
   if not 0 <= sector < @sector_count { fail :no_such_sector(sector) }
 }
@@ -109,8 +140,18 @@ fn Drive.current_page(self, sector: Int) -> Int? {
   if @live.has(page) { page } else { none }
 }
 
+// Records that a page has just been programmed with the sector's contents.
+fn Drive.make_current(edit self, sector: Int, page: Int, block: Int) {
+  @supersede(sector)
+  @copies.push(sector, page)
+  @live.add(page)
+  @pool.add_live_page(block)
+  if @chip.room(block) == 0 { @pool.close(block) }
+}
+
 // Turns the sector's current version, if it has one, into a stale copy.
 fn Drive.supersede(edit self, sector: Int) {
   page = @current_page(sector) else return
   @live.remove(page)
+  @pool.remove_live_page(@chip.geometry.block_of(page))
 }

@@ -1,0 +1,51 @@
+import ./helpers { contents, full_drive, is_on_chip, text_of }
+
+test "a full drive can be rewritten many times over" {
+  var drive = full_drive(), expected = contents(drive)
+  for n in 0..500 {
+    sector = (n * n + n / 7) % 16
+    text = "b{n.zero_pad(3)}"
+    drive.write(sector, text, if n % 3 == 0 { :sensitive } else { :ordinary })
+    expected[sector] = text
+    expect contents(drive) == expected
+  }
+
+  expect drive.pages_moved > 0
+}
+
+test "cleanup picks the block with the least to move" {
+  var drive = full_drive()
+  for sector in [0, 4, 5, 6, 8, 9, 12, 13] { drive.write(sector, "next", :sensitive) }
+  expect drive.pages_moved == 0
+
+  drive.write(15, "next", :sensitive)
+  expect drive.pages_moved == 1 and not is_on_chip(drive, "a004")
+  expect text_of(drive, 7) == "a007"
+}
+
+test "a copy that cleanup leaves in a stuck block stays in its chain" {
+  var drive = full_drive()
+  drive.set_erase_fault(1, true)
+  for sector in [0, 4, 5, 6, 8, 9, 12, 13, 15] { drive.write(sector, "next", :sensitive) }
+  expect drive.stuck_blocks() == [1]
+  expect text_of(drive, 7) == "a007" and drive.stale_pages(7) == [7]
+}
+
+test "a worn-out drive refuses writes, loses nothing, and recovers if its blocks do" {
+  var drive = full_drive()
+  for block in 0..8 { drive.set_erase_fault(block, true) }
+  for sector in 0..9 { drive.write(sector, "next", :sensitive) }
+
+  before = contents(drive)
+  expect drive.write(12, "lost", :sensitive) fails :no_room
+  expect contents(drive) == before and drive.stuck_blocks() == [0, 1, 2]
+
+  drive.set_erase_fault(1, false)
+  drive.write(12, "kept", :sensitive)
+  expect text_of(drive, 12) == "kept" and drive.stuck_blocks() == [0, 2]
+}
+
+test "a fault can't be set on a block that doesn't exist" {
+  var drive = full_drive()
+  expect drive.set_erase_fault(each(-1, 8), true) fails :no_such_block(_)
+}
