@@ -6,7 +6,7 @@
 
 pub module
 
-part cleanup
+part cleanup, purge, receipt
 
 import bitset { BitSet }
 

@@ -40,6 +40,8 @@ fn Block.rank(self) -> Int { 2 * Int(@live_pages) + Int(@sensitivity) }
 
 pub fn Pool.free_count(self) -> Int { @free.size }
 
+pub fn Pool.is_stuck(self, block: Int) -> Bool { @stuck.has(block) }
+
 pub fn Pool.stuck_blocks(self) -> List<Int> { @stuck.keys().sorted() }
 
 pub fn Pool.live_pages(self, block: Int) -> Int { @blocks[block].live_pages }

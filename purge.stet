@@ -1,0 +1,64 @@
+// Erases every block that holds a stale copy of the chosen sectors.
+
+part of forgetflash
+
+// Deletes the sectors, and erases every version of them from the chip. They read as none afterward,
+// even if the receipt reports failure. If a sector doesn't exist, nothing is changed.
+//
+// Pass a document's sectors in one call, since purging them one by one would move the rest of them.
+pub fn Drive.purge(edit self, sectors: [Int]) -> Receipt fails DriveError {
+  targets = @checked_targets(sectors)
+  for sector in targets { @supersede(sector) }
+  @erase_stale_copies(targets)
+}
+
+fn Drive.checked_targets(self, sectors: [Int]) -> List<Int> fails DriveError {
+  for sector in sectors { @check_sector(sector) }
+  var targets = sectors.sorted()
+  targets.dedup()
+  targets
+}
+
+fn Drive.erase_stale_copies(edit self, take sectors: List<Int>) -> Receipt {
+  moved_before = @pages_moved
+  found = @find_stale_copies(sectors)
+
+  // All are withdrawn before any is emptied, so that no page moves into a block that has to go.
+  for block in found.blocks { @pool.withdraw(block) }
+
+  var erased_blocks = List<Int>()
+  for block in found.blocks {
+    if not @has_room_to_empty(block) {
+      @pool.close(block)
+    } else if @reclaim(block) {
+      erased_blocks.push(block)
+    }
+  }
+
+  // Success depends on what the chains say is left, and not on what the steps above set out to do.
+  left = @find_stale_copies(sectors).blocks
+  Receipt {
+    sectors,
+    copies_found: found.count,
+    pages_moved: @pages_moved - moved_before,
+    erased_blocks,
+    refused_blocks: left.filter(block => @pool.is_stuck(block)),
+    stranded_blocks: left.filter(block => not @pool.is_stuck(block)),
+  }
+}
+
+// The blocks are in order, and without repeats.
+type StaleCopies { count: Int, blocks: List<Int> }
+
+fn Drive.find_stale_copies(self, sectors: [Int]) -> StaleCopies {
+  var count = 0, blocks = Set<Int>()
+  for sector in sectors {
+    for page in @copies.items(sector) {
+      if @live.has(page) { continue }
+      count += 1
+      blocks.add(@chip.geometry.block_of(page))
+    }
+  }
+
+  StaleCopies { count, blocks: blocks.keys().sorted() }
+}
