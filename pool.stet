@@ -97,9 +97,9 @@ pub fn Pool.withdraw(edit self, block: Int) {
   @blocks[block].stage = :withdrawn
 }
 
-// Leaves a block for cleanup to deal with.
+// Leaves an open or withdrawn block for cleanup to deal with.
 pub fn Pool.close(edit self, block: Int) {
-  @withdraw(block)
+  if @blocks[block].stage is not :withdrawn { @withdraw(block) }
   @blocks[block].stage = :closed
   @closed.push(@blocks[block].rank(), block)
 }

@@ -91,3 +91,17 @@ test "one bad sector number stops a purge before it deletes anything" {
   expect drive.purge([0, each(-1, 16)]) fails :no_such_sector(_)
   expect text_of(drive, 0) == "a000"
 }
+
+test "a purge that runs out of room says so, and loses nothing" {
+  var drive = full_drive(), expected = contents(drive)
+  for sector in 0..8 { drive.write(sector, "a{sector.zero_pad(3)}", :sensitive) }
+  for block in 0..8 { drive.set_erase_fault(block, true) }
+
+  receipt = drive.purge([0, 4, 8, 12])
+  expect not receipt.is_success()
+  expect receipt.refused_blocks == [0, 1, 2, 3] and receipt.stranded_blocks == [4, 5]
+  expect "{receipt}".ends_with("; no room to empty blocks [4, 5]")
+
+  for sector in receipt.sectors { expected[sector] = none }
+  expect contents(drive) == expected
+}

@@ -1,0 +1,175 @@
+// Compares a Drive with a plain version that keeps no chains. It stamps each write with its sector
+// and a serial number, and finds copies by reading every page of the raw chip.
+
+import random
+
+import forgetflash { Drive, Geometry, Receipt, Sensitivity }
+
+const stamp_size = 5
+
+data Found { number: Int, block: Int, sector: Int, contents: List<u8> }
+
+fn stamp(sector: Int, serial: Int, sensitivity: Sensitivity) -> List<u8> {
+  concat([u16(sector).le_bytes(), u16(serial).le_bytes(), [u8(Int(sensitivity))]])
+}
+
+fn scan(drive: Drive) -> List<Found> {
+  var copies = List<Found>()
+  for page, contents in drive.chip.bytes.chunks(stamp_size).list() {
+    if contents.all(byte => byte == 0xff) { continue }
+    block = page / drive.chip.geometry.pages_per_block
+    copies.push(Found { number: page, block, sector: contents.load_le16(0), contents })
+  }
+
+  copies
+}
+
+fn blocks_of(copies: [Found]) -> List<Int> {
+  Set.of(copies.map(page => page.block)).keys().sorted()
+}
+
+type World {
+  drive: Drive,
+  current: Map<Int, List<u8>> = Map(),
+  faulty: Set<Int> = Set(),
+  serial: Int = 0,
+}
+
+fn World.new(blocks: Int, pages_per_block: Int, sectors: Int, reserve: Int) -> World {
+  World {
+    drive: Drive(Geometry { blocks, pages_per_block, page_size: stamp_size }, sectors, reserve),
+  }
+}
+
+fn World.is_current(self, found: Found) -> Bool {
+  @current.get(found.sector) is some(contents) and contents == found.contents
+}
+
+fn World.write(edit self, sector: Int, sensitivity: Sensitivity) {
+  @serial += 1
+  contents = stamp(sector, @serial, sensitivity)
+  @drive.write(sector, contents, sensitivity) catch :no_room {
+    expect @drive.stuck_blocks().size >= @drive.reserve_blocks
+    return
+  }
+
+  @current[sector] = contents
+}
+
+fn World.delete(edit self, sector: Int) {
+  @drive.delete(sector)
+  _ = @current.swap_remove(sector)
+}
+
+fn World.set_fault(edit self, block: Int, refuses: Bool) {
+  @drive.set_erase_fault(block, refuses)
+  if refuses { @faulty.add(block) } else { _ = @faulty.swap_remove(block) }
+}
+
+fn World.purge(edit self, sectors: [Int]) {
+  before = scan(@drive)
+  stuck_before = @drive.stuck_blocks()
+  for sector in sectors { _ = @current.swap_remove(sector) }
+  @check_purge(@drive.purge(sectors), sectors, before, stuck_before)
+}
+
+// Returns the copies of these sectors that a purge has to erase.
+fn World.unwanted(self, copies: [Found], sectors: [Int], stuck: [Int]) -> List<Found> {
+  copies.filter(
+    page => sectors.has(page.sector) and (not @is_current(page) or stuck.has(page.block))
+  )
+}
+
+fn World.check_purge(self, receipt: Receipt, sectors: [Int], before: [Found], stuck_before: [Int]) {
+  after = scan(@drive)
+  unwanted = @unwanted(before, sectors, stuck_before)
+  left = @unwanted(after, sectors, @drive.stuck_blocks())
+  affected = blocks_of(unwanted)
+
+  expect receipt.is_success() == left.is_empty()
+  expect receipt.copies_found == unwanted.size
+  expect (receipt.refused_blocks + receipt.stranded_blocks).sorted() == blocks_of(left)
+  expect receipt.refused_blocks.all(block => @faulty.has(block))
+  expect receipt.erased_blocks == affected.filter(block => not blocks_of(left).has(block))
+
+  stuck_count = Set.of(stuck_before + @drive.stuck_blocks()).size
+  if stuck_count < @drive.reserve_blocks { expect receipt.stranded_blocks.is_empty() }
+  if stuck_count < @drive.reserve_blocks - 1 {
+    neighbors = before.count(
+      page => affected.has(page.block) and @is_current(page) and not stuck_before.has(page.block)
+    )
+
+    expect receipt.pages_moved == neighbors
+    expect before.all(
+      page => affected.has(page.block) or @drive.chip.page(page.number) == page.contents
+    )
+
+    gone = before.count(page => receipt.erased_blocks.has(page.block))
+    expect after.size == before.size - gone + neighbors
+  }
+}
+
+fn World.check(self) {
+  copies = scan(@drive)
+  for block in copies.chunks_by(page => page.block) {
+    expect block.all(page => page.contents.last() == block[0].contents.last())
+  }
+
+  for sector in 0..@drive.sector_count {
+    expect (@drive.read(sector) else []) == (@current.get(sector) else [])
+
+    // The chain has every copy of the sector but one, which is the current version.
+    stale = @drive.stale_pages(sector)
+    held = copies.filter(page => page.sector == sector)
+    unchained = held.filter(page => not stale.has(page.number))
+    expect unchained.size == Int(@current.has(sector)) and unchained.all(page => @is_current(page))
+    expect stale.size == held.size - unchained.size
+  }
+}
+
+type Sector = Int where 0 <= it < 6
+type Block = Int where 0 <= it < 7
+type Sectors = List<Sector> where it.size <= 4
+
+type Step = write(Sector, Sensitivity) | delete(Sector) | purge(Sectors) | set_fault(Block, Bool)
+
+test "a small full drive agrees with a scan of its chip" (steps: List<Step>) {
+  var world = World(7, 2, 6, 2)
+  for sector in 0..6 { world.write(sector, :sensitive) }
+  for step in steps {
+    match step {
+      :write(sector, sensitivity) => world.write(sector, sensitivity)
+      :delete(sector) => world.delete(sector)
+      :purge(sectors) => world.purge(sectors)
+      :set_fault(block, refuses) => world.set_fault(block, refuses)
+    }
+
+    world.check()
+  }
+}
+
+// Generated lists are short, so this takes long runs, on chips of many shapes.
+test "a drive agrees with a scan of its chip through a long life" (seed: u32) {
+  set_time_limit(120s)
+  var rng = random.new(seed)
+  reserve = rng.between(2, 4)
+  usable_blocks = rng.between(1, 6)
+  pages_per_block = rng.between(1, 6)
+  blocks = usable_blocks + reserve + 2
+  most = usable_blocks * pages_per_block
+  sectors = if rng.chance(0.5) { most } else { rng.between(1, most) }
+  fault_rate = [0.0, 0.15, 0.5][rng.below(3)]
+
+  var world = World(blocks, pages_per_block, sectors, reserve)
+  for _ in 0..300 {
+    sector = rng.below(sectors)
+    match rng.below(20) {
+      0 => world.delete(sector)
+      1 => world.purge(List.filled_by(rng.between(1, 4), _ => rng.below(sectors)))
+      2 | 3 => world.set_fault(rng.below(blocks), rng.chance(fault_rate))
+      else => world.write(sector, if rng.chance(0.4) { :sensitive } else { :ordinary })
+    }
+
+    world.check()
+  }
+}
