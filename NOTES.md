@@ -14,4 +14,4 @@
 7. Tracking costs a few bytes for each page, however long the history is.
 
 ## Other rules
-- A write is refused for lack of room only after every stuck block has been tried again. The last free block is never given to a write, since a purge may need it.
+- A write is refused for lack of room only after every stuck block has been tried again. Neither a write nor its cleanup takes the last free block, so a worn drive stops taking writes before it stops purging.

@@ -2,37 +2,46 @@
 
 part of forgetflash
 
-// Cleans up until a write would leave the whole reserve free. If stuck blocks make that impossible,
-// a write may still go ahead, but the last free block is kept for purges.
+// Cleans up until a write would leave all the working and spare blocks free. If stuck blocks make
+// that impossible, it may still go ahead, as long as it leaves one for purges.
 fn Drive.make_room_to_write(edit self, sensitivity: Sensitivity) -> Bool {
-  @clean_up(sensitivity, 1, @reserve_blocks)
-  if @free_blocks_after(sensitivity, 1) < 1 {
+  @clean_up_to_write(sensitivity)
+  if @free_blocks_after_write(sensitivity) < 1 {
     @retry_stuck_blocks()
-    @clean_up(sensitivity, 1, @reserve_blocks)
+    @clean_up_to_write(sensitivity)
   }
 
-  @free_blocks_after(sensitivity, 1) >= 1
+  @free_blocks_after_write(sensitivity) >= 1
 }
 
-// Reclaims blocks until programming this many pages would leave `wanted` of them free, or until
-// there's nothing more to reclaim.
-fn Drive.clean_up(edit self, sensitivity: Sensitivity, pages: Int, wanted: Int) {
-  while @free_blocks_after(sensitivity, pages) < wanted {
-    block = @pool.cheapest(candidate => @has_room_to_empty(candidate)) else return
-    @pool.withdraw(block)
-    _ = @reclaim(block)
+fn Drive.clean_up_to_write(edit self, sensitivity: Sensitivity) {
+  while @free_blocks_after_write(sensitivity) < working_blocks + @spare_blocks {
+    if not @clean_one_block() { return }
   }
 }
 
-// Returns how many blocks would be free after programming up to a block's worth of pages, or -1 if
-// they wouldn't fit.
-fn Drive.free_blocks_after(self, sensitivity: Sensitivity, pages: Int) -> Int {
-  room = if @pool.open_block(sensitivity) is some(block) { @chip.room(block) } else { 0 }
-  @pool.free_count() - Int(pages > room)
+// Returns false if there's nothing to reclaim. It never moves pages into the last free block, since
+// if the emptied block then refused to erase, a purge would have nowhere to work.
+fn Drive.clean_one_block(edit self) -> Bool {
+  block = @pool.cheapest(candidate => @pool.free_count() > 1 or @blocks_to_empty(candidate) == 0)
+    else return false
+
+  @pool.withdraw(block)
+  _ = @reclaim(block)
+  true
 }
 
-fn Drive.has_room_to_empty(self, block: Int) -> Bool {
-  @free_blocks_after(@pool.sensitivity(block), @pool.live_pages(block)) >= 0
+fn Drive.free_blocks_after_write(self, sensitivity: Sensitivity) -> Int {
+  @pool.free_count() - Int(@open_room(sensitivity) == 0)
+}
+
+// Returns how many free blocks it would take to move this one's live pages, which is 0 or 1.
+fn Drive.blocks_to_empty(self, block: Int) -> Int {
+  Int(@pool.live_pages(block) > @open_room(@pool.sensitivity(block)))
+}
+
+fn Drive.open_room(self, sensitivity: Sensitivity) -> Int {
+  if @pool.open_block(sensitivity) is some(block) { @chip.room(block) } else { 0 }
 }
 
 fn Drive.retry_stuck_blocks(edit self) {

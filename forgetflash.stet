@@ -18,21 +18,21 @@ pub type Geometry = chip.Geometry
 pub type Chip = chip.Chip
 pub type Sensitivity = pool.Sensitivity
 
-// With two, a block can refuse to erase and leave another for a purge to move pages into.
-const min_reserve_blocks = 2
+// One is for cleanup to move pages into, and the other is kept for purges.
+const working_blocks = 2
 
 // One is for ordinary writes, and one for sensitive ones.
 const open_blocks = 2
 
-pub type SetupError = impossible_geometry | reserve_too_small | bad_sector_count(Int)
+pub type SetupError = impossible_geometry | negative_spare_blocks | bad_sector_count(Int)
 
 SetupError is Shown {
   fn text(self) -> Text {
     match self {
       :impossible_geometry => "a chip needs sizes above 0, under 2^31 pages and at most 2^48 bytes"
-      :reserve_too_small => "reserve_blocks has to be at least {min_reserve_blocks}"
+      :negative_spare_blocks => "spare_blocks can't be negative"
       :bad_sector_count(most) =>
-        "a drive needs a sector, and with this reserve_blocks the chip can hold {most} at most"
+        "a drive needs a sector, and with this spare_blocks the chip can hold {most} at most"
     }
   }
 }
@@ -54,7 +54,7 @@ DriveError is Shown {
 pub unique type Drive {
   pub readonly chip: Chip,
   pub readonly sector_count: Int,
-  pub readonly reserve_blocks: Int,
+  pub readonly spare_blocks: Int,
 
   // How many live pages have been copied from one block to another.
   pub readonly pages_moved: Int = 0,
@@ -70,21 +70,26 @@ pub unique type Drive {
 
 // Makes a drive on a blank chip. A sector is the size of a page.
 //
-// Cleanup keeps `reserve_blocks` free to work in. While fewer blocks than that are stuck, the drive
-// never runs out of room. Those and two more blocks aren't available for sectors.
-pub fn Drive.new(geometry: Geometry, sector_count: Int, reserve_blocks: Int = 4) -> Drive
+// The drive never runs out of room while no more than `spare_blocks` are stuck. Those and four more
+// blocks aren't available for sectors.
+pub fn Drive.new(geometry: Geometry, sector_count: Int, spare_blocks: Int = 2) -> Drive
     fails SetupError {
   if not geometry.is_possible() { fail :impossible_geometry }
-  if reserve_blocks < min_reserve_blocks { fail :reserve_too_small }
+  if spare_blocks < 0 { fail :negative_spare_blocks }
 
-  usable_blocks = max(geometry.blocks - reserve_blocks, open_blocks) - open_blocks
-  most = usable_blocks * geometry.pages_per_block
+  usable_blocks = geometry.blocks - working_blocks - open_blocks
+  most = if usable_blocks > spare_blocks {
+    (usable_blocks - spare_blocks) * geometry.pages_per_block
+  } else {
+    0
+  }
+
   if not 1 <= sector_count <= most { fail :bad_sector_count(most) }
 
   Drive {
     chip: Chip(geometry),
     sector_count,
-    reserve_blocks,
+    spare_blocks,
     copies: Chains(sector_count, geometry.pages()),
     live: BitSet.of_words(List.filled(geometry.pages().ceil_div(64), u64(0))),
     pool: Pool(geometry.blocks, geometry.pages_per_block),

@@ -28,7 +28,7 @@ fn Drive.erase_stale_copies(edit self, take sectors: List<Int>) -> Receipt {
 
   var erased_blocks = List<Int>()
   for block in found.blocks {
-    if not @has_room_to_empty(block) {
+    if @blocks_to_empty(block) > @pool.free_count() {
       @pool.close(block)
     } else if @reclaim(block) {
       erased_blocks.push(block)

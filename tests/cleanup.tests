@@ -45,6 +45,17 @@ test "a worn-out drive refuses writes, loses nothing, and recovers if its blocks
   expect text_of(drive, 12) == "kept" and drive.stuck_blocks() == [0, 2]
 }
 
+test "a drive that's too worn to write can still purge" {
+  var drive = full_drive()
+  for block in 0..3 { drive.set_erase_fault(block, true) }
+  for sector in [0, 1, 4, 5, 8, 9, 12, 13, 2, 6, 10, 14] {
+    drive.write(sector, "next", :sensitive) catch :no_room { break }
+  }
+
+  expect drive.write(0, "lost", :sensitive) fails :no_room
+  expect drive.purge([15]).is_success() and not is_on_chip(drive, "a015")
+}
+
 test "a fault can't be set on a block that doesn't exist" {
   var drive = full_drive()
   expect drive.set_erase_fault(each(-1, 8), true) fails :no_such_block(_)

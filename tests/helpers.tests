@@ -4,7 +4,7 @@ import forgetflash { Drive, Geometry }
 pub const small = Geometry { blocks: 8, pages_per_block: 4, page_size: 4 }
 
 // It has as many sectors as the chip can hold.
-pub fn small_drive() -> Drive { Drive(small, 16, reserve_blocks: 2) }
+pub fn small_drive() -> Drive { Drive(small, 16, spare_blocks: 0) }
 
 // Block 0 has sectors 0 to 3, block 1 has 4 to 7, and so on. Sector 7 holds "a007".
 pub fn full_drive() -> Drive {

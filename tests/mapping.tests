@@ -54,7 +54,7 @@ test "a write of the wrong size changes nothing" {
 
 test "a drive that can't be built is refused" {
   expect Drive(Geometry { ..small, page_size: 0 }, 1) fails :impossible_geometry
-  expect Drive(small, 1, reserve_blocks: each(1, Int.min_value())) fails :reserve_too_small
-  expect Drive(small, each(0, 17), reserve_blocks: 2) fails :bad_sector_count(16)
-  expect Drive(small, 1, reserve_blocks: each(6, Int.max_value())) fails :bad_sector_count(0)
+  expect Drive(small, 1, spare_blocks: each(-1, Int.min_value())) fails :negative_spare_blocks
+  expect Drive(small, each(0, 17), spare_blocks: 0) fails :bad_sector_count(16)
+  expect Drive(small, 1, spare_blocks: each(4, Int.max_value())) fails :bad_sector_count(0)
 }

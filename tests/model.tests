@@ -35,9 +35,9 @@ type World {
   serial: Int = 0,
 }
 
-fn World.new(blocks: Int, pages_per_block: Int, sectors: Int, reserve: Int) -> World {
+fn World.new(blocks: Int, pages_per_block: Int, sectors: Int, spares: Int) -> World {
   World {
-    drive: Drive(Geometry { blocks, pages_per_block, page_size: stamp_size }, sectors, reserve),
+    drive: Drive(Geometry { blocks, pages_per_block, page_size: stamp_size }, sectors, spares),
   }
 }
 
@@ -49,7 +49,7 @@ fn World.write(edit self, sector: Int, sensitivity: Sensitivity) {
   @serial += 1
   contents = stamp(sector, @serial, sensitivity)
   @drive.write(sector, contents, sensitivity) catch :no_room {
-    expect @drive.stuck_blocks().size >= @drive.reserve_blocks
+    expect @drive.stuck_blocks().size > @drive.spare_blocks
     return
   }
 
@@ -93,8 +93,8 @@ fn World.check_purge(self, receipt: Receipt, sectors: [Int], before: [Found], st
   expect receipt.erased_blocks == affected.filter(block => not blocks_of(left).has(block))
 
   stuck_count = Set.of(stuck_before + @drive.stuck_blocks()).size
-  if stuck_count < @drive.reserve_blocks { expect receipt.stranded_blocks.is_empty() }
-  if stuck_count < @drive.reserve_blocks - 1 {
+  if stuck_count <= @drive.spare_blocks + 1 { expect receipt.stranded_blocks.is_empty() }
+  if stuck_count <= @drive.spare_blocks {
     neighbors = before.count(
       page => affected.has(page.block) and @is_current(page) and not stuck_before.has(page.block)
     )
@@ -134,7 +134,7 @@ type Sectors = List<Sector> where it.size <= 4
 type Step = write(Sector, Sensitivity) | delete(Sector) | purge(Sectors) | set_fault(Block, Bool)
 
 test "a small full drive agrees with a scan of its chip" (steps: List<Step>) {
-  var world = World(7, 2, 6, 2)
+  var world = World(7, 2, 6, 0)
   for sector in 0..6 { world.write(sector, :sensitive) }
   for step in steps {
     match step {
@@ -152,15 +152,15 @@ test "a small full drive agrees with a scan of its chip" (steps: List<Step>) {
 test "a drive agrees with a scan of its chip through a long life" (seed: u32) {
   set_time_limit(120s)
   var rng = random.new(seed)
-  reserve = rng.between(2, 4)
+  spares = rng.between(0, 2)
   usable_blocks = rng.between(1, 6)
   pages_per_block = rng.between(1, 6)
-  blocks = usable_blocks + reserve + 2
+  blocks = usable_blocks + spares + 4
   most = usable_blocks * pages_per_block
   sectors = if rng.chance(0.5) { most } else { rng.between(1, most) }
   fault_rate = [0.0, 0.15, 0.5][rng.below(3)]
 
-  var world = World(blocks, pages_per_block, sectors, reserve)
+  var world = World(blocks, pages_per_block, sectors, spares)
   for _ in 0..300 {
     sector = rng.below(sectors)
     match rng.below(20) {
