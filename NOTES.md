@@ -8,7 +8,7 @@
 1. When a receipt reports success, nobody who reads the raw chip can find an earlier version of those sectors, not even a copy that cleanup made.
 2. Every sector that I didn't purge reads as I last wrote it, whatever was moved or failed, and what I deleted never comes back.
 3. If a block that holds my data won't erase, the receipt names it and reports failure, however long ago it first refused.
-4. A purge moves only the live pages that share a block with what it erases, and each just once, unless refused erases have left it short of room.
+4. A purge moves only the live pages that share a block with what it erases, and each just once, unless a block refuses it and leaves it short of room.
 5. Sensitive and ordinary writes never share a block.
 6. A full drive can still be written to and purged.
 7. Tracking costs a few bytes for each page, however long the history is.

@@ -23,17 +23,7 @@ fn Drive.erase_stale_copies(edit self, take sectors: List<Int>) -> Receipt {
   moved_before = @pages_moved
   found = @find_stale_copies(sectors)
 
-  // All are withdrawn before any is emptied, so that no page moves into a block that has to go.
-  for block in found.blocks { @pool.withdraw(block) }
-
-  var erased_blocks = List<Int>()
-  for block in found.blocks {
-    if @blocks_to_empty(block) > @pool.free_count() {
-      @pool.close(block)
-    } else if @reclaim(block) {
-      erased_blocks.push(block)
-    }
-  }
+  erased_blocks = @erase_blocks(found.blocks)
 
   // Success depends on what the chains say is left, and not on what the steps above set out to do.
   left = @find_stale_copies(sectors).blocks
@@ -44,6 +34,42 @@ fn Drive.erase_stale_copies(edit self, take sectors: List<Int>) -> Receipt {
     erased_blocks,
     refused_blocks: left.filter(block => @pool.is_stuck(block)),
     stranded_blocks: left.filter(block => not @pool.is_stuck(block)),
+  }
+}
+
+// Erases as many of the blocks as it can, and returns those, in order.
+fn Drive.erase_blocks(edit self, blocks: [Int]) -> List<Int> {
+  // All are withdrawn before any is emptied, so that no page moves into a block that has to go.
+  for block in blocks { @pool.withdraw(block) }
+  if @pool.free_count() == 0 { @retry_stuck_blocks() }
+
+  // The emptiest go first, since they make room for the others and lose least by refusing.
+  var waiting = blocks.sorted_by(block => @pool.live_pages(block)), erased = List<Int>()
+  loop {
+    var skipped = List<Int>()
+    for block in waiting {
+      if @blocks_to_empty(block) > @pool.free_count() {
+        skipped.push(block)
+      } else if @reclaim(block) {
+        erased.push(block)
+      } else {
+        @regain_room()
+      }
+    }
+
+    if skipped.size == waiting.size { break }
+    waiting = skipped
+  }
+
+  for block in waiting { @pool.close(block) }
+  erased.sorted()
+}
+
+// A block that refuses has used up room and given none back. This keeps a free block beyond the
+// working ones, so that the purge can carry on after the next refusal too.
+fn Drive.regain_room(edit self) {
+  while @pool.free_count() <= working_blocks {
+    if not @clean_one_block() { return }
   }
 }
 

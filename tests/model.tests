@@ -94,18 +94,19 @@ fn World.check_purge(self, receipt: Receipt, sectors: [Int], before: [Found], st
 
   stuck_count = Set.of(stuck_before + @drive.stuck_blocks()).size
   if stuck_count <= @drive.spare_blocks + 1 { expect receipt.stranded_blocks.is_empty() }
-  if stuck_count <= @drive.spare_blocks {
+  if receipt.refused_blocks.is_empty() or stuck_count < @drive.spare_blocks {
+    emptied = receipt.erased_blocks + receipt.refused_blocks
     neighbors = before.count(
-      page => affected.has(page.block) and @is_current(page) and not stuck_before.has(page.block)
+      page => emptied.has(page.block) and @is_current(page) and not stuck_before.has(page.block)
     )
 
     expect receipt.pages_moved == neighbors
-    expect before.all(
-      page => affected.has(page.block) or @drive.chip.page(page.number) == page.contents
-    )
 
-    gone = before.count(page => receipt.erased_blocks.has(page.block))
-    expect after.size == before.size - gone + neighbors
+    // Nothing else is erased or programmed, though a stuck block may be tried again.
+    recovered = stuck_before.filter(block => not @drive.stuck_blocks().has(block))
+    kept = before.filter(page => not (receipt.erased_blocks + recovered).has(page.block))
+    expect kept.all(page => @drive.chip.page(page.number) == page.contents)
+    expect after.size == kept.size + neighbors
   }
 }
 

@@ -1,3 +1,5 @@
+import forgetflash { Drive, Geometry }
+
 import ./helpers { contents, full_drive, is_on_chip, small_drive, text_of }
 
 test "a purge erases every version, and moves only the neighbors" {
@@ -104,4 +106,26 @@ test "a purge that runs out of room says so, and loses nothing" {
 
   for sector in receipt.sectors { expected[sector] = none }
   expect contents(drive) == expected
+}
+
+test "a purge with no room gets some from a stuck block that has recovered" {
+  var drive = full_drive()
+  for block in 0..8 { drive.set_erase_fault(block, true) }
+  for sector in 0..8 { drive.write(sector, "next", :sensitive) }
+  _ = drive.purge([8, 12])
+  expect drive.purge([0, 4]).stranded_blocks == [4, 5]
+
+  for block in [2, 4, 5] { drive.set_erase_fault(block, false) }
+  receipt = drive.purge([0, 4])
+  expect receipt.erased_blocks == [4, 5] and receipt.refused_blocks == [0, 1]
+}
+
+test "a purge cleans up other blocks to outlast more refusals than there are spares" {
+  var drive = Drive(Geometry { blocks: 20, pages_per_block: 4, page_size: 4 }, 32)
+  for sector in 0..32 { drive.write(sector, "a{sector.zero_pad(3)}", :sensitive) }
+  for _ in 0..32 { drive.write(31, "next", :ordinary) }
+  for block in 0..6 { drive.set_erase_fault(block, true) }
+
+  receipt = drive.purge([0, 4, 8, 12, 16, 20, 24])
+  expect receipt.refused_blocks == [0, 1, 2, 3, 4, 5] and receipt.erased_blocks == [6]
 }
