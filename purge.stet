@@ -12,6 +12,11 @@ pub fn Drive.purge(edit self, sectors: [Int]) -> Receipt fails DriveError {
   @erase_stale_copies(targets)
 }
 
+// Like `purge`, but each sector keeps its current version, and reads as before.
+pub fn Drive.purge_history(edit self, sectors: [Int]) -> Receipt fails DriveError {
+  @erase_stale_copies(@checked_targets(sectors))
+}
+
 fn Drive.checked_targets(self, sectors: [Int]) -> List<Int> fails DriveError {
   for sector in sectors { @check_sector(sector) }
   var targets = sectors.sorted()

@@ -73,6 +73,12 @@ fn World.purge(edit self, sectors: [Int]) {
   @check_purge(@drive.purge(sectors), sectors, before, stuck_before)
 }
 
+fn World.purge_history(edit self, sectors: [Int]) {
+  before = scan(@drive)
+  stuck_before = @drive.stuck_blocks()
+  @check_purge(@drive.purge_history(sectors), sectors, before, stuck_before)
+}
+
 // Returns the copies of these sectors that a purge has to erase.
 fn World.unwanted(self, copies: [Found], sectors: [Int], stuck: [Int]) -> List<Found> {
   copies.filter(
@@ -132,7 +138,12 @@ type Sector = Int where 0 <= it < 6
 type Block = Int where 0 <= it < 7
 type Sectors = List<Sector> where it.size <= 4
 
-type Step = write(Sector, Sensitivity) | delete(Sector) | purge(Sectors) | set_fault(Block, Bool)
+type Step =
+  | write(Sector, Sensitivity)
+  | delete(Sector)
+  | purge(Sectors)
+  | purge_history(Sectors)
+  | set_fault(Block, Bool)
 
 test "a small full drive agrees with a scan of its chip" (steps: List<Step>) {
   var world = World(7, 2, 6, 0)
@@ -142,6 +153,7 @@ test "a small full drive agrees with a scan of its chip" (steps: List<Step>) {
       :write(sector, sensitivity) => world.write(sector, sensitivity)
       :delete(sector) => world.delete(sector)
       :purge(sectors) => world.purge(sectors)
+      :purge_history(sectors) => world.purge_history(sectors)
       :set_fault(block, refuses) => world.set_fault(block, refuses)
     }
 
@@ -167,7 +179,8 @@ test "a drive agrees with a scan of its chip through a long life" (seed: u32) {
     match rng.below(20) {
       0 => world.delete(sector)
       1 => world.purge(List.filled_by(rng.between(1, 4), _ => rng.below(sectors)))
-      2 | 3 => world.set_fault(rng.below(blocks), rng.chance(fault_rate))
+      2 => world.purge_history(List.filled_by(rng.between(1, 4), _ => rng.below(sectors)))
+      3 | 4 => world.set_fault(rng.below(blocks), rng.chance(fault_rate))
       else => world.write(sector, if rng.chance(0.4) { :sensitive } else { :ordinary })
     }
 

@@ -27,6 +27,16 @@ test "a purge finds what was written before the sector became sensitive, or afte
   expect not is_on_chip(drive, "ver")
 }
 
+test "purging a sector's history keeps its current version, even from a block that's erased" {
+  var drive = small_drive()
+  for text in ["old1", "old2", "new3"] { drive.write(0, text, :sensitive) }
+
+  receipt = drive.purge_history([0])
+  expect receipt.is_success() and receipt.copies_found == 2 and receipt.pages_moved == 1
+  expect text_of(drive, 0) == "new3" and not is_on_chip(drive, "old")
+  expect drive.purge_history([0]).erased_blocks.is_empty()
+}
+
 test "a purge finds a copy that cleanup made" {
   var drive = full_drive()
   for sector in [0, 4, 5, 6, 8, 9, 12, 13, 15] { drive.write(sector, "next", :sensitive) }
@@ -91,6 +101,7 @@ test "purging nothing, or what was never written, succeeds and touches nothing" 
 test "one bad sector number stops a purge before it deletes anything" {
   var drive = full_drive()
   expect drive.purge([0, each(-1, 16)]) fails :no_such_sector(_)
+  expect drive.purge_history([0, 16]) fails :no_such_sector(16)
   expect text_of(drive, 0) == "a000"
 }
 
