@@ -129,6 +129,11 @@ pub fn Drive.stale_pages(self, sector: Int) -> List<Int> fails DriveError {
 // Returns the blocks that refused their last erase, in order. They aren't written to.
 pub fn Drive.stuck_blocks(self) -> List<Int> { @pool.stuck_blocks() }
 
+// Returns the size of the mapping's tables. They're allocated once, and don't grow with history.
+pub fn Drive.tracking_bytes(self) -> Int {
+  @copies.size_in_bytes() + @chip.geometry.pages().ceil_div(8) + @pool.size_in_bytes()
+}
+
 // Makes a block of the simulated chip refuse every erase from now on, or stop refusing. The mapping
 // only finds out when it tries to erase that block.
 pub fn Drive.set_erase_fault(edit self, block: Int, refuses: Bool) fails DriveError {

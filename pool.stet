@@ -38,6 +38,13 @@ pub fn Pool.new(block_count: Int, pages_per_block: Int) -> Pool {
 // Blocks of one rank need the same room to empty, and those of a lower rank need no more.
 fn Block.rank(self) -> Int { 2 * Int(@live_pages) + Int(@sensitivity) }
 
+// This leaves out the stuck blocks' Set, which is empty on a healthy chip.
+pub fn Pool.size_in_bytes(self) -> Int {
+  record_size = 8
+  free_slot_size = 4
+  @blocks.size * (record_size + free_slot_size) + @closed.size_in_bytes()
+}
+
 pub fn Pool.free_count(self) -> Int { @free.size }
 
 pub fn Pool.is_stuck(self, block: Int) -> Bool { @stuck.has(block) }

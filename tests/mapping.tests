@@ -58,3 +58,13 @@ test "a drive that can't be built is refused" {
   expect Drive(small, each(0, 17), spare_blocks: 0) fails :bad_sector_count(16)
   expect Drive(small, 1, spare_blocks: each(4, Int.max_value())) fails :bad_sector_count(0)
 }
+
+test "tracking takes at most 12.5 bytes a page, and doesn't grow with a sector's history" {
+  geometry = Geometry { blocks: 256, pages_per_block: 64, page_size: 4 }
+  var drive = Drive(geometry, 250 * 64)
+  before = drive.tracking_bytes()
+  expect 2 * before <= 25 * geometry.pages()
+
+  for _ in 0..10_000 { drive.write(0, "text", :sensitive) }
+  expect drive.stale_pages(0).size == 9_999 and drive.tracking_bytes() == before
+}

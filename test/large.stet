@@ -1,0 +1,42 @@
+// Runs the two extremes on a chip of a million pages: one sector with the longest possible chain,
+// and a purge that touches every block. Either would take hours if it were quadratic.
+
+import forgetflash { Drive, Geometry }
+
+const geometry = Geometry { blocks: 16_384, pages_per_block: 64, page_size: 4 }
+const sectors = (16_384 - 6) * 64
+
+data CheckFailed { what: Text }
+
+fn check_that(is_true: Bool, what: Str) {
+  if not is_true { fail CheckFailed { what } }
+}
+
+fn main() {
+  purge_longest_chain()
+  purge_from_every_block()
+}
+
+fn purge_longest_chain() {
+  var drive = Drive(geometry, sectors)
+  for _ in 0..2 * geometry.pages() { drive.write(0, "memo", :sensitive) }
+
+  receipt = drive.purge([0])
+  check_that(receipt.is_success() and receipt.copies_found > 1_000_000, "the chain is purged")
+  check_that(drive.chip.bytes.all(byte => byte == 0xff), "the chip is blank")
+}
+
+fn purge_from_every_block() {
+  var drive = Drive(geometry, sectors)
+  for sector in 0..sectors {
+    contents = if sector % 2 == 0 { "memo".bytes } else { u32(sector).le_bytes()[..] }
+    drive.write(sector, contents, :sensitive)
+  }
+
+  receipt = drive.purge(List.filled_by(sectors / 2, n => 2 * n))
+  check_that(receipt.is_success() and not drive.chip.bytes.contains("memo"), "the memos are gone")
+  check_that(receipt.pages_moved == sectors / 2, "each neighbor moves once")
+  for sector in 1..sectors by 2 {
+    check_that(drive.read(sector)?.le32(0) == u32(sector), "each neighbor reads as before")
+  }
+}
