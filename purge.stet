@@ -7,6 +7,9 @@ part of forgetflash
 //
 // Pass a document's sectors in one call, since purging them one by one would move the rest of them.
 pub fn Drive.purge(edit self, sectors: [Int]) -> Receipt fails DriveError {
+  claim fails == sectors.any(sector => not 0 <= sector < old @sector_count)
+  claim if fails { identical(self, old self) }
+
   targets = @checked_targets(sectors)
   for sector in targets { @supersede(sector) }
   @erase_stale_copies(targets)
@@ -14,6 +17,9 @@ pub fn Drive.purge(edit self, sectors: [Int]) -> Receipt fails DriveError {
 
 // Like `purge`, but each sector keeps its current version, and reads as before.
 pub fn Drive.purge_history(edit self, sectors: [Int]) -> Receipt fails DriveError {
+  claim fails == sectors.any(sector => not 0 <= sector < old @sector_count)
+  claim if fails { identical(self, old self) }
+
   @erase_stale_copies(@checked_targets(sectors))
 }
 
