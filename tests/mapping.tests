@@ -1,4 +1,4 @@
-import forgetflash { Drive, Geometry }
+import forgetflash { Drive, DriveError, Geometry, SetupError }
 
 import ./helpers { is_on_chip, small, small_drive, text_of }
 
@@ -67,4 +67,11 @@ test "tracking takes at most 12.5 bytes a page, and doesn't grow with a sector's
 
   for _ in 0..10_000 { drive.write(0, "text", :sensitive) }
   expect drive.stale_pages(0).size == 9_999 and drive.tracking_bytes() == before
+}
+
+test "a refusal says what the limit is" {
+  expect "{SetupError.bad_sector_count(16)}"
+    == "a drive needs a sector, and with this spare_blocks the chip can hold 16 at most"
+
+  expect "{DriveError.wrong_size(4096)}" == "a sector takes exactly 4096 bytes"
 }

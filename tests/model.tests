@@ -45,14 +45,21 @@ fn World.is_current(self, found: Found) -> Bool {
   @current.get(found.sector) is some(contents) and contents == found.contents
 }
 
+fn World.has_blank_block(self) -> Bool {
+  blocks_of(scan(@drive)).size < @drive.chip.geometry.blocks
+}
+
 fn World.write(edit self, sector: Int, sensitivity: Sensitivity) {
   @serial += 1
   contents = stamp(sector, @serial, sensitivity)
+  had_blank_block = @has_blank_block()
   @drive.write(sector, contents, sensitivity) catch :no_room {
+    expect @has_blank_block() or not had_blank_block
     expect @drive.stuck_blocks().size > @drive.spare_blocks
     return
   }
 
+  expect @has_blank_block()
   @current[sector] = contents
 }
 
@@ -97,6 +104,8 @@ fn World.check_purge(self, receipt: Receipt, sectors: [Int], before: [Found], st
   expect (receipt.refused_blocks + receipt.stranded_blocks).sorted() == blocks_of(left)
   expect receipt.refused_blocks.all(block => @faulty.has(block))
   expect receipt.erased_blocks == affected.filter(block => not blocks_of(left).has(block))
+
+  expect receipt.stranded_blocks.is_empty() or not @has_blank_block()
 
   stuck_count = Set.of(stuck_before + @drive.stuck_blocks()).size
   if stuck_count <= @drive.spare_blocks + 1 { expect receipt.stranded_blocks.is_empty() }

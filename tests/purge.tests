@@ -132,11 +132,36 @@ test "a purge with no room gets some from a stuck block that has recovered" {
 }
 
 test "a purge cleans up other blocks to outlast more refusals than there are spares" {
-  var drive = Drive(Geometry { blocks: 20, pages_per_block: 4, page_size: 4 }, 32)
+  var drive = Drive(Geometry { blocks: 20, pages_per_block: 4, page_size: 4 }, 48)
   for sector in 0..32 { drive.write(sector, "a{sector.zero_pad(3)}", :sensitive) }
-  for _ in 0..32 { drive.write(31, "next", :ordinary) }
+
+  // The other blocks are either wholly stale, or half live.
+  stride = each(0, 1)
+  for n in 0..32 { drive.write(32 + stride * n / 2, "next", :ordinary) }
   for block in 0..6 { drive.set_erase_fault(block, true) }
 
   receipt = drive.purge([0, 4, 8, 12, 16, 20, 24])
   expect receipt.refused_blocks == [0, 1, 2, 3, 4, 5] and receipt.erased_blocks == [6]
+}
+
+test "the emptiest block gets the last free one, before a fuller block can waste it" {
+  var drive = full_drive()
+  for block in 0..4 { drive.set_erase_fault(block, true) }
+  for sector in 0..4 { drive.write(sector, "next", :ordinary) }
+  for sector in 4..8 { drive.write(sector, "next", :sensitive) }
+  _ = drive.purge([8])
+
+  receipt = drive.purge([0, 1, 12])
+  expect receipt.erased_blocks == [4] and receipt.refused_blocks == [0, 3]
+}
+
+test "a block that had no room is tried again once another has been erased" {
+  var drive = full_drive()
+  for block in 0..4 { drive.set_erase_fault(block, true) }
+  for sector in 8..13 { drive.write(sector, "next", :ordinary) }
+  _ = drive.purge([0, 4])
+
+  // Nothing is free, but block 4's pages fit in the open ordinary block.
+  receipt = drive.purge([6, 8])
+  expect receipt.erased_blocks == [4, 7] and receipt.stranded_blocks.is_empty()
 }
