@@ -8,10 +8,13 @@
 1. When a receipt reports success, nobody who reads the raw chip can find an earlier version of those sectors, not even a copy that cleanup made.
 2. Every sector that I didn't purge reads as I last wrote it, whatever was moved or failed, and what I deleted never comes back.
 3. If a block that holds my data won't erase, the receipt names it and reports failure, however long ago it first refused.
-4. A purge moves only the live pages that share a block with what it erases, and each just once, unless a block refuses it and leaves it short of room.
+4. A purge moves only the live pages that share a block with what it erases, and each just once. Only a refused erase can make it move more.
 5. Sensitive and ordinary writes never share a block.
-6. A full drive can still be written to and purged.
+6. A full drive can still be written to and purged, while no more blocks are stuck than it has spares.
 7. Tracking costs a few bytes for each page, however long the history is.
 
 ## Other rules
 - A write is refused for lack of room only after every stuck block has been tried again. Neither a write nor its cleanup takes the last free block, so a worn drive stops taking writes before it stops purging.
+- Sensitivity belongs to each write. A page that's moved keeps it, and a sector may have versions of both kinds.
+- When a refusal leaves a purge with two free blocks or fewer, it cleans up other blocks so that it can carry on. The receipt's `pages_moved` counts those moves too.
+- A stuck block that later erases goes back into use.
