@@ -131,7 +131,7 @@ pub fn Drive.stuck_blocks(self) -> List<Int> { @pool.stuck_blocks() }
 
 // Returns the size of the mapping's tables. They're allocated once, and don't grow with history.
 pub fn Drive.tracking_bytes(self) -> Int {
-  @copies.size_in_bytes() + @chip.geometry.pages().ceil_div(8) + @pool.size_in_bytes()
+  @copies.size_in_bytes() + 8 * @chip.geometry.pages().ceil_div(64) + @pool.size_in_bytes()
 }
 
 // Makes a block of the simulated chip refuse every erase from now on, or stop refusing. The mapping

@@ -27,9 +27,12 @@ pub type Pool {
 }
 
 pub fn Pool.new(block_count: Int, pages_per_block: Int) -> Pool {
+  var free = Deque<u32>()
+  free.reserve(block_count)
+  for block in 0..block_count { free.push_back(u32(block)) }
   Pool {
     blocks: List.filled(block_count, Block {}),
-    free: Deque.of(List.filled_by(block_count, block => u32(block))),
+    free,
     closed: Chains(2 * (pages_per_block + 1), block_count),
     pages_per_block,
   }
@@ -41,7 +44,7 @@ fn Block.rank(self) -> Int { 2 * Int(@live_pages) + Int(@sensitivity) }
 // This leaves out the stuck blocks' Set, which is empty on a healthy chip.
 pub fn Pool.size_in_bytes(self) -> Int {
   record_size = 8
-  free_slot_size = 4
+  free_slot_size = 8  // A Deque's slot also records whether it's in use.
   @blocks.size * (record_size + free_slot_size) + @closed.size_in_bytes()
 }
 
