@@ -1,33 +1,134 @@
 // A fixed number of doubly linked chains, over items that are numbered from 0. An item is in at
 // most one chain. An item costs eight bytes, a chain costs four, and a change takes constant time.
 
+must not panic
+
 const no_link: u32 = 0xffff_ffff
+
+// In claims, this stands for no chain or no item.
+pub const nothing = -1
 
 // The first item of a chain has no newer item, so its `newer` holds the number of items plus the
 // chain's number. That saves storing a chain's number beside each item.
 type Links { newer: u32 = no_link, older: u32 = no_link }
 
-pub type Chains { heads: List<u32>, links: List<Links> }
+// What the links stand for: the chain that each item is in, and when it joined.
+spec data Members { chains: List<Int>, times: List<Int>, now: Int }
+
+pub type Chains { heads: List<u32>, links: List<Links>, members: ProofOnly<Members> }
+  claim @heads.size + @links.size <= no_link
+  claim @members.chains.size == @links.size and @members.times.size == @links.size
+  claim @members.now >= 0 and every time in @members.times { 0 <= time <= @members.now }
+  claim every item, link in @links {
+    chain = @chain_of(item)
+    if chain == nothing { link.newer == no_link } else { 0 <= chain < @heads.size }
+  }
+  // A chain's head is one of its members, and says which chain it heads.
+  claim every chain, head in @heads {
+    head == no_link or (@chain_of(head) == chain and @links[head].newer == @links.size + chain)
+  }
+  // A member's links lead to members of the same chain, whose own links lead back to it.
+  claim every item, link in @links {
+    if @chain_of(item) != nothing and link.older != no_link {
+      @is_older(link.older, item) and @links[link.older].newer == item
+    }
+  }
+  claim every item, link in @links {
+    if @chain_of(item) != nothing {
+      if link.newer < @links.size {
+        @is_older(item, link.newer) and @links[link.newer].older == item
+      } else {
+        link.newer == @links.size + @chain_of(item) and @heads[@chain_of(item)] == item
+      }
+    }
+  }
+  // Following the links from the head skips no member.
+  claim every item in 0..@links.size {
+    if @chain_of(item) != nothing {
+      head = @heads[@chain_of(item)]
+      head == item or @is_older(item, head)
+    }
+  }
+  claim every item, link in @links {
+    every other in 0..@links.size {
+      if @is_older(other, item) { other == link.older or @is_older(other, link.older) }
+    }
+  }
+
+pub spec fn Chains.chain_count(self) -> Int { @heads.size }
+
+pub spec fn Chains.item_count(self) -> Int { @links.size }
+
+pub spec fn Chains.chain_of(self, item: Int) -> Int { @members.chains.get(item) else nothing }
+
+pub spec fn Chains.newest(self, chain: Int) -> Int {
+  if 0 <= chain < @heads.size and @heads[chain] != no_link { Int(@heads[chain]) } else { nothing }
+}
+
+spec fn Chains.joined_at(self, item: Int) -> Int { @members.times.get(item) else 0 }
+
+// Both are in one chain, which `item` joined first.
+spec fn Chains.is_older(self, item: Int, other: Int) -> Bool {
+  @chain_of(item) != nothing
+    and @chain_of(item) == @chain_of(other)
+    and @joined_at(item) < @joined_at(other)
+}
+
+// The item is now in this chain, or in none, and every other item is where it was.
+pub spec fn Chains.only_moved(self, before: Chains, item: Int, chain: Int) -> Bool {
+  @chain_count() == before.chain_count()
+    and @item_count() == before.item_count()
+    and every other in 0..@item_count() {
+      @chain_of(other) == if other == item { chain } else { before.chain_of(other) }
+    }
+}
 
 pub fn Chains.new(chain_count: Int, item_count: Int) -> Chains {
-  require chain_count + item_count <= no_link
+  require chain_count >= 0 and item_count >= 0 and chain_count + item_count <= no_link
 
-  Chains { heads: List.filled(chain_count, no_link), links: List.filled(item_count, Links {}) }
+  claim result.chain_count() == chain_count and result.item_count() == item_count
+  claim every item in 0..item_count { result.chain_of(item) == nothing }
+
+  spec items = range_list(0, item_count)
+  Chains {
+    heads: List.filled(chain_count, no_link),
+    links: List.filled(item_count, Links {}),
+    members: proof_only(
+      Members { chains: items.map(_ => nothing), times: items.map(_ => 0), now: 0 }
+    ),
+  }
 }
 
 // Puts an item that's in no chain at the head of this one.
 pub fn Chains.push(edit self, chain: Int, item: Int) {
-  require @links[item].newer == no_link
+  require 0 <= chain < @heads.size and @links[item].newer == no_link
+
+  claim @only_moved(old self, item, chain)
+  claim every other in 0..@chain_count() {
+    @newest(other) == if other == chain { item } else { (old self).newest(other) }
+  }
 
   older = @heads[chain]
   @links[item] = Links { newer: u32(@links.size + chain), older }
   if older != no_link { @links[older].newer = u32(item) }
   @heads[chain] = u32(item)
+  @members = proof_only(
+    Members {
+      chains: @members.chains.with_item_at(item, chain),
+      times: @members.times.with_item_at(item, @members.now + 1),
+      now: @members.now + 1,
+    }
+  )
 }
 
 // Takes an item out of its chain, wherever it is in it.
 pub fn Chains.remove(edit self, item: Int) {
   require @links[item].newer != no_link
+
+  claim @only_moved(old self, item, nothing)
+  claim every chain in 0..@chain_count() {
+    (old self).newest(chain) == item or @newest(chain) == (old self).newest(chain)
+  }
 
   Links { newer, older } = replace(edit @links[item], Links {})
   if older != no_link { @links[older].newer = newer }
@@ -36,26 +137,66 @@ pub fn Chains.remove(edit self, item: Int) {
   } else {
     @heads[newer - @links.size] = older
   }
+
+  @members = proof_only(Members { ..@members, chains: @members.chains.with_item_at(item, nothing) })
 }
 
 // Returns the newest item of a chain.
-pub fn Chains.head(self, chain: Int) -> Int? { item_at(@heads[chain]) }
+pub fn Chains.head(self, chain: Int) -> Int? {
+  require 0 <= chain < @heads.size
+
+  claim (result else nothing) == @newest(chain)
+  claim if result is some(item) { 0 <= item < @item_count() and @chain_of(item) == chain }
+  claim if result is none {
+    every item in 0..@item_count() { @chain_of(item) != chain }
+  }
+
+  item_at(@heads[chain])
+}
 
 // Returns the chain that has this item as its head.
 pub fn Chains.headed_by(self, item: Int) -> Int {
   require @links.size <= @links[item].newer < no_link
+
+  claim result == @chain_of(item) and @newest(result) == item
 
   @links[item].newer - @links.size
 }
 
 // Returns a chain's items, newest first.
 pub fn Chains.items(self, chain: Int) -> List<Int> {
+  require 0 <= chain < @heads.size
+
+  claim every item in result { 0 <= item < @item_count() and @chain_of(item) == chain }
+  claim every item in 0..@item_count() {
+    if @chain_of(item) == chain { result.has(item) }
+  }
+
+  claim result.all_distinct(item => item) and result.size <= @item_count()
+  claim terminates
+
   var items = List<Int>(), next = @head(chain)
   while next is some(item) {
+    invariant if next is some(rest) { 0 <= rest < @links.size and @chain_of(rest) == chain }
+    invariant every seen in items { 0 <= seen < @links.size and @chain_of(seen) == chain }
+    invariant if next is some(rest) {
+      every seen in items { @is_older(rest, seen) }
+    }
+
+    invariant every other in 0..@links.size {
+      if @chain_of(other) == chain {
+        items.has(other) or (next is some(rest) and (other == rest or @is_older(other, rest)))
+      }
+    }
+
+    invariant items.all_distinct(seen => seen)
+    decreases if next is some(rest) { @joined_at(rest) + 1 } else { 0 }
+
     items.push(item)
     next = item_at(@links[item].older)
   }
 
+  proof pigeonhole_in_range(items, item => item, 0, @links.size)
   items
 }
 
