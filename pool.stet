@@ -1,14 +1,16 @@
 // Keeps track of what each block is being used for. It never touches the chip.
 
-import ./chains { Chains }
+must not panic
+
+import ./chains { Chains, nothing }
 
 // The two kinds of write are kept in separate blocks.
 pub type Sensitivity = ordinary | sensitive
 
 // A block goes through these in order, and is then free again, or stuck if it wouldn't erase.
-type Stage = free | open | closed | withdrawn | stuck
+pub type Stage = free | open | closed | withdrawn | stuck
 
-type Block { stage: Stage = :free, sensitivity: Sensitivity = :ordinary, live_pages: u32 = 0 }
+pub data Block { stage: Stage = :free, sensitivity: Sensitivity = :ordinary, live_pages: u32 = 0 }
 
 pub type Pool {
   blocks: List<Block>,
@@ -23,13 +25,63 @@ pub type Pool {
   closed: Chains,
 
   stuck: Set<Int> = Set(),
-  pages_per_block: Int,
+  pub readonly pages_per_block: Int,
+}
+  claim @pages_per_block >= 1
+  claim @closed.item_count() == @blocks.size and @closed.chain_count() == 2 * (@pages_per_block + 1)
+  claim every state in @blocks { state.live_pages <= @pages_per_block }
+  claim every state in @blocks {
+    if state.stage is :free | :stuck { state.live_pages == 0 }
+  }
+  // Each of the other tables agrees with the blocks' stages.
+  claim every block in @free.items() { block < @blocks.size and @blocks[block].stage is :free }
+  claim @free.items().all_distinct(block => block)
+  claim every kind: Sensitivity {
+    if @open[Int(kind)] is some(block) {
+      @has_block(block) and @blocks[block].stage is :open and @blocks[block].sensitivity == kind
+    }
+  }
+  claim every block, state in @blocks {
+    if state.stage is :open { @open[Int(state.sensitivity)] == block }
+  }
+  claim every block, state in @blocks {
+    @closed.chain_of(block) == if state.stage is :closed { state.rank() } else { nothing }
+  }
+  claim every block in @stuck { @has_block(block) }
+  claim every block, state in @blocks { @stuck.has(block) == (state.stage is :stuck) }
+
+pub spec fn Pool.block_count(self) -> Int { @blocks.size }
+
+pub spec fn Pool.has_block(self, block: Int) -> Bool { 0 <= block < @blocks.size }
+
+pub spec fn Pool.state(self, block: Int) -> Block { @blocks.get(block) else Block {} }
+
+// This block is now in this state, and every other is as it was.
+pub spec fn Pool.only_set(self, before: Pool, block: Int, state: Block) -> Bool {
+  @pages_per_block == before.pages_per_block
+    and before.has_block(block)
+    and @blocks == before.blocks.with_item_at(block, state)
+}
+
+pub spec fn Pool.only_staged(self, before: Pool, block: Int, stage: Stage) -> Bool {
+  @only_set(before, block, Block { ..before.state(block), stage })
 }
 
 pub fn Pool.new(block_count: Int, pages_per_block: Int) -> Pool {
+  require block_count >= 0 and pages_per_block >= 1
+  require 2 * (pages_per_block + 1) + block_count <= u32.max_value()
+
+  claim result.block_count() == block_count and result.pages_per_block == pages_per_block
+  claim every block in 0..block_count { result.state(block).stage is :free }
+
   var free = Deque<u32>()
   free.reserve(block_count)
-  for block in 0..block_count { free.push_back(u32(block)) }
+  for block in 0..block_count {
+    invariant free.items().size == block and every at, queued in free.items() { queued == at }
+
+    free.push_back(u32(block))
+  }
+
   Pool {
     blocks: List.filled(block_count, Block {}),
     free,
@@ -52,31 +104,71 @@ pub fn Pool.free_count(self) -> Int { @free.size }
 
 pub fn Pool.is_stuck(self, block: Int) -> Bool { @stuck.has(block) }
 
-pub fn Pool.stuck_blocks(self) -> List<Int> { @stuck.keys().sorted() }
+pub fn Pool.stuck_blocks(self) -> List<Int> {
+  claim every block in result { @has_block(block) and @state(block).stage is :stuck }
+  claim every block in 0..@block_count() {
+    if @state(block).stage is :stuck { result.has(block) }
+  }
 
-pub fn Pool.live_pages(self, block: Int) -> Int { @blocks[block].live_pages }
+  claim result.all_distinct(block => block)
 
-pub fn Pool.sensitivity(self, block: Int) -> Sensitivity { @blocks[block].sensitivity }
+  @stuck.keys().sorted()
+}
+
+pub fn Pool.live_pages(self, block: Int) -> Int {
+  require 0 <= block < @blocks.size
+
+  @blocks[block].live_pages
+}
+
+pub fn Pool.sensitivity(self, block: Int) -> Sensitivity {
+  require 0 <= block < @blocks.size
+
+  @blocks[block].sensitivity
+}
 
 pub fn Pool.open_block(self, sensitivity: Sensitivity) -> Int? { @open[Int(sensitivity)] }
 
 // Returns the block for the next page of this kind, and opens a free one if there's none.
 pub fn Pool.destination(edit self, sensitivity: Sensitivity) -> Int {
+  require @open_block(sensitivity) is not none or @free_count() > 0
+
+  claim @open_block(sensitivity) == result
+  claim if (old self).open_block(sensitivity) is some(block) {
+    result == block and identical(self, old self)
+  } else {
+    (old self).state(result).stage is :free
+      and @only_set(old self, result, Block { stage: :open, sensitivity })
+      and @free_count() == (old self).free_count() - 1
+  }
+
   if @open_block(sensitivity) is some(block) { return block }
 
-  block = Int(@free.pop_front() else panic("the caller has made sure of room"))
+  block = Int(@free.pop_front() else never)
   @blocks[block] = Block { stage: :open, sensitivity }
   @open[Int(sensitivity)] = block
   block
 }
 
 pub fn Pool.add_live_page(edit self, block: Int) {
-  require @blocks[block].stage is :open
+  spec before = (old self).state(block)
+
+  require @blocks[block].stage is :open and @blocks[block].live_pages < @pages_per_block
+
+  claim @only_set(old self, block, Block { ..before, live_pages: before.live_pages + 1 })
+  claim @free_count() == (old self).free_count()
 
   @blocks[block].live_pages += 1
 }
 
 pub fn Pool.remove_live_page(edit self, block: Int) {
+  spec before = (old self).state(block)
+
+  require @blocks[block].live_pages > 0
+
+  claim @only_set(old self, block, Block { ..before, live_pages: before.live_pages - 1 })
+  claim @free_count() == (old self).free_count()
+
   edit state = @blocks[block]
   state.live_pages -= 1
   if state.stage is :closed {
@@ -87,7 +179,14 @@ pub fn Pool.remove_live_page(edit self, block: Int) {
 
 // Returns the closed block with the fewest live pages, among those that pass the test. A block
 // whose pages are all live is never returned, since emptying it would gain nothing.
-pub fn Pool.cheapest(self, can_be_emptied: fn(Int) -> Bool) -> Int? {
+pub inline fn Pool.cheapest(self, can_be_emptied: fn(Int) -> Bool) -> Int? {
+  claim if result is some(block) {
+    @has_block(block)
+      and @state(block).stage is :closed
+      and @state(block).live_pages < @pages_per_block
+      and can_be_emptied(block)
+  }
+
   for rank in 0..2 * @pages_per_block {
     if @closed.head(rank) is some(block) and can_be_emptied(block) { return block }
   }
@@ -97,11 +196,16 @@ pub fn Pool.cheapest(self, can_be_emptied: fn(Int) -> Bool) -> Int? {
 
 // Stops a block from taking new pages or being picked by cleanup, so that it can be erased.
 pub fn Pool.withdraw(edit self, block: Int) {
+  require @blocks[block].stage is not :free
+
+  claim @only_staged(old self, block, :withdrawn) and @free_count() == (old self).free_count()
+
   match @blocks[block].stage {
-    :open => @open[Int(@sensitivity(block))] = none
+    :open => @open[Int(@blocks[block].sensitivity)] = none
     :closed => @closed.remove(block)
     :stuck => _ = @stuck.swap_remove(block)
-    :free | :withdrawn => panic("only a block that's in use is withdrawn")
+    :withdrawn => {}
+    :free => never
   }
 
   @blocks[block].stage = :withdrawn
@@ -109,14 +213,20 @@ pub fn Pool.withdraw(edit self, block: Int) {
 
 // Leaves an open or withdrawn block for cleanup to deal with.
 pub fn Pool.close(edit self, block: Int) {
-  if @blocks[block].stage is not :withdrawn { @withdraw(block) }
+  require @blocks[block].stage is :open | :withdrawn
+
+  claim @only_staged(old self, block, :closed) and @free_count() == (old self).free_count()
+
+  @withdraw(block)
   @blocks[block].stage = :closed
   @closed.push(@blocks[block].rank(), block)
 }
 
 // Takes back a withdrawn block that has been erased.
 pub fn Pool.release(edit self, block: Int) {
-  require @blocks[block].stage is :withdrawn
+  require @blocks[block].stage is :withdrawn and @blocks[block].live_pages == 0
+
+  claim @only_staged(old self, block, :free) and @free_count() == (old self).free_count() + 1
 
   @blocks[block].stage = :free
   @free.push_back(u32(block))
@@ -124,7 +234,9 @@ pub fn Pool.release(edit self, block: Int) {
 
 // Takes back a withdrawn block that refused to erase.
 pub fn Pool.mark_stuck(edit self, block: Int) {
-  require @blocks[block].stage is :withdrawn
+  require @blocks[block].stage is :withdrawn and @blocks[block].live_pages == 0
+
+  claim @only_staged(old self, block, :stuck) and @free_count() == (old self).free_count()
 
   @blocks[block].stage = :stuck
   @stuck.add(block)
