@@ -22,17 +22,23 @@ pub fn Geometry.is_possible(self) -> Bool {
 pub fn Geometry.pages(self) -> Int {
   require 0 <= @blocks * @pages_per_block <= Int.max_value()
 
+  claim result == @page_count()
+
   @blocks * @pages_per_block
 }
 
 pub fn Geometry.block_of(self, page: Int) -> Int {
   require @pages_per_block > 0
 
+  claim result == @block_at(page)
+
   page / @pages_per_block
 }
 
 pub fn Geometry.first_page(self, block: Int) -> Int {
   require 0 <= block * @pages_per_block <= Int.max_value()
+
+  claim result == @start(block)
 
   block * @pages_per_block
 }

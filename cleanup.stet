@@ -5,6 +5,8 @@ part of forgetflash
 // Cleans up until a write would leave all the working and spare blocks free. If stuck blocks make
 // that impossible, it may still go ahead, as long as it leaves one for purges.
 fn Drive.make_room_to_write(edit self, sensitivity: Sensitivity) -> Bool {
+  claim @only_cleaned(old self, nothing)
+
   @clean_up_to_write(sensitivity)
   if @free_blocks_after_write(sensitivity) < 1 {
     @retry_stuck_blocks()
@@ -15,7 +17,11 @@ fn Drive.make_room_to_write(edit self, sensitivity: Sensitivity) -> Bool {
 }
 
 fn Drive.clean_up_to_write(edit self, sensitivity: Sensitivity) {
+  claim @only_cleaned(old self, nothing)
+
   while @free_blocks_after_write(sensitivity) < working_blocks + @spare_blocks {
+    invariant @only_cleaned(old self, nothing)
+
     if not @clean_one_block() { return }
   }
 }
@@ -23,8 +29,11 @@ fn Drive.clean_up_to_write(edit self, sensitivity: Sensitivity) {
 // Returns false if there's nothing to reclaim. It never moves pages into the last free block, since
 // if the emptied block then refused to erase, a purge would have nowhere to work.
 fn Drive.clean_one_block(edit self) -> Bool {
-  block = @pool.cheapest(candidate => @pool.free_count() > 1 or @blocks_to_empty(candidate) == 0)
-    else return false
+  claim @only_cleaned(old self, nothing)
+
+  block = @pool.cheapest(
+    state => @pool.free_count() > 1 or state.live_pages <= @open_room(state.sensitivity)
+  ) else return false
 
   @pool.withdraw(block)
   _ = @reclaim(block)
@@ -37,6 +46,8 @@ fn Drive.free_blocks_after_write(self, sensitivity: Sensitivity) -> Int {
 
 // Returns how many free blocks it would take to move this one's live pages, which is 0 or 1.
 fn Drive.blocks_to_empty(self, block: Int) -> Int {
+  proved require @pool.has_block(block)
+
   Int(@pool.live_pages(block) > @open_room(@pool.sensitivity(block)))
 }
 
@@ -45,7 +56,13 @@ fn Drive.open_room(self, sensitivity: Sensitivity) -> Int {
 }
 
 fn Drive.retry_stuck_blocks(edit self) {
-  for block in @pool.stuck_blocks() {
+  claim @only_cleaned(old self, nothing)
+
+  blocks = @pool.stuck_blocks()
+  for done, block in blocks {
+    invariant @only_cleaned(old self, nothing)
+    invariant every later in done..blocks.size { @stage(blocks[later]) is :stuck }
+
     @pool.withdraw(block)
     _ = @reclaim(block)
   }
@@ -53,28 +70,81 @@ fn Drive.retry_stuck_blocks(edit self) {
 
 // Empties a withdrawn block and erases it. Returns false if it refused, and is now stuck.
 fn Drive.reclaim(edit self, block: Int) -> Bool {
-  first = @chip.geometry.first_page(block)
-  end = first + @chip.geometry.pages_per_block - @chip.room(block)
-  for page in first..end {
-    if @live.has(page) { @move_page(page, @pool.sensitivity(block)) }
+  proved require @pool.has_block(block) and @stage(block) is :withdrawn
+
+  claim @only_cleaned(old self, block)
+  claim result == not @chip.refuses(block)
+  claim @stage(block) == if result { :free } else { :stuck }
+  claim every other in 0..@chip.geometry.blocks {
+    if (old self).stage(other) is :stuck { @stage(other) is :stuck }
   }
 
-  if @pool.live_pages(block) != 0 { panic("a block is empty before it's erased") }
+  @empty(block)
+  first = @chip.geometry.first_page(block)
+  end = first + @chip.geometry.pages_per_block - @chip.room(block)
+  spec emptied = self
   if not @chip.erase(block) {
     // Its pages stay in their chains, so that every later purge finds them.
     @pool.mark_stuck(block)
     return false
   }
 
-  for page in first..end { @copies.remove(page) }
+  for page in first..end {
+    invariant @copies.chain_count() == @sector_count and @copies.item_count() == @page_count()
+    invariant every other in 0..@page_count() {
+      @owner(other) == if first <= other < page { nothing } else { emptied.owner(other) }
+    }
+
+    invariant every sector in 0..@sector_count {
+      newest = emptied.copies.newest(sector)
+      if @live.has(newest) { @copies.newest(sector) == newest }
+    }
+
+    @copies.remove(page)
+  }
+
   @pool.release(block)
   true
 }
 
+// Moves the live pages out of a withdrawn block.
+fn Drive.empty(edit self, block: Int) {
+  proved require @pool.has_block(block) and @stage(block) is :withdrawn
+
+  claim @only_moved_from(old self, block)
+  claim @live_count(block) == 0
+  claim every page in 0..@page_count() {
+    if @block_at(page) == block { not @live.has(page) }
+  }
+
+  first = @chip.geometry.first_page(block)
+  end = first + @chip.geometry.pages_per_block - @chip.room(block)
+  for page in first..end {
+    invariant @only_moved_from(old self, block)
+    invariant every passed in first..page { not @live.has(passed) }
+
+    if @live.has(page) { @move_page(page, @pool.sensitivity(block)) }
+  }
+
+  proof live_count_is_zero(@live, first, @pool.pages_per_block)
+}
+
 // The page that's left behind becomes a stale copy like any other.
 fn Drive.move_page(edit self, page: Int, sensitivity: Sensitivity) {
-  block = @pool.destination(sensitivity)
-  new_page = @chip.copy_page(page, block)
-  @make_current(@copies.headed_by(page), new_page, block)
+  spec block = (old self).block_at(page)
+
+  proved require @live.has(page) and @stage(block) is :withdrawn
+  proved require sensitivity == @pool.state(block).sensitivity
+
+  claim @only_moved_from(old self, block)
+  claim every other in 0..@page_count() {
+    if @block_at(other) == block {
+      @live.has(other) == (other != page and (old @live).has(other))
+    }
+  }
+
+  sector = @copies.headed_by(page)
+  @supersede(sector)
+  _ = @append(sector, :page(page), sensitivity)
   @pages_moved += 1
 }

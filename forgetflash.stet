@@ -6,11 +6,11 @@
 
 pub module
 
-part cleanup, purge, receipt
+part cleanup, purge, receipt, terms, proofs/counting
 
 import bitset { BitSet }
 
-import ./chains { Chains }
+import ./chains { Chains, nothing }
 import ./chip
 import ./pool { Pool }
 
@@ -66,7 +66,35 @@ pub unique type Drive {
   live: BitSet,
 
   pool: Pool,
+
+  // Every write that has succeeded. Only proofs have this list, so it takes no memory.
+  pub readonly writes: ProofOnly<List<Write>> = proof_only([]),
 }
+  claim @copies.chain_count() == @sector_count and @copies.item_count() == @page_count()
+  claim @pool.block_count() == @chip.geometry.blocks
+  claim @pool.pages_per_block == @chip.geometry.pages_per_block
+  claim 0 <= @spare_blocks < @chip.geometry.blocks
+  // A page is in a chain from when it's programmed until its block has really been erased.
+  claim every page in 0..@page_count() { (@owner(page) != nothing) == @chip.is_programmed(page) }
+  // Its bytes were written to that chain's sector, with the sensitivity that its whole block has.
+  claim every page in 0..@page_count() {
+    sensitivity = @pool.state(@block_at(page)).sensitivity
+    @owner(page) == nothing or was_written(@writes, @owner(page), @chip.contents(page), sensitivity)
+  }
+  claim every page: Int {
+    if @live.has(page) {
+      @owner(page) != nothing and @copies.newest(@owner(page)) == page
+    }
+  }
+  // What the pool says of each block is true of the chip.
+  claim every block in 0..@chip.geometry.blocks {
+    @live_count(block) == count_live(@live, @chip.geometry.start(block), @pool.pages_per_block)
+  }
+  claim every block in 0..@chip.geometry.blocks {
+    (if @stage(block) is :free { @chip.used(block) == 0 })
+      and (if @stage(block) is :open { @chip.used(block) < @pool.pages_per_block })
+  }
+  claim every pub method except [write] { @writes == old @writes }
 
 // Makes a drive on a blank chip. A sector is the size of a page.
 //
@@ -74,6 +102,10 @@ pub unique type Drive {
 // blocks aren't available for sectors.
 pub fn Drive.new(geometry: Geometry, sector_count: Int, spare_blocks: Int = 2) -> Drive
     fails SetupError {
+  claim if succeeds {
+    result.writes.size == 0 and every sector in 0..sector_count { result.version(sector) is none }
+  }
+
   if not geometry.is_possible() { fail :impossible_geometry }
   if spare_blocks < 0 { fail :negative_spare_blocks }
 
@@ -86,18 +118,29 @@ pub fn Drive.new(geometry: Geometry, sector_count: Int, spare_blocks: Int = 2) -
 
   if not 1 <= sector_count <= most { fail :bad_sector_count(most) }
 
+  live = BitSet.of_words(List.filled(geometry.pages().ceil_div(64), u64(0)))
+  prove every page: Int { not live.has(page) }
+  blank = Chip(geometry)
+  prove every block in 0..geometry.blocks {
+    count_live(live, geometry.start(block), geometry.pages_per_block) == 0
+  } by {
+    live_count_is_zero(live, geometry.start(block), geometry.pages_per_block)
+  }
+
   Drive {
-    chip: Chip(geometry),
+    chip: blank,
     sector_count,
     spare_blocks,
     copies: Chains(sector_count, geometry.pages()),
-    live: BitSet.of_words(List.filled(geometry.pages().ceil_div(64), u64(0))),
+    live,
     pool: Pool(geometry.blocks, geometry.pages_per_block),
   }
 }
 
 // Returns none if the sector has never been written, or has been deleted since.
 pub fn Drive.read(self, sector: Int) -> [u8]? fails DriveError {
+  claim if @has_sector(sector) { succeeds and result == @version(sector) } else { fails }
+
   @check_sector(sector)
   @chip.page(try @current_page(sector))
 }
@@ -105,23 +148,46 @@ pub fn Drive.read(self, sector: Int) -> [u8]? fails DriveError {
 // Replaces a sector's contents. Its earlier versions stay on the chip.
 pub fn Drive.write(edit self, sector: Int, contents: [u8], sensitivity: Sensitivity)
     fails DriveError {
+  claim if fails { @has_same_data(old self) }
+  claim if succeeds {
+    @has_same_setup(old self)
+      and @writes == old @writes + [Write { sector, contents, sensitivity }]
+      and @version(sector) == contents
+      and every other in 0..@sector_count {
+        other == sector or @version(other) == (old self).version(other)
+      }
+  }
+
   @check_sector(sector)
   if contents.size != @chip.geometry.page_size { fail :wrong_size(@chip.geometry.page_size) }
   if not @make_room_to_write(sensitivity) { fail :no_room }
 
-  block = @pool.destination(sensitivity)
-  page = @chip.program(block, contents)
-  @make_current(sector, page, block)
+  @writes = proof_only(@writes + [Write { sector, contents, sensitivity }])
+  @supersede(sector)
+  _ = @append(sector, :contents(contents), sensitivity)
 }
 
 // Makes a sector read as none. As on any flash drive, its data stays on the chip.
 pub fn Drive.delete(edit self, sector: Int) fails DriveError {
+  claim fails == not (old self).has_sector(sector)
+  claim @has_same_setup(old self)
+  claim every other in 0..@sector_count {
+    @version(other) == if other == sector { none } else { (old self).version(other) }
+  }
+
   @check_sector(sector)
   @supersede(sector)
 }
 
 // Returns the pages that still hold a superseded copy of the sector, newest first.
 pub fn Drive.stale_pages(self, sector: Int) -> List<Int> fails DriveError {
+  claim fails == not @has_sector(sector)
+  claim if succeeds {
+    every page: Int {
+      result.has(page) == (@owner(page) == sector and @is_stale(page))
+    }
+  }
+
   @check_sector(sector)
   @copies.items(sector).filter(page => not @live.has(page))
 }
@@ -137,6 +203,9 @@ pub fn Drive.tracking_bytes(self) -> Int {
 // Makes a block of the simulated chip refuse every erase from now on, or stop refusing. The mapping
 // only finds out when it tries to erase that block.
 pub fn Drive.set_erase_fault(edit self, block: Int, refuses: Bool) fails DriveError {
+  claim if succeeds { @chip.refuses(block) == refuses }
+  claim every sector in 0..@sector_count { @version(sector) == (old self).version(sector) }
+
   if not 0 <= block < @chip.geometry.blocks { fail :no_such_block(block) }
   @chip.set_erase_fault(block, refuses)
 }
@@ -146,22 +215,82 @@ fn Drive.check_sector(self, sector: Int) fails DriveError {
 }
 
 fn Drive.current_page(self, sector: Int) -> Int? {
+  proved require @has_sector(sector)
+
   page = try @copies.head(sector)
   if @live.has(page) { page } else { none }
 }
 
-// Records that a page has just been programmed with the sector's contents.
-fn Drive.make_current(edit self, sector: Int, page: Int, block: Int) {
-  @supersede(sector)
+// What a page is programmed with: a caller's bytes, or those of another page.
+type Source = contents([u8]) | page(Int)
+
+spec fn Drive.contents_of(self, source: Source) -> [u8] {
+  match source {
+    :contents(contents) => contents
+    :page(page) => @chip.contents(page)
+  }
+}
+
+// Programs a page, and makes it the current version of a sector that has none. Nothing else
+// programs the chip, so no page can be left out of the chains.
+fn Drive.append(edit self, sector: Int, source: Source, sensitivity: Sensitivity) -> Int {
+  proved require @has_sector(sector) and @version(sector) is none
+  proved require was_written(@writes, sector, @contents_of(source), sensitivity)
+  proved require if source is :page(page) { 0 <= page < @page_count() }
+  proved require if source is :contents(contents) { contents.size == @chip.geometry.page_size }
+
+  claim @has_same_setup(old self) and @writes == old @writes
+  claim 0 <= result < @page_count() and (old self).owner(result) == nothing
+  claim @copies.only_moved(old @copies, result, sector)
+  claim every page: Int { @live.has(page) == (page == result or (old @live).has(page)) }
+  claim every other in 0..@sector_count {
+    @version(other)
+      == if other == sector { (old self).contents_of(source) } else { (old self).version(other) }
+  }
+
+  claim (old self).stage(@block_at(result)) is :free | :open
+  claim @pool.only_set(old @pool, @block_at(result), @pool.state(@block_at(result)))
+  claim @chip.took_page(old @chip, @block_at(result), result, (old self).contents_of(source))
+
+  block = @pool.destination(sensitivity)
+  page = match source {
+    :contents(contents) => @chip.program(block, contents)
+    :page(original) => @chip.copy_page(original, block)
+  }
+
   @copies.push(sector, page)
   @live.add(page)
+  proof live_counts_follow(old @live, @live, page, @chip.geometry)
   @pool.add_live_page(block)
   if @chip.room(block) == 0 { @pool.close(block) }
+  page
 }
 
 // Turns the sector's current version, if it has one, into a stale copy.
 fn Drive.supersede(edit self, sector: Int) {
+  spec newest = (old @copies).newest(sector)
+
+  proved require @has_sector(sector)
+
+  claim identical(self, Drive { ..old self, live: @live, pool: @pool })
+  claim every page: Int {
+    @live.has(page) == (page != newest and (old @live).has(page))
+  }
+
+  claim every other in 0..@sector_count {
+    @version(other) == if other == sector { none } else { (old self).version(other) }
+  }
+
+  claim every block in 0..@chip.geometry.blocks {
+    @stage(block) == (old self).stage(block)
+      and @pool.state(block).sensitivity == (old @pool).state(block).sensitivity
+      and @live_count(block)
+        == (old self).live_count(block)
+          - Int((old @live).has(newest) and @block_at(newest) == block)
+  }
+
   page = @current_page(sector) else return
   @live.remove(page)
+  proof live_counts_follow(old @live, @live, page, @chip.geometry)
   @pool.remove_live_page(@chip.geometry.block_of(page))
 }

@@ -179,16 +179,16 @@ pub fn Pool.remove_live_page(edit self, block: Int) {
 
 // Returns the closed block with the fewest live pages, among those that pass the test. A block
 // whose pages are all live is never returned, since emptying it would gain nothing.
-pub inline fn Pool.cheapest(self, can_be_emptied: fn(Int) -> Bool) -> Int? {
+pub fn Pool.cheapest(self, can_be_emptied: fn(Block) -> Bool) -> Int? {
   claim if result is some(block) {
     @has_block(block)
       and @state(block).stage is :closed
       and @state(block).live_pages < @pages_per_block
-      and can_be_emptied(block)
+      and can_be_emptied(@state(block))
   }
 
   for rank in 0..2 * @pages_per_block {
-    if @closed.head(rank) is some(block) and can_be_emptied(block) { return block }
+    if @closed.head(rank) is some(block) and can_be_emptied(@blocks[block]) { return block }
   }
 
   none
