@@ -74,6 +74,7 @@ fn Drive.reclaim(edit self, block: Int) -> Bool {
 
   claim @only_cleaned(old self, block)
   claim result == not @chip.refuses(block)
+  claim if result { not @holds_stale_page(block) }
   claim @stage(block) == if result { :free } else { :stuck }
   claim every other in 0..@chip.geometry.blocks {
     if (old self).stage(other) is :stuck { @stage(other) is :stuck }

@@ -6,12 +6,12 @@
 
 pub module
 
-part cleanup, purge, receipt, terms, proofs/counting
+part cleanup, purge, receipt, terms, proofs/lemmas
 
 import bitset { BitSet }
 
 import ./chains { Chains, nothing }
-import ./chip
+import ./chip { is_blank }
 import ./pool { Pool }
 
 pub type Geometry = chip.Geometry

@@ -10,13 +10,36 @@ pub fn Drive.purge(edit self, sectors: [Int]) -> Receipt fails DriveError {
   claim fails == sectors.any(sector => not 0 <= sector < old @sector_count)
   claim if fails { identical(self, old self) }
 
-  // The sectors are gone, and every other one reads as before.
+  // After a success, nothing that was written to the sectors can be found on the raw chip.
+  claim if succeeds and result.is_success() {
+    every page in 0..@page_count() {
+      @is_innocent(page, sectors) and not sectors.has(@owner(page))
+    }
+  }
+
+  // The sectors read as none, and every other one reads as before.
   claim @has_same_setup(old self)
   claim if succeeds {
     every sector in 0..@sector_count {
       @version(sector) == if sectors.has(sector) { none } else { (old self).version(sector) }
     }
   }
+
+  // A block that holds any version of them and won't erase is named, and makes the purge fail.
+  claim if succeeds {
+    every page in 0..@page_count() {
+      if sectors.has((old self).owner(page)) and @chip.refuses(@block_at(page)) {
+        result.names(@block_at(page)) and not result.is_success()
+      }
+    }
+  }
+
+  // Even after a failure, a block that isn't named gives nothing away.
+  claim if succeeds {
+    every page in 0..@page_count() { result.names(@block_at(page)) or @is_innocent(page, sectors) }
+  }
+
+  claim if succeeds { @agrees_with(result, sectors) }
 
   targets = @checked_targets(sectors)
   for done, sector in targets {
@@ -28,25 +51,55 @@ pub fn Drive.purge(edit self, sectors: [Int]) -> Receipt fails DriveError {
     @supersede(sector)
   }
 
-  @erase_stale_copies(targets)
+  prove every page in 0..@page_count() {
+    if sectors.has(@owner(page)) { @is_stale(page) }
+  }
+
+  receipt = @erase_stale_copies(targets)
+  prove every page in 0..@page_count() {
+    if sectors.has(@owner(page)) { @is_stale(page) }
+  }
+
+  proof others_are_innocent(self, sectors)
+  receipt
 }
 
 // Like `purge`, but each sector keeps its current version, and reads as before.
 pub fn Drive.purge_history(edit self, sectors: [Int]) -> Receipt fails DriveError {
   claim fails == sectors.any(sector => not 0 <= sector < old @sector_count)
   claim if fails { identical(self, old self) }
+
+  // After a success, only the sectors' current versions can be found on the raw chip.
+  claim if succeeds and result.is_success() {
+    every page in 0..@page_count() {
+      (@is_innocent(page, sectors) or @is_current_version(page, sectors))
+        and not @is_stale_copy(page, sectors)
+    }
+  }
+
   claim @has_same_data(old self)
 
-  @erase_stale_copies(@checked_targets(sectors))
+  // A block that holds an earlier version and won't erase is named, and makes the purge fail.
+  claim if succeeds {
+    every page in 0..@page_count() {
+      if (old self).is_stale_copy(page, sectors) and @chip.refuses(@block_at(page)) {
+        result.names(@block_at(page)) and not result.is_success()
+      }
+    }
+  }
+
+  claim if succeeds { @agrees_with(result, sectors) }
+
+  receipt = @erase_stale_copies(@checked_targets(sectors))
+  proof others_are_innocent(self, sectors)
+  receipt
 }
 
 fn Drive.checked_targets(self, sectors: [Int]) -> List<Int> fails DriveError {
   claim fails == sectors.any(sector => not @has_sector(sector))
   claim if succeeds {
-    every sector: Int { result.has(sector) == sectors.has(sector) }
+    @are_targets(result) and every sector: Int { result.has(sector) == sectors.has(sector) }
   }
-
-  claim if succeeds { @are_targets(result) }
 
   for sector in sectors { @check_sector(sector) }
   var targets = sectors.sorted()
@@ -57,7 +110,8 @@ fn Drive.checked_targets(self, sectors: [Int]) -> List<Int> fails DriveError {
 fn Drive.erase_stale_copies(edit self, take sectors: List<Int>) -> Receipt {
   proved require @are_targets(sectors)
 
-  claim @has_same_data(old self)
+  claim @has_same_data(old self) and @keeps_unerasable_copies(old self)
+  claim @agrees_with(result, sectors)
 
   moved_before = @pages_moved
   found = @find_stale_copies(sectors)
@@ -66,6 +120,12 @@ fn Drive.erase_stale_copies(edit self, take sectors: List<Int>) -> Receipt {
 
   // Success depends on what the chains say is left, and not on what the steps above set out to do.
   left = @find_stale_copies(sectors).blocks
+  prove every block in left {
+    @pool.has_block(block)
+      and @holds_stale_page(block)
+      and (@has_refused(block) or (@stage(block) is :closed and @pool.free_count() == 0))
+  }
+
   Receipt {
     sectors,
     copies_found: found.count,
@@ -81,7 +141,15 @@ fn Drive.erase_blocks(edit self, blocks: [Int]) -> List<Int> {
   proved require blocks.all_distinct(block => block)
   proved require every block in blocks { @pool.has_block(block) and @stage(block) is not :free }
 
-  claim @has_same_data(old self)
+  claim @has_same_data(old self) and @keeps_unerasable_copies(old self)
+  claim every block in result { not @chip.refuses(block) and not @holds_stale_page(block) }
+  claim every page in 0..@page_count() {
+    block = @block_at(page)
+    if @is_stale(page) and not @has_refused(block) {
+      @is_still_stale(old self, page)
+        and (not blocks.has(block) or (@stage(block) is :closed and @pool.free_count() == 0))
+    }
+  }
 
   // All are withdrawn before any is emptied, so that no page moves into a block that has to go.
   @withdraw_all(blocks)
@@ -90,30 +158,47 @@ fn Drive.erase_blocks(edit self, blocks: [Int]) -> List<Int> {
   // The emptiest go first, since they make room for the others and lose least by refusing.
   var waiting = blocks.sorted_by(block => @pool.live_pages(block)), erased = List<Int>()
   loop {
-    invariant @has_same_data(old self) and @are_withdrawn(waiting)
-
-    var skipped = List<Int>()
-    for done, block in waiting {
-      invariant @has_same_data(old self)
-        and @are_withdrawn(skipped)
-        and @are_withdrawn(waiting[done..])
-      invariant every other in skipped { not waiting[done..].has(other) }
-
-      if @blocks_to_empty(block) > @pool.free_count() {
-        skipped.push(block)
-      } else if @reclaim(block) {
-        erased.push(block)
-      } else {
-        @regain_room()
-      }
+    invariant @has_same_data(old self) and @tracks_copies_since(old self)
+    invariant @are_withdrawn(waiting) and @are_erased(erased)
+    invariant every block in blocks {
+      waiting.has(block) or @has_refused(block) or not @holds_stale_page(block)
     }
 
-    if skipped.size == waiting.size { break }
+    skipped = @erase_those_that_fit(waiting, edit erased)
+    is_stalled = skipped.size == waiting.size
     waiting = skipped
+    if is_stalled { break }
   }
 
   @close_all(waiting)
   erased.sorted()
+}
+
+// Tries each block whose live pages have somewhere to go, and returns the others.
+fn Drive.erase_those_that_fit(edit self, blocks: [Int], edit erased: List<Int>) -> List<Int> {
+  proved require @are_withdrawn(blocks) and @are_erased(erased)
+
+  claim @has_tried(old self, blocks, result) and @are_erased(erased)
+  claim result.size <= blocks.size
+  claim if result.size == blocks.size and result.size > 0 { @pool.free_count() == 0 }
+
+  var skipped = List<Int>()
+  for done, block in blocks {
+    invariant @has_tried(old self, blocks[..done], skipped) and @are_erased(erased)
+    invariant skipped.size <= done
+    invariant if skipped.size == done and done > 0 { @pool.free_count() == 0 }
+
+    prove not blocks[..done].has(block)
+    if @blocks_to_empty(block) > @pool.free_count() {
+      skipped.push(block)
+    } else if @reclaim(block) {
+      erased.push(block)
+    } else {
+      @regain_room()
+    }
+  }
+
+  skipped
 }
 
 fn Drive.withdraw_all(edit self, blocks: [Int]) {
@@ -160,13 +245,25 @@ fn Drive.find_stale_copies(self, sectors: [Int]) -> StaleCopies {
 
   claim result.blocks.all_distinct(block => block)
   claim every block in result.blocks { @holds_stale_copy(block, sectors) }
+  claim every page in 0..@page_count() {
+    if @is_stale_copy(page, sectors) { result.blocks.has(@block_at(page)) }
+  }
 
   var count = 0, blocks = Set<Int>()
-  for sector in sectors {
+  for done, sector in sectors {
     invariant every block in blocks { @holds_stale_copy(block, sectors) }
+    invariant every page in 0..@page_count() {
+      if @is_stale_copy(page, sectors[..done]) { blocks.has(@block_at(page)) }
+    }
 
-    for page in @copies.items(sector) {
+    pages = @copies.items(sector)
+    for seen, page in pages {
       invariant every block in blocks { @holds_stale_copy(block, sectors) }
+      invariant every other in 0..@page_count() {
+        if @is_stale_copy(other, sectors[..done]) { blocks.has(@block_at(other)) }
+      }
+
+      invariant every other in pages[..seen] { @live.has(other) or blocks.has(@block_at(other)) }
 
       if @live.has(page) { continue }
       count += 1

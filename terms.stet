@@ -70,12 +70,71 @@ spec fn Drive.only_moved_from(self, before: Drive, block: Int) -> Bool {
         @stage(other) == before.stage(other)
       }
     })
+    and every page in 0..@page_count() {
+      if @block_at(page) == block {
+        @owner(page) == before.owner(page) and (not @live.has(page) or before.live.has(page))
+      } else {
+        @is_still_stale(before, page) or not (@is_stale(page) or before.is_stale(page))
+      }
+    }
 }
 
 // Cleanup has run, and has left each withdrawn block alone but this one.
 spec fn Drive.only_cleaned(self, before: Drive, reclaimed: Int) -> Bool {
-  @has_same_data(before) and every block in 0..@chip.geometry.blocks {
-    (@stage(block) is :withdrawn) == (block != reclaimed and before.stage(block) is :withdrawn)
+  @has_same_data(before)
+    and @tracks_copies_since(before)
+    and every block in 0..@chip.geometry.blocks {
+      (@stage(block) is :withdrawn) == (block != reclaimed and before.stage(block) is :withdrawn)
+        and (if before.has_refused(block) { @has_refused(block) })
+    }
+}
+
+// Each of these withdrawn blocks has been erased, has refused, or was skipped and is still waiting.
+spec fn Drive.has_tried(self, before: Drive, blocks: [Int], skipped: [Int]) -> Bool {
+  @has_same_data(before)
+    and @tracks_copies_since(before)
+    and @are_withdrawn(skipped)
+    and (every block in skipped { blocks.has(block) })
+    and (every block in blocks {
+      skipped.has(block) or @has_refused(block) or not @holds_stale_page(block)
+    })
+    and every block in 0..@chip.geometry.blocks {
+      (@stage(block) is :withdrawn)
+          == (before.stage(block) is :withdrawn and (skipped.has(block) or not blocks.has(block)))
+        and (if before.has_refused(block) { @has_refused(block) })
+    }
+}
+
+// The block is stuck, and would refuse again.
+spec fn Drive.has_refused(self, block: Int) -> Bool {
+  @stage(block) is :stuck and @chip.refuses(block)
+}
+
+spec fn Drive.holds_stale_page(self, block: Int) -> Bool {
+  any page in 0..@page_count() { @block_at(page) == block and @is_stale(page) }
+}
+
+spec fn Drive.are_erased(self, blocks: [Int]) -> Bool {
+  every block in blocks { not @chip.refuses(block) and not @holds_stale_page(block) }
+}
+
+spec fn Drive.is_still_stale(self, before: Drive, page: Int) -> Bool {
+  @is_stale(page) and before.is_stale(page) and @owner(page) == before.owner(page)
+}
+
+// Each stale copy in a block that won't erase is still in its chain.
+spec fn Drive.keeps_unerasable_copies(self, before: Drive) -> Bool {
+  every page in 0..@page_count() {
+    if before.is_stale(page) and @chip.refuses(@block_at(page)) { @is_still_stale(before, page) }
+  }
+}
+
+// Besides that, new stale copies have only been left in blocks that refused.
+spec fn Drive.tracks_copies_since(self, before: Drive) -> Bool {
+  @keeps_unerasable_copies(before) and every page in 0..@page_count() {
+    if @is_stale(page) {
+      @has_refused(@block_at(page)) or @is_still_stale(before, page)
+    }
   }
 }
 
@@ -105,4 +164,38 @@ pub spec fn Drive.is_stale_copy(self, page: Int, sectors: [Int]) -> Bool {
 
 pub spec fn Drive.holds_stale_copy(self, block: Int, sectors: [Int]) -> Bool {
   any page in 0..@page_count() { @block_at(page) == block and @is_stale_copy(page, sectors) }
+}
+
+// The page's raw bytes give nothing away about these sectors. They're blank, or else they're just
+// what the caller wrote to some other sector.
+pub spec fn Drive.is_innocent(self, page: Int, sectors: [Int]) -> Bool {
+  is_blank(@chip.contents(page)) or any write in @writes {
+    write.contents == @chip.contents(page) and not sectors.has(write.sector)
+  }
+}
+
+// The page's raw bytes are what one of these sectors reads as.
+pub spec fn Drive.is_current_version(self, page: Int, sectors: [Int]) -> Bool {
+  any sector in sectors { @version(sector) == @chip.contents(page) }
+}
+
+// The receipt names exactly the blocks that still hold stale copies of these sectors. Those that it
+// blames for refusing do refuse, and it only strands one if no block is free.
+pub spec fn Drive.agrees_with(self, receipt: Receipt, sectors: [Int]) -> Bool {
+  (every page in 0..@page_count() {
+    if @is_stale_copy(page, sectors) { receipt.names(@block_at(page)) and not receipt.is_success() }
+  })
+    and (every block in receipt.refused_blocks {
+      @holds_stale_copy(block, sectors) and @chip.refuses(block)
+    })
+    and (every block in receipt.stranded_blocks {
+      @holds_stale_copy(block, sectors) and @pool.free_count() == 0
+    })
+    and (every block in receipt.erased_blocks {
+      not @chip.refuses(block) and not receipt.names(block)
+    })
+}
+
+pub spec fn Receipt.names(self, block: Int) -> Bool {
+  @refused_blocks.has(block) or @stranded_blocks.has(block)
 }

@@ -1,4 +1,4 @@
-// Lemmas about counts.
+// The lemmas that a Drive's proofs use.
 
 part of forgetflash
 
@@ -42,5 +42,13 @@ proof fn live_counts_follow(before: BitSet, after: BitSet, page: Int, geometry: 
         + if block == geometry.block_at(page) { change } else { 0 }
   } by {
     live_count_follows(before, after, page, geometry.start(block), geometry.pages_per_block)
+  }
+}
+
+// A page that isn't in these sectors' chains gives nothing away about them.
+proof fn others_are_innocent(drive: Drive, sectors: [Int]) {
+  claim every page in 0..drive.page_count() {
+    (drive.owner(page) != nothing and sectors.has(drive.owner(page)))
+      or drive.is_innocent(page, sectors)
   }
 }
