@@ -1,8 +1,6 @@
 // A fixed number of doubly linked chains, over items that are numbered from 0. An item is in at
 // most one chain. An item costs eight bytes, a chain costs four, and a change takes constant time.
 
-must not panic
-
 const no_link: u32 = 0xffff_ffff
 
 // In claims, this stands for no chain or no item.

@@ -1,8 +1,6 @@
 // A simulated NAND flash chip. A block's pages are programmed in order, and each only once, until
 // the whole block is erased. Pages are numbered across the chip, so block 1 follows block 0.
 
-must not panic
-
 const erased_byte: u8 = 0xff
 
 // A link in a chain is 32 bits wide, and names either a page or a sector.

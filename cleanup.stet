@@ -6,6 +6,7 @@ part of forgetflash
 // that impossible, it may still go ahead, as long as it leaves one for purges.
 fn Drive.make_room_to_write(edit self, sensitivity: Sensitivity) -> Bool {
   claim @only_cleaned(old self, nothing)
+  claim result == (@free_blocks_after_write(sensitivity) >= 1)
 
   @clean_up_to_write(sensitivity)
   if @free_blocks_after_write(sensitivity) < 1 {
@@ -71,6 +72,7 @@ fn Drive.retry_stuck_blocks(edit self) {
 // Empties a withdrawn block and erases it. Returns false if it refused, and is now stuck.
 fn Drive.reclaim(edit self, block: Int) -> Bool {
   proved require @pool.has_block(block) and @stage(block) is :withdrawn
+  proved require @blocks_to_empty(block) <= @pool.free_count()
 
   claim @only_cleaned(old self, block)
   claim result == not @chip.refuses(block)
@@ -111,6 +113,7 @@ fn Drive.reclaim(edit self, block: Int) -> Bool {
 // Moves the live pages out of a withdrawn block.
 fn Drive.empty(edit self, block: Int) {
   proved require @pool.has_block(block) and @stage(block) is :withdrawn
+  proved require @blocks_to_empty(block) <= @pool.free_count()
 
   claim @only_moved_from(old self, block)
   claim @live_count(block) == 0
@@ -122,6 +125,7 @@ fn Drive.empty(edit self, block: Int) {
   end = first + @chip.geometry.pages_per_block - @chip.room(block)
   for page in first..end {
     invariant @only_moved_from(old self, block)
+    invariant @blocks_to_empty(block) <= @pool.free_count()
     invariant every passed in first..page { not @live.has(passed) }
 
     if @live.has(page) { @move_page(page, @pool.sensitivity(block)) }
@@ -136,6 +140,7 @@ fn Drive.move_page(edit self, page: Int, sensitivity: Sensitivity) {
 
   proved require @live.has(page) and @stage(block) is :withdrawn
   proved require sensitivity == @pool.state(block).sensitivity
+  proved require @blocks_to_empty(block) <= @pool.free_count()
 
   claim @only_moved_from(old self, block)
   claim every other in 0..@page_count() {
@@ -144,8 +149,10 @@ fn Drive.move_page(edit self, page: Int, sensitivity: Sensitivity) {
     }
   }
 
+  claim @blocks_to_empty(block) <= @pool.free_count()
+
   sector = @copies.headed_by(page)
   @supersede(sector)
   _ = @append(sector, :page(page), sensitivity)
-  @pages_moved += 1
+  @pages_moved +%= 1
 }

@@ -6,6 +6,9 @@
 
 pub module
 
+// A panic in the middle of a purge would leave the caller with no receipt.
+must not panic
+
 part cleanup, purge, receipt, terms, proofs/lemmas
 
 import bitset { BitSet }
@@ -56,7 +59,8 @@ pub unique type Drive {
   pub readonly sector_count: Int,
   pub readonly spare_blocks: Int,
 
-  // How many live pages have been copied from one block to another.
+  // How many live pages have been copied from one block to another. It wraps after 2^63 of them, so
+  // that a statistic can never stop a purge.
   pub readonly pages_moved: Int = 0,
 
   // A chain for each sector, whose items are pages.
@@ -235,6 +239,7 @@ spec fn Drive.contents_of(self, source: Source) -> [u8] {
 // programs the chip, so no page can be left out of the chains.
 fn Drive.append(edit self, sector: Int, source: Source, sensitivity: Sensitivity) -> Int {
   proved require @has_sector(sector) and @version(sector) is none
+  proved require @open_room(sensitivity) > 0 or @pool.free_count() > 0
   proved require was_written(@writes, sector, @contents_of(source), sensitivity)
   proved require if source is :page(page) { 0 <= page < @page_count() }
   proved require if source is :contents(contents) { contents.size == @chip.geometry.page_size }
@@ -251,6 +256,14 @@ fn Drive.append(edit self, sector: Int, source: Source, sensitivity: Sensitivity
   claim (old self).stage(@block_at(result)) is :free | :open
   claim @pool.only_set(old @pool, @block_at(result), @pool.state(@block_at(result)))
   claim @chip.took_page(old @chip, @block_at(result), result, (old self).contents_of(source))
+
+  claim @pool.free_count() == (old @pool).free_count() - Int((old self).open_room(sensitivity) == 0)
+  claim @open_room(sensitivity) + 1
+    == if (old self).open_room(sensitivity) == 0 {
+      @pool.pages_per_block
+    } else {
+      (old self).open_room(sensitivity)
+    }
 
   block = @pool.destination(sensitivity)
   page = match source {
@@ -288,6 +301,8 @@ fn Drive.supersede(edit self, sector: Int) {
         == (old self).live_count(block)
           - Int((old @live).has(newest) and @block_at(newest) == block)
   }
+
+  claim @pool.has_same_room(old @pool)
 
   page = @current_page(sector) else return
   @live.remove(page)

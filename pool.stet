@@ -1,7 +1,5 @@
 // Keeps track of what each block is being used for. It never touches the chip.
 
-must not panic
-
 import ./chains { Chains, nothing }
 
 // The two kinds of write are kept in separate blocks.
@@ -61,6 +59,10 @@ pub spec fn Pool.only_set(self, before: Pool, block: Int, state: Block) -> Bool 
   @pages_per_block == before.pages_per_block
     and before.has_block(block)
     and @blocks == before.blocks.with_item_at(block, state)
+}
+
+pub spec fn Pool.has_same_room(self, before: Pool) -> Bool {
+  @free.size == before.free.size and @open == before.open
 }
 
 pub spec fn Pool.only_staged(self, before: Pool, block: Int, stage: Stage) -> Bool {
@@ -167,7 +169,7 @@ pub fn Pool.remove_live_page(edit self, block: Int) {
   require @blocks[block].live_pages > 0
 
   claim @only_set(old self, block, Block { ..before, live_pages: before.live_pages - 1 })
-  claim @free_count() == (old self).free_count()
+  claim @has_same_room(old self)
 
   edit state = @blocks[block]
   state.live_pages -= 1
@@ -199,6 +201,7 @@ pub fn Pool.withdraw(edit self, block: Int) {
   require @blocks[block].stage is not :free
 
   claim @only_staged(old self, block, :withdrawn) and @free_count() == (old self).free_count()
+  claim (old self).state(block).stage is :open or @has_same_room(old self)
 
   match @blocks[block].stage {
     :open => @open[Int(@blocks[block].sensitivity)] = none

@@ -129,7 +129,7 @@ fn Drive.erase_stale_copies(edit self, take sectors: List<Int>) -> Receipt {
   Receipt {
     sectors,
     copies_found: found.count,
-    pages_moved: @pages_moved - moved_before,
+    pages_moved: @pages_moved -% moved_before,
     erased_blocks,
     refused_blocks: left.filter(block => @pool.is_stuck(block)),
     stranded_blocks: left.filter(block => not @pool.is_stuck(block)),
@@ -250,7 +250,9 @@ fn Drive.find_stale_copies(self, sectors: [Int]) -> StaleCopies {
   }
 
   var count = 0, blocks = Set<Int>()
+  proof pigeonhole_in_range(sectors, sector => sector, 0, @sector_count)
   for done, sector in sectors {
+    invariant 0 <= count <= done * (1 << 31)
     invariant every block in blocks { @holds_stale_copy(block, sectors) }
     invariant every page in 0..@page_count() {
       if @is_stale_copy(page, sectors[..done]) { blocks.has(@block_at(page)) }
@@ -258,6 +260,7 @@ fn Drive.find_stale_copies(self, sectors: [Int]) -> StaleCopies {
 
     pages = @copies.items(sector)
     for seen, page in pages {
+      invariant 0 <= count <= done * (1 << 31) + seen
       invariant every block in blocks { @holds_stale_copy(block, sectors) }
       invariant every other in 0..@page_count() {
         if @is_stale_copy(other, sectors[..done]) { blocks.has(@block_at(other)) }
