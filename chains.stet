@@ -171,7 +171,6 @@ pub fn Chains.items(self, chain: Int) -> List<Int> {
   }
 
   claim result.all_distinct(item => item) and result.size <= @item_count()
-  claim terminates
 
   var items = List<Int>(), next = @head(chain)
   while next is some(item) {

@@ -22,6 +22,7 @@ fn Drive.clean_up_to_write(edit self, sensitivity: Sensitivity) {
 
   while @free_blocks_after_write(sensitivity) < working_blocks + @spare_blocks {
     invariant @only_cleaned(old self, nothing)
+    decreases @wasteful_blocks(@chip.geometry.blocks)
 
     if not @clean_one_block() { return }
   }
@@ -30,7 +31,12 @@ fn Drive.clean_up_to_write(edit self, sensitivity: Sensitivity) {
 // Returns false if there's nothing to reclaim. It never moves pages into the last free block, since
 // if the emptied block then refused to erase, a purge would have nowhere to work.
 fn Drive.clean_one_block(edit self) -> Bool {
+  spec blocks = old @chip.geometry.blocks
+
   claim @only_cleaned(old self, nothing)
+  claim if result {
+    @wasteful_blocks(blocks) < (old self).wasteful_blocks(blocks)
+  }
 
   block = @pool.cheapest(
     state => @pool.free_count() > 1 or state.live_pages <= @open_room(state.sensitivity)
@@ -38,6 +44,7 @@ fn Drive.clean_one_block(edit self) -> Bool {
 
   @pool.withdraw(block)
   _ = @reclaim(block)
+  proof waste_falls(old self, self, block, blocks)
   true
 }
 
@@ -76,6 +83,7 @@ fn Drive.reclaim(edit self, block: Int) -> Bool {
 
   claim @only_cleaned(old self, block)
   claim result == not @chip.refuses(block)
+  claim @has_no_new_waste(old self)
   claim if result { not @holds_stale_page(block) }
   claim @stage(block) == if result { :free } else { :stuck }
   claim every other in 0..@chip.geometry.blocks {

@@ -6,8 +6,9 @@
 
 pub module
 
-// A panic in the middle of a purge would leave the caller with no receipt.
+// A panic or a hang in the middle of a purge would leave the caller with no receipt.
 must not panic
+must terminate
 
 part cleanup, purge, receipt, terms, proofs/lemmas
 
@@ -254,6 +255,7 @@ fn Drive.append(edit self, sector: Int, source: Source, sensitivity: Sensitivity
   }
 
   claim (old self).stage(@block_at(result)) is :free | :open
+  claim @stage(@block_at(result)) is :open | :closed
   claim @pool.only_set(old @pool, @block_at(result), @pool.state(@block_at(result)))
   claim @chip.took_page(old @chip, @block_at(result), result, (old self).contents_of(source))
 
@@ -264,6 +266,8 @@ fn Drive.append(edit self, sector: Int, source: Source, sensitivity: Sensitivity
     } else {
       (old self).open_room(sensitivity)
     }
+
+  claim @has_no_new_waste(old self)
 
   block = @pool.destination(sensitivity)
   page = match source {

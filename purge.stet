@@ -164,6 +164,8 @@ fn Drive.erase_blocks(edit self, blocks: [Int]) -> List<Int> {
       waiting.has(block) or @has_refused(block) or not @holds_stale_page(block)
     }
 
+    decreases waiting.size
+
     skipped = @erase_those_that_fit(waiting, edit erased)
     is_stalled = skipped.size == waiting.size
     waiting = skipped
@@ -232,6 +234,7 @@ fn Drive.regain_room(edit self) {
 
   while @pool.free_count() <= working_blocks {
     invariant @only_cleaned(old self, nothing)
+    decreases @wasteful_blocks(@chip.geometry.blocks)
 
     if not @clean_one_block() { return }
   }

@@ -61,6 +61,7 @@ pub spec fn Drive.has_same_data(self, before: Drive) -> Bool {
 // Live pages have been moved out of this withdrawn block, and nothing else has happened.
 spec fn Drive.only_moved_from(self, before: Drive, block: Int) -> Bool {
   @has_same_data(before)
+    and @has_no_new_waste(before)
     and @chip.used(block) == before.chip.used(block)
     and @pool.state(block).sensitivity == before.pool.state(block).sensitivity
     and (every other in 0..@chip.geometry.blocks {
@@ -198,4 +199,23 @@ pub spec fn Drive.agrees_with(self, receipt: Receipt, sectors: [Int]) -> Bool {
 
 pub spec fn Receipt.names(self, block: Int) -> Bool {
   @refused_blocks.has(block) or @stranded_blocks.has(block)
+}
+
+// Cleanup could gain room from this block, now or once it's closed.
+spec fn Drive.has_waste(self, block: Int) -> Bool {
+  (@stage(block) is :closed and @live_count(block) < @pool.pages_per_block)
+    or (@stage(block) is :open and @live_count(block) < @chip.used(block))
+}
+
+spec fn Drive.has_no_new_waste(self, before: Drive) -> Bool {
+  every block in 0..@chip.geometry.blocks {
+    if @has_waste(block) { before.has_waste(block) }
+  }
+}
+
+// Counts them among the first `blocks`. Each round of cleanup lowers this, which is why it ends.
+spec fn Drive.wasteful_blocks(self, blocks: Int) -> Int {
+  claim result >= 0
+
+  if blocks <= 0 { 0 } else { @wasteful_blocks(blocks - 1) + Int(@has_waste(blocks - 1)) }
 }

@@ -52,3 +52,13 @@ proof fn others_are_innocent(drive: Drive, sectors: [Int]) {
       or drive.is_innocent(page, sectors)
   }
 }
+
+proof fn waste_falls(before: Drive, after: Drive, reclaimed: Int, blocks: Int) {
+  require every block in 0..blocks {
+    if after.has_waste(block) { before.has_waste(block) }
+  }
+
+  require before.has_waste(reclaimed) and not after.has_waste(reclaimed)
+  claim after.wasteful_blocks(blocks) + Int(0 <= reclaimed < blocks)
+    <= before.wasteful_blocks(blocks)
+}
