@@ -202,7 +202,7 @@ pub spec fn Chip.took_page(self, before: Chip, block: Int, page: Int, contents: 
 }
 
 fn Chip.use_next_page(edit self, block: Int) -> Int {
-  proved require 0 <= block < @geometry.blocks and @room(block) > 0
+  proved require 0 <= block < @geometry.blocks and @used(block) < @geometry.pages_per_block
 
   page = @geometry.first_page(block) + @blocks[block].programmed
   @blocks[block].programmed += 1

@@ -56,10 +56,14 @@ fn Drive.free_blocks_after_write(self, sensitivity: Sensitivity) -> Int {
 fn Drive.blocks_to_empty(self, block: Int) -> Int {
   proved require @pool.has_block(block)
 
+  claim result == Int(@needs_free_block(block))
+
   Int(@pool.live_pages(block) > @open_room(@pool.sensitivity(block)))
 }
 
 fn Drive.open_room(self, sensitivity: Sensitivity) -> Int {
+  claim result == @room_for(sensitivity)
+
   if @pool.open_block(sensitivity) is some(block) { @chip.room(block) } else { 0 }
 }
 
@@ -79,7 +83,7 @@ fn Drive.retry_stuck_blocks(edit self) {
 // Empties a withdrawn block and erases it. Returns false if it refused, and is now stuck.
 fn Drive.reclaim(edit self, block: Int) -> Bool {
   proved require @pool.has_block(block) and @stage(block) is :withdrawn
-  proved require @blocks_to_empty(block) <= @pool.free_count()
+  proved require @has_room_to_empty(block)
 
   claim @only_cleaned(old self, block)
   claim result == not @chip.refuses(block)
@@ -91,23 +95,45 @@ fn Drive.reclaim(edit self, block: Int) -> Bool {
   }
 
   @empty(block)
+  proof live_count_is_zero(@live, @chip.geometry.start(block), @pool.pages_per_block)
+  if @erase_emptied(block) { return true }
+
+  // Its pages stay in their chains, so that every later purge finds them.
+  @pool.mark_stuck(block)
+  false
+}
+
+// Pages leave their chains here and nowhere else, once the chip has really erased them.
+fn Drive.erase_emptied(edit self, block: Int) -> Bool {
+  proved require @pool.has_block(block) and @stage(block) is :withdrawn and @live_count(block) == 0
+
+  claim result == not (old @chip).refuses(block)
+  claim if not result { identical(self, old self) }
+  claim @has_same_data(old self) and identical(@live, old @live)
+  claim if result {
+    @pool.only_staged(old @pool, block, :free)
+      and @pool.free_blocks() == (old @pool).free_blocks() + 1
+      and (every other in 0..@chip.geometry.blocks {
+        other == block or @chip.used(other) == (old @chip).used(other)
+      })
+      and every page in 0..@page_count() {
+        @owner(page) == if @block_at(page) == block { nothing } else { (old self).owner(page) }
+      }
+  }
+
   first = @chip.geometry.first_page(block)
   end = first + @chip.geometry.pages_per_block - @chip.room(block)
-  spec emptied = self
-  if not @chip.erase(block) {
-    // Its pages stay in their chains, so that every later purge finds them.
-    @pool.mark_stuck(block)
-    return false
-  }
+  proof live_count_is_zero(@live, first, @pool.pages_per_block)
+  if not @chip.erase(block) { return false }
 
   for page in first..end {
     invariant @copies.chain_count() == @sector_count and @copies.item_count() == @page_count()
     invariant every other in 0..@page_count() {
-      @owner(other) == if first <= other < page { nothing } else { emptied.owner(other) }
+      @owner(other) == if first <= other < page { nothing } else { (old self).owner(other) }
     }
 
     invariant every sector in 0..@sector_count {
-      newest = emptied.copies.newest(sector)
+      newest = (old @copies).newest(sector)
       if @live.has(newest) { @copies.newest(sector) == newest }
     }
 
@@ -121,19 +147,16 @@ fn Drive.reclaim(edit self, block: Int) -> Bool {
 // Moves the live pages out of a withdrawn block.
 fn Drive.empty(edit self, block: Int) {
   proved require @pool.has_block(block) and @stage(block) is :withdrawn
-  proved require @blocks_to_empty(block) <= @pool.free_count()
+  proved require @has_room_to_empty(block)
 
   claim @only_moved_from(old self, block)
   claim @live_count(block) == 0
-  claim every page in 0..@page_count() {
-    if @block_at(page) == block { not @live.has(page) }
-  }
 
   first = @chip.geometry.first_page(block)
   end = first + @chip.geometry.pages_per_block - @chip.room(block)
   for page in first..end {
     invariant @only_moved_from(old self, block)
-    invariant @blocks_to_empty(block) <= @pool.free_count()
+    invariant @has_room_to_empty(block)
     invariant every passed in first..page { not @live.has(passed) }
 
     if @live.has(page) { @move_page(page, @pool.sensitivity(block)) }
@@ -146,9 +169,10 @@ fn Drive.empty(edit self, block: Int) {
 fn Drive.move_page(edit self, page: Int, sensitivity: Sensitivity) {
   spec block = (old self).block_at(page)
 
-  proved require @live.has(page) and @stage(block) is :withdrawn
+  require @live.has(page)
+  proved require @stage(block) is :withdrawn
   proved require sensitivity == @pool.state(block).sensitivity
-  proved require @blocks_to_empty(block) <= @pool.free_count()
+  proved require @has_room_to_empty(block)
 
   claim @only_moved_from(old self, block)
   claim every other in 0..@page_count() {
@@ -157,7 +181,7 @@ fn Drive.move_page(edit self, page: Int, sensitivity: Sensitivity) {
     }
   }
 
-  claim @blocks_to_empty(block) <= @pool.free_count()
+  claim @has_room_to_empty(block)
 
   sector = @copies.headed_by(page)
   @supersede(sector)

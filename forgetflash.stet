@@ -220,7 +220,7 @@ fn Drive.check_sector(self, sector: Int) fails DriveError {
 }
 
 fn Drive.current_page(self, sector: Int) -> Int? {
-  proved require @has_sector(sector)
+  require 0 <= sector < @sector_count
 
   page = try @copies.head(sector)
   if @live.has(page) { page } else { none }
@@ -239,8 +239,8 @@ spec fn Drive.contents_of(self, source: Source) -> [u8] {
 // Programs a page, and makes it the current version of a sector that has none. Nothing else
 // programs the chip, so no page can be left out of the chains.
 fn Drive.append(edit self, sector: Int, source: Source, sensitivity: Sensitivity) -> Int {
-  proved require @has_sector(sector) and @version(sector) is none
-  proved require @open_room(sensitivity) > 0 or @pool.free_count() > 0
+  require 0 <= sector < @sector_count and @current_page(sector) is none
+  proved require @room_for(sensitivity) > 0 or @pool.free_blocks() > 0
   proved require was_written(@writes, sector, @contents_of(source), sensitivity)
   proved require if source is :page(page) { 0 <= page < @page_count() }
   proved require if source is :contents(contents) { contents.size == @chip.geometry.page_size }
@@ -259,12 +259,13 @@ fn Drive.append(edit self, sector: Int, source: Source, sensitivity: Sensitivity
   claim @pool.only_set(old @pool, @block_at(result), @pool.state(@block_at(result)))
   claim @chip.took_page(old @chip, @block_at(result), result, (old self).contents_of(source))
 
-  claim @pool.free_count() == (old @pool).free_count() - Int((old self).open_room(sensitivity) == 0)
-  claim @open_room(sensitivity) + 1
-    == if (old self).open_room(sensitivity) == 0 {
+  claim @pool.free_blocks()
+    == (old @pool).free_blocks() - Int((old self).room_for(sensitivity) == 0)
+  claim @room_for(sensitivity) + 1
+    == if (old self).room_for(sensitivity) == 0 {
       @pool.pages_per_block
     } else {
-      (old self).open_room(sensitivity)
+      (old self).room_for(sensitivity)
     }
 
   claim @has_no_new_waste(old self)

@@ -50,6 +50,10 @@ pub type Pool {
 
 pub spec fn Pool.block_count(self) -> Int { @blocks.size }
 
+pub spec fn Pool.free_blocks(self) -> Int { @free.items().size }
+
+pub spec fn Pool.open_for(self, sensitivity: Sensitivity) -> Int? { @open[Int(sensitivity)] }
+
 pub spec fn Pool.has_block(self, block: Int) -> Bool { 0 <= block < @blocks.size }
 
 pub spec fn Pool.state(self, block: Int) -> Block { @blocks.get(block) else Block {} }
@@ -141,7 +145,7 @@ pub fn Pool.destination(edit self, sensitivity: Sensitivity) -> Int {
   } else {
     (old self).state(result).stage is :free
       and @only_set(old self, result, Block { stage: :open, sensitivity })
-      and @free_count() == (old self).free_count() - 1
+      and @free_blocks() == (old self).free_blocks() - 1
   }
 
   if @open_block(sensitivity) is some(block) { return block }
@@ -158,7 +162,7 @@ pub fn Pool.add_live_page(edit self, block: Int) {
   require @blocks[block].stage is :open and @blocks[block].live_pages < @pages_per_block
 
   claim @only_set(old self, block, Block { ..before, live_pages: before.live_pages + 1 })
-  claim @free_count() == (old self).free_count()
+  claim @free_blocks() == (old self).free_blocks()
 
   @blocks[block].live_pages += 1
 }
@@ -200,7 +204,7 @@ pub fn Pool.cheapest(self, can_be_emptied: fn(Block) -> Bool) -> Int? {
 pub fn Pool.withdraw(edit self, block: Int) {
   require @blocks[block].stage is not :free
 
-  claim @only_staged(old self, block, :withdrawn) and @free_count() == (old self).free_count()
+  claim @only_staged(old self, block, :withdrawn) and @free_blocks() == (old self).free_blocks()
   claim (old self).state(block).stage is :open or @has_same_room(old self)
 
   match @blocks[block].stage {
@@ -218,7 +222,7 @@ pub fn Pool.withdraw(edit self, block: Int) {
 pub fn Pool.close(edit self, block: Int) {
   require @blocks[block].stage is :open | :withdrawn
 
-  claim @only_staged(old self, block, :closed) and @free_count() == (old self).free_count()
+  claim @only_staged(old self, block, :closed) and @free_blocks() == (old self).free_blocks()
 
   @withdraw(block)
   @blocks[block].stage = :closed
@@ -229,7 +233,7 @@ pub fn Pool.close(edit self, block: Int) {
 pub fn Pool.release(edit self, block: Int) {
   require @blocks[block].stage is :withdrawn and @blocks[block].live_pages == 0
 
-  claim @only_staged(old self, block, :free) and @free_count() == (old self).free_count() + 1
+  claim @only_staged(old self, block, :free) and @free_blocks() == (old self).free_blocks() + 1
 
   @blocks[block].stage = :free
   @free.push_back(u32(block))
@@ -239,7 +243,7 @@ pub fn Pool.release(edit self, block: Int) {
 pub fn Pool.mark_stuck(edit self, block: Int) {
   require @blocks[block].stage is :withdrawn and @blocks[block].live_pages == 0
 
-  claim @only_staged(old self, block, :stuck) and @free_count() == (old self).free_count()
+  claim @only_staged(old self, block, :stuck) and @free_blocks() == (old self).free_blocks()
 
   @blocks[block].stage = :stuck
   @stuck.add(block)

@@ -123,7 +123,7 @@ fn Drive.erase_stale_copies(edit self, take sectors: List<Int>) -> Receipt {
   prove every block in left {
     @pool.has_block(block)
       and @holds_stale_page(block)
-      and (@has_refused(block) or (@stage(block) is :closed and @pool.free_count() == 0))
+      and (@has_refused(block) or (@stage(block) is :closed and @pool.free_blocks() == 0))
   }
 
   Receipt {
@@ -147,7 +147,7 @@ fn Drive.erase_blocks(edit self, blocks: [Int]) -> List<Int> {
     block = @block_at(page)
     if @is_stale(page) and not @has_refused(block) {
       @is_still_stale(old self, page)
-        and (not blocks.has(block) or (@stage(block) is :closed and @pool.free_count() == 0))
+        and (not blocks.has(block) or (@stage(block) is :closed and @pool.free_blocks() == 0))
     }
   }
 
@@ -167,7 +167,7 @@ fn Drive.erase_blocks(edit self, blocks: [Int]) -> List<Int> {
     decreases waiting.size
 
     skipped = @erase_those_that_fit(waiting, edit erased)
-    is_stalled = skipped.size == waiting.size
+    is_stalled = skipped.size >= waiting.size
     waiting = skipped
     if is_stalled { break }
   }
@@ -178,17 +178,19 @@ fn Drive.erase_blocks(edit self, blocks: [Int]) -> List<Int> {
 
 // Tries each block whose live pages have somewhere to go, and returns the others.
 fn Drive.erase_those_that_fit(edit self, blocks: [Int], edit erased: List<Int>) -> List<Int> {
-  proved require @are_withdrawn(blocks) and @are_erased(erased)
+  proved require @are_withdrawn(blocks)
 
-  claim @has_tried(old self, blocks, result) and @are_erased(erased)
+  claim @has_tried(old self, blocks, result)
+  claim if (old self).are_erased(old erased) { @are_erased(erased) }
   claim result.size <= blocks.size
-  claim if result.size == blocks.size and result.size > 0 { @pool.free_count() == 0 }
+  claim if result.size == blocks.size and result.size > 0 { @pool.free_blocks() == 0 }
 
   var skipped = List<Int>()
   for done, block in blocks {
-    invariant @has_tried(old self, blocks[..done], skipped) and @are_erased(erased)
+    invariant @has_tried(old self, blocks[..done], skipped)
+    invariant if (old self).are_erased(old erased) { @are_erased(erased) }
     invariant skipped.size <= done
-    invariant if skipped.size == done and done > 0 { @pool.free_count() == 0 }
+    invariant if skipped.size == done and done > 0 { @pool.free_blocks() == 0 }
 
     prove not blocks[..done].has(block)
     if @blocks_to_empty(block) > @pool.free_count() {

@@ -142,7 +142,7 @@ spec fn Drive.tracks_copies_since(self, before: Drive) -> Bool {
 // These blocks have been given this stage, and nothing else has changed.
 spec fn Drive.only_staged(self, before: Drive, blocks: [Int], stage: pool.Stage) -> Bool {
   identical(self, Drive { ..before, pool: @pool })
-    and @pool.free_count() == before.pool.free_count()
+    and @pool.free_blocks() == before.pool.free_blocks()
     and every block in 0..@chip.geometry.blocks {
       @stage(block) == (if blocks.has(block) { stage } else { before.stage(block) })
         and @live_count(block) == before.live_count(block)
@@ -190,7 +190,7 @@ pub spec fn Drive.agrees_with(self, receipt: Receipt, sectors: [Int]) -> Bool {
       @holds_stale_copy(block, sectors) and @chip.refuses(block)
     })
     and (every block in receipt.stranded_blocks {
-      @holds_stale_copy(block, sectors) and @pool.free_count() == 0
+      @holds_stale_copy(block, sectors) and @pool.free_blocks() == 0
     })
     and (every block in receipt.erased_blocks {
       not @chip.refuses(block) and not receipt.names(block)
@@ -218,4 +218,21 @@ spec fn Drive.wasteful_blocks(self, blocks: Int) -> Int {
   claim result >= 0
 
   if blocks <= 0 { 0 } else { @wasteful_blocks(blocks - 1) + Int(@has_waste(blocks - 1)) }
+}
+
+// Returns how many pages of this kind fit before another block has to be opened.
+spec fn Drive.room_for(self, sensitivity: Sensitivity) -> Int {
+  if @pool.open_for(sensitivity) is some(block) {
+    @pool.pages_per_block - @chip.used(block)
+  } else {
+    0
+  }
+}
+
+spec fn Drive.needs_free_block(self, block: Int) -> Bool {
+  @live_count(block) > @room_for(@pool.state(block).sensitivity)
+}
+
+spec fn Drive.has_room_to_empty(self, block: Int) -> Bool {
+  @pool.free_blocks() > 0 or not @needs_free_block(block)
 }
