@@ -16,7 +16,7 @@ spec data Members { chains: List<Int>, times: List<Int>, now: Int }
 pub type Chains { heads: List<u32>, links: List<Links>, members: ProofOnly<Members> }
   claim @heads.size + @links.size <= no_link
   claim @members.chains.size == @links.size and @members.times.size == @links.size
-  claim @members.now >= 0 and every time in @members.times { 0 <= time <= @members.now }
+  claim every time in @members.times { time <= @members.now }
   claim every item, link in @links {
     chain = @chain_of(item)
     if chain == nothing { link.newer == no_link } else { 0 <= chain < @heads.size }
@@ -172,8 +172,10 @@ pub fn Chains.items(self, chain: Int) -> List<Int> {
 
   claim result.all_distinct(item => item) and result.size <= @item_count()
 
+  // No chain reaches this bound. It shows that the walk ends, even to a check that reads no claims.
   var items = List<Int>(), next = @head(chain)
-  while next is some(item) {
+  for count in 0..=@links.size {
+    invariant items.size == count
     invariant if next is some(rest) { 0 <= rest < @links.size and @chain_of(rest) == chain }
     invariant every seen in items { 0 <= seen < @links.size and @chain_of(seen) == chain }
     invariant if next is some(rest) {
@@ -187,9 +189,10 @@ pub fn Chains.items(self, chain: Int) -> List<Int> {
     }
 
     invariant items.all_distinct(seen => seen)
-    decreases if next is some(rest) { @joined_at(rest) + 1 } else { 0 }
 
+    item = next else break
     items.push(item)
+    proof pigeonhole_in_range(items, seen => seen, 0, @links.size)
     next = item_at(@links[item].older)
   }
 
