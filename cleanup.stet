@@ -6,7 +6,8 @@ part of forgetflash
 // that impossible, it may still go ahead, as long as it leaves one for purges.
 fn Drive.make_room_to_write(edit self, sensitivity: Sensitivity) -> Bool {
   claim @only_cleaned(old self, nothing)
-  claim result == (@free_blocks_after_write(sensitivity) >= 1)
+  claim result == (@pool.free_blocks() > Int(@room_for(sensitivity) == 0))
+  claim if result and @has_none_withdrawn() { @can_afford_write(sensitivity) }
 
   @clean_up_to_write(sensitivity)
   if @free_blocks_after_write(sensitivity) < 1 {
@@ -19,13 +20,17 @@ fn Drive.make_room_to_write(edit self, sensitivity: Sensitivity) -> Bool {
 
 fn Drive.clean_up_to_write(edit self, sensitivity: Sensitivity) {
   claim @only_cleaned(old self, nothing)
+  claim if @pool.free_blocks() > 1 and @has_none_withdrawn() { @can_afford_write(sensitivity) }
 
   while @free_blocks_after_write(sensitivity) < working_blocks + @spare_blocks {
     invariant @only_cleaned(old self, nothing)
     decreases @wasteful_blocks(@chip.geometry.blocks)
 
-    if not @clean_one_block() { return }
+    if not @clean_one_block() { break }
   }
+
+  proof stages_add_up(@pool.states())
+  proof if @has_only_full_closed_blocks() { full_blocks_are_few(self) }
 }
 
 // Returns false if there's nothing to reclaim. It never moves pages into the last free block, since
@@ -37,6 +42,8 @@ fn Drive.clean_one_block(edit self) -> Bool {
   claim if result {
     @wasteful_blocks(blocks) < (old self).wasteful_blocks(blocks)
   }
+
+  claim if not result and @pool.free_blocks() > 1 { @has_only_full_closed_blocks() }
 
   block = @pool.cheapest(
     state => @pool.free_count() > 1 or state.live_pages <= @open_room(state.sensitivity)
@@ -185,6 +192,14 @@ fn Drive.move_page(edit self, page: Int, sensitivity: Sensitivity) {
 
   sector = @copies.headed_by(page)
   @supersede(sector)
+  spec superseded = self
   _ = @append(sector, :page(page), sensitivity)
+
+  // An importer has to find this proof again, and these steps keep its search short.
+  prove @has_same_data(old self)
+  prove @has_no_new_waste(old self)
+  prove superseded.room_for(sensitivity) == (old self).room_for(sensitivity)
+  prove @live_count(block) == (old self).live_count(block) - 1
+  prove @busy_once_emptied(block) <= (old self).busy_once_emptied(block)
   @pages_moved +%= 1
 }

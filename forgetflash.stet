@@ -79,6 +79,7 @@ pub unique type Drive {
   claim @pool.block_count() == @chip.geometry.blocks
   claim @pool.pages_per_block == @chip.geometry.pages_per_block
   claim 0 <= @spare_blocks < @chip.geometry.blocks
+  claim 1 <= @sector_count <= (@busy_limit() - open_blocks) * @pool.pages_per_block
   // A page is in a chain from when it's programmed until its block has really been erased.
   claim every page in 0..@page_count() { (@owner(page) != nothing) == @chip.is_programmed(page) }
   // Its bytes were written to that chain's sector, with the sensitivity that its whole block has.
@@ -100,6 +101,9 @@ pub unique type Drive {
       and (if @stage(block) is :open { @chip.used(block) < @pool.pages_per_block })
   }
   claim every pub method except [write] { @writes == old @writes }
+  claim every pub method {
+    @blames_fairly(old self) and if (old self).is_at_rest() { @is_at_rest() }
+  }
 
 // Makes a drive on a blank chip. A sector is the size of a page.
 //
@@ -108,7 +112,10 @@ pub unique type Drive {
 pub fn Drive.new(geometry: Geometry, sector_count: Int, spare_blocks: Int = 2) -> Drive
     fails SetupError {
   claim if succeeds {
-    result.writes.size == 0 and every sector in 0..sector_count { result.version(sector) is none }
+    result.is_at_rest()
+      and result.stuck_count() == 0
+      and result.writes.size == 0
+      and every sector in 0..sector_count { result.version(sector) is none }
   }
 
   if not geometry.is_possible() { fail :impossible_geometry }
@@ -153,6 +160,13 @@ pub fn Drive.read(self, sector: Int) -> [u8]? fails DriveError {
 // Replaces a sector's contents. Its earlier versions stay on the chip.
 pub fn Drive.write(edit self, sector: Int, contents: [u8], sensitivity: Sensitivity)
     fails DriveError {
+  // A valid write is only refused for lack of room, and only if more blocks are stuck than spare.
+  claim if (old self).has_sector(sector) and contents.size == old @chip.geometry.page_size {
+    succeeds or (fails :no_room and (@stuck_count() > @spare_blocks or not (old self).is_at_rest()))
+  } else {
+    fails and identical(self, old self)
+  }
+
   claim if fails { @has_same_data(old self) }
   claim if succeeds {
     @has_same_setup(old self)
@@ -165,7 +179,9 @@ pub fn Drive.write(edit self, sector: Int, contents: [u8], sensitivity: Sensitiv
 
   @check_sector(sector)
   if contents.size != @chip.geometry.page_size { fail :wrong_size(@chip.geometry.page_size) }
-  if not @make_room_to_write(sensitivity) { fail :no_room }
+  has_room = @make_room_to_write(sensitivity)
+  proof stages_add_up(@pool.states())
+  if not has_room { fail :no_room }
 
   @writes = proof_only(@writes + [Write { sector, contents, sensitivity }])
   @supersede(sector)
@@ -198,7 +214,11 @@ pub fn Drive.stale_pages(self, sector: Int) -> List<Int> fails DriveError {
 }
 
 // Returns the blocks that refused their last erase, in order. They aren't written to.
-pub fn Drive.stuck_blocks(self) -> List<Int> { @pool.stuck_blocks() }
+pub fn Drive.stuck_blocks(self) -> List<Int> {
+  claim result.size == @stuck_count()
+
+  @pool.stuck_blocks()
+}
 
 // Returns the size of the mapping's tables. They're allocated once, and don't grow with history.
 pub fn Drive.tracking_bytes(self) -> Int {
@@ -256,6 +276,7 @@ fn Drive.append(edit self, sector: Int, source: Source, sensitivity: Sensitivity
 
   claim (old self).stage(@block_at(result)) is :free | :open
   claim @stage(@block_at(result)) is :open | :closed
+  claim @pool.busy_count() == (old @pool).busy_count() + Int((old self).room_for(sensitivity) == 0)
   claim @pool.only_set(old @pool, @block_at(result), @pool.state(@block_at(result)))
   claim @chip.took_page(old @chip, @block_at(result), result, (old self).contents_of(source))
 
@@ -308,6 +329,11 @@ fn Drive.supersede(edit self, sector: Int) {
   }
 
   claim @pool.has_same_room(old @pool)
+  claim if (old @live).has(newest) {
+    @pool.only_set(old @pool, @block_at(newest), @pool.state(@block_at(newest)))
+  } else {
+    identical(@pool, old @pool)
+  }
 
   page = @current_page(sector) else return
   @live.remove(page)

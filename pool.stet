@@ -47,10 +47,28 @@ pub type Pool {
   }
   claim every block in @stuck { @has_block(block) }
   claim every block, state in @blocks { @stuck.has(block) == (state.stage is :stuck) }
+  claim @free_blocks() == @blocks.count(state => state.stage is :free)
+  claim @stuck_count() == @blocks.count(state => state.stage is :stuck)
+  claim Int(@open[0] is not none) + Int(@open[1] is not none)
+    == @blocks.count(state => state.stage is :open)
 
 pub spec fn Pool.block_count(self) -> Int { @blocks.size }
 
 pub spec fn Pool.free_blocks(self) -> Int { @free.items().size }
+
+pub spec fn Pool.stuck_count(self) -> Int { @stuck.size }
+
+pub spec fn Pool.states(self) -> [Block] { @blocks }
+
+// A block that isn't busy is free or stuck, or can become so without using another.
+pub spec fn Block.is_busy(self) -> Bool {
+  @stage is :open | :closed or (@stage is :withdrawn and @live_pages > 0)
+}
+
+pub spec fn Pool.busy_count(self) -> Int {
+  opaque
+  @blocks.count(state => state.is_busy())
+}
 
 pub spec fn Pool.open_for(self, sensitivity: Sensitivity) -> Int? { @open[Int(sensitivity)] }
 
@@ -63,6 +81,8 @@ pub spec fn Pool.only_set(self, before: Pool, block: Int, state: Block) -> Bool 
   @pages_per_block == before.pages_per_block
     and before.has_block(block)
     and @blocks == before.blocks.with_item_at(block, state)
+    and @busy_count() - Int(state.is_busy())
+      == before.busy_count() - Int(before.state(block).is_busy())
 }
 
 pub spec fn Pool.has_same_room(self, before: Pool) -> Bool {
@@ -79,6 +99,7 @@ pub fn Pool.new(block_count: Int, pages_per_block: Int) -> Pool {
 
   claim result.block_count() == block_count and result.pages_per_block == pages_per_block
   claim every block in 0..block_count { result.state(block).stage is :free }
+  claim result.busy_count() == 0
 
   var free = Deque<u32>()
   free.reserve(block_count)
@@ -116,7 +137,7 @@ pub fn Pool.stuck_blocks(self) -> List<Int> {
     if @state(block).stage is :stuck { result.has(block) }
   }
 
-  claim result.all_distinct(block => block)
+  claim result.all_distinct(block => block) and result.size == @stuck_count()
 
   @stuck.keys().sorted()
 }
@@ -193,7 +214,19 @@ pub fn Pool.cheapest(self, can_be_emptied: fn(Block) -> Bool) -> Int? {
       and can_be_emptied(@state(block))
   }
 
+  claim if result is none {
+    every state in @blocks {
+      if state.stage is :closed and state.live_pages < @pages_per_block {
+        not can_be_emptied(state)
+      }
+    }
+  }
+
   for rank in 0..2 * @pages_per_block {
+    invariant every state in @blocks {
+      if state.stage is :closed and state.rank() < rank { not can_be_emptied(state) }
+    }
+
     if @closed.head(rank) is some(block) and can_be_emptied(@blocks[block]) { return block }
   }
 

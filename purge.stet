@@ -40,10 +40,12 @@ pub fn Drive.purge(edit self, sectors: [Int]) -> Receipt fails DriveError {
   }
 
   claim if succeeds { @agrees_with(result, sectors) }
+  claim if succeeds and (old self).is_at_rest() { @had_room_for(result) }
 
   targets = @checked_targets(sectors)
   for done, sector in targets {
     invariant identical(self, Drive { ..old self, live: @live, pool: @pool })
+    invariant @blames_fairly(old self) and if (old self).is_at_rest() { @is_at_rest() }
     invariant every other in 0..@sector_count {
       @version(other) == if targets[..done].has(other) { none } else { (old self).version(other) }
     }
@@ -89,6 +91,7 @@ pub fn Drive.purge_history(edit self, sectors: [Int]) -> Receipt fails DriveErro
   }
 
   claim if succeeds { @agrees_with(result, sectors) }
+  claim if succeeds and (old self).is_at_rest() { @had_room_for(result) }
 
   receipt = @erase_stale_copies(@checked_targets(sectors))
   proof others_are_innocent(self, sectors)
@@ -111,7 +114,8 @@ fn Drive.erase_stale_copies(edit self, take sectors: List<Int>) -> Receipt {
   proved require @are_targets(sectors)
 
   claim @has_same_data(old self) and @keeps_unerasable_copies(old self)
-  claim @agrees_with(result, sectors)
+  claim @agrees_with(result, sectors) and @blames_fairly(old self)
+  claim if (old self).is_at_rest() { @is_at_rest() and @had_room_for(result) }
 
   moved_before = @pages_moved
   found = @find_stale_copies(sectors)
@@ -120,6 +124,7 @@ fn Drive.erase_stale_copies(edit self, take sectors: List<Int>) -> Receipt {
 
   // Success depends on what the chains say is left, and not on what the steps above set out to do.
   left = @find_stale_copies(sectors).blocks
+  proof stages_add_up(@pool.states())
   prove every block in left {
     @pool.has_block(block)
       and @holds_stale_page(block)
@@ -142,6 +147,7 @@ fn Drive.erase_blocks(edit self, blocks: [Int]) -> List<Int> {
   proved require every block in blocks { @pool.has_block(block) and @stage(block) is not :free }
 
   claim @has_same_data(old self) and @keeps_unerasable_copies(old self)
+  claim @blames_fairly(old self) and if (old self).is_at_rest() { @is_at_rest() }
   claim every block in result { not @chip.refuses(block) and not @holds_stale_page(block) }
   claim every page in 0..@page_count() {
     block = @block_at(page)
@@ -160,6 +166,11 @@ fn Drive.erase_blocks(edit self, blocks: [Int]) -> List<Int> {
   loop {
     invariant @has_same_data(old self) and @tracks_copies_since(old self)
     invariant @are_withdrawn(waiting) and @are_erased(erased)
+    invariant @pool.busy_count() <= (old @pool).busy_count() and @blames_fairly(old self)
+    invariant every block in 0..@chip.geometry.blocks {
+      if @stage(block) is :withdrawn { waiting.has(block) or (old self).stage(block) is :withdrawn }
+    }
+
     invariant every block in blocks {
       waiting.has(block) or @has_refused(block) or not @holds_stale_page(block)
     }
@@ -183,14 +194,14 @@ fn Drive.erase_those_that_fit(edit self, blocks: [Int], edit erased: List<Int>) 
   claim @has_tried(old self, blocks, result)
   claim if (old self).are_erased(old erased) { @are_erased(erased) }
   claim result.size <= blocks.size
-  claim if result.size == blocks.size and result.size > 0 { @pool.free_blocks() == 0 }
+  claim if result.size == blocks.size { @are_stranded(result) }
 
   var skipped = List<Int>()
   for done, block in blocks {
     invariant @has_tried(old self, blocks[..done], skipped)
     invariant if (old self).are_erased(old erased) { @are_erased(erased) }
     invariant skipped.size <= done
-    invariant if skipped.size == done and done > 0 { @pool.free_blocks() == 0 }
+    invariant if skipped.size == done { @are_stranded(skipped) }
 
     prove not blocks[..done].has(block)
     if @blocks_to_empty(block) > @pool.free_count() {
@@ -218,7 +229,7 @@ fn Drive.withdraw_all(edit self, blocks: [Int]) {
 }
 
 fn Drive.close_all(edit self, blocks: [Int]) {
-  proved require @are_withdrawn(blocks)
+  proved require @are_withdrawn(blocks) and @are_stranded(blocks)
 
   claim @only_staged(old self, blocks, :closed)
 

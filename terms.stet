@@ -62,6 +62,7 @@ pub spec fn Drive.has_same_data(self, before: Drive) -> Bool {
 spec fn Drive.only_moved_from(self, before: Drive, block: Int) -> Bool {
   @has_same_data(before)
     and @has_no_new_waste(before)
+    and @busy_once_emptied(block) <= before.busy_once_emptied(block)
     and @chip.used(block) == before.chip.used(block)
     and @pool.state(block).sensitivity == before.pool.state(block).sensitivity
     and (every other in 0..@chip.geometry.blocks {
@@ -83,6 +84,8 @@ spec fn Drive.only_moved_from(self, before: Drive, block: Int) -> Bool {
 // Cleanup has run, and has left each withdrawn block alone but this one.
 spec fn Drive.only_cleaned(self, before: Drive, reclaimed: Int) -> Bool {
   @has_same_data(before)
+    and @pool.busy_count() <= before.pool.busy_count()
+    and @blames_fairly(before)
     and @tracks_copies_since(before)
     and every block in 0..@chip.geometry.blocks {
       (@stage(block) is :withdrawn) == (block != reclaimed and before.stage(block) is :withdrawn)
@@ -93,6 +96,8 @@ spec fn Drive.only_cleaned(self, before: Drive, reclaimed: Int) -> Bool {
 // Each of these withdrawn blocks has been erased, has refused, or was skipped and is still waiting.
 spec fn Drive.has_tried(self, before: Drive, blocks: [Int], skipped: [Int]) -> Bool {
   @has_same_data(before)
+    and @pool.busy_count() <= before.pool.busy_count()
+    and @blames_fairly(before)
     and @tracks_copies_since(before)
     and @are_withdrawn(skipped)
     and (every block in skipped { blocks.has(block) })
@@ -143,6 +148,7 @@ spec fn Drive.tracks_copies_since(self, before: Drive) -> Bool {
 spec fn Drive.only_staged(self, before: Drive, blocks: [Int], stage: pool.Stage) -> Bool {
   identical(self, Drive { ..before, pool: @pool })
     and @pool.free_blocks() == before.pool.free_blocks()
+    and @pool.busy_count() <= before.pool.busy_count()
     and every block in 0..@chip.geometry.blocks {
       @stage(block) == (if blocks.has(block) { stage } else { before.stage(block) })
         and @live_count(block) == before.live_count(block)
@@ -235,4 +241,52 @@ spec fn Drive.needs_free_block(self, block: Int) -> Bool {
 
 spec fn Drive.has_room_to_empty(self, block: Int) -> Bool {
   @pool.free_blocks() > 0 or not @needs_free_block(block)
+}
+
+// This is true of a new drive, and each call keeps it so. No block is left withdrawn, and the
+// working and spare blocks are all free, apart from any that make up for stuck ones.
+pub spec fn Drive.is_at_rest(self) -> Bool {
+  @has_none_withdrawn() and @pool.busy_count() <= @busy_limit()
+}
+
+spec fn Drive.has_none_withdrawn(self) -> Bool {
+  every block in 0..@chip.geometry.blocks { @stage(block) is not :withdrawn }
+}
+
+spec fn Drive.busy_limit(self) -> Int { @chip.geometry.blocks - working_blocks - @spare_blocks }
+
+// Returns the size of `stuck_blocks()`.
+pub spec fn Drive.stuck_count(self) -> Int { @pool.stuck_count() }
+
+// A block only becomes stuck by refusing to erase.
+pub spec fn Drive.blames_fairly(self, before: Drive) -> Bool {
+  every block in 0..@chip.geometry.blocks {
+    if @stage(block) is :stuck { @chip.refuses(block) or before.stage(block) is :stuck }
+  }
+}
+
+// Returns how many blocks will be busy once this withdrawn one is empty.
+spec fn Drive.busy_once_emptied(self, block: Int) -> Int {
+  @pool.busy_count() + Int(@needs_free_block(block)) - Int(@live_count(block) > 0)
+}
+
+// If the next write opens a block, the working and spare ones are still kept.
+spec fn Drive.can_afford_write(self, sensitivity: Sensitivity) -> Bool {
+  @room_for(sensitivity) > 0 or @pool.busy_count() < @busy_limit()
+}
+
+spec fn Drive.has_only_full_closed_blocks(self) -> Bool {
+  every state in @pool.states() {
+    if state.stage is :closed { state.live_pages == @pool.pages_per_block }
+  }
+}
+
+// These blocks have live pages, and no block is free to take them.
+spec fn Drive.are_stranded(self, blocks: [Int]) -> Bool {
+  every block in blocks { @live_count(block) > 0 and @pool.free_blocks() == 0 }
+}
+
+// A purge only strands a block once the stuck ones outnumber the spares by two.
+pub spec fn Drive.had_room_for(self, receipt: Receipt) -> Bool {
+  receipt.stranded_blocks.size == 0 or @stuck_count() >= @spare_blocks + 2
 }

@@ -62,3 +62,60 @@ proof fn waste_falls(before: Drive, after: Drive, reclaimed: Int, blocks: Int) {
   claim after.wasteful_blocks(blocks) + Int(0 <= reclaimed < blocks)
     <= before.wasteful_blocks(blocks)
 }
+
+proof fn stages_add_up(states: [pool.Block]) {
+  spec busy = states.count(state => state.is_busy())
+  spec open = states.count(state => state.stage is :open)
+  spec closed = states.count(state => state.stage is :closed)
+  spec free = states.count(state => state.stage is :free)
+  spec stuck = states.count(state => state.stage is :stuck)
+  claim if every state in states { state.stage is not :withdrawn } {
+    busy == open + closed and busy + free + stuck == states.size
+  }
+}
+
+// Lists the live pages below `end`.
+spec fn live_list(live: BitSet, end: Int) -> [Int] {
+  require 0 <= end <= Int.max_value()
+
+  claim result.size == count_live(live, 0, end)
+  claim every page in result { 0 <= page < end and live.has(page) }
+  claim result.all_distinct(page => page)
+
+  if end == 0 { return [] }
+  if live.has(end - 1) { live_list(live, end - 1) + [end - 1] } else { live_list(live, end - 1) }
+}
+
+proof fn live_counts_join(live: BitSet, from: Int, size: Int) {
+  require 0 <= from <= from + size <= Int.max_value()
+  claim count_live(live, 0, from + size) == count_live(live, 0, from) + count_live(live, from, size)
+}
+
+proof fn full_blocks_hold_live_pages(drive: Drive, blocks: Int) {
+  spec size = drive.pool.pages_per_block
+
+  require drive.has_only_full_closed_blocks() and 0 <= blocks <= drive.chip.geometry.blocks
+
+  claim drive.pool.states()[..blocks].count(state => state.stage is :closed) * size
+    <= count_live(drive.live, 0, blocks * size)
+  if blocks > 0 {
+    full_blocks_hold_live_pages(drive, blocks - 1)
+    prove drive.chip.geometry.start(blocks - 1) == (blocks - 1) * size
+    live_counts_join(drive.live, (blocks - 1) * size, size)
+  }
+}
+
+// Each live page belongs to a different sector, so they can't fill more blocks than the sectors do.
+proof fn full_blocks_are_few(drive: Drive) {
+  require drive.has_only_full_closed_blocks()
+  claim drive.pool.states().count(state => state.stage is :closed)
+    <= drive.busy_limit() - open_blocks
+
+  full_blocks_hold_live_pages(drive, drive.chip.geometry.blocks)
+  pigeonhole_in_range(
+    live_list(drive.live, drive.page_count()),
+    page => drive.owner(page),
+    0,
+    drive.sector_count,
+  )
+}
