@@ -75,13 +75,14 @@ fn Drive.open_room(self, sensitivity: Sensitivity) -> Int {
 }
 
 fn Drive.retry_stuck_blocks(edit self) {
-  claim @only_cleaned(old self, nothing)
+  claim @only_cleaned(old self, nothing) and @only_moved_out_of(old self, [])
 
   blocks = @pool.stuck_blocks()
   for done, block in blocks {
-    invariant @only_cleaned(old self, nothing)
+    invariant @only_cleaned(old self, nothing) and @only_moved_out_of(old self, [])
     invariant every later in done..blocks.size { @stage(blocks[later]) is :stuck }
 
+    proof live_count_is_zero(@live, @chip.geometry.start(block), @pool.pages_per_block)
     @pool.withdraw(block)
     _ = @reclaim(block)
   }
@@ -92,7 +93,7 @@ fn Drive.reclaim(edit self, block: Int) -> Bool {
   proved require @pool.has_block(block) and @stage(block) is :withdrawn
   proved require @has_room_to_empty(block)
 
-  claim @only_cleaned(old self, block)
+  claim @only_cleaned(old self, block) and @only_moved_out_of(old self, [block])
   claim result == not @chip.refuses(block)
   claim @has_no_new_waste(old self)
   claim if result { not @holds_stale_page(block) }
@@ -156,13 +157,13 @@ fn Drive.empty(edit self, block: Int) {
   proved require @pool.has_block(block) and @stage(block) is :withdrawn
   proved require @has_room_to_empty(block)
 
-  claim @only_moved_from(old self, block)
+  claim @only_moved_from(old self, block) and @only_moved_out_of(old self, [block])
   claim @live_count(block) == 0
 
   first = @chip.geometry.first_page(block)
   end = first + @chip.geometry.pages_per_block - @chip.room(block)
   for page in first..end {
-    invariant @only_moved_from(old self, block)
+    invariant @only_moved_from(old self, block) and @only_moved_out_of(old self, [block])
     invariant @has_room_to_empty(block)
     invariant every passed in first..page { not @live.has(passed) }
 
@@ -182,6 +183,7 @@ fn Drive.move_page(edit self, page: Int, sensitivity: Sensitivity) {
   proved require @has_room_to_empty(block)
 
   claim @only_moved_from(old self, block)
+  claim @only_moved_out_of(old self, [block])
   claim every other in 0..@page_count() {
     if @block_at(other) == block {
       @live.has(other) == (other != page and (old @live).has(other))

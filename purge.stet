@@ -39,12 +39,23 @@ pub fn Drive.purge(edit self, sectors: [Int]) -> Receipt fails DriveError {
     every page in 0..@page_count() { result.names(@block_at(page)) or @is_innocent(page, sectors) }
   }
 
+  // A success has moved nothing but the neighbors of what it erased.
+  claim if succeeds and result.is_success() {
+    every page in 0..@page_count() {
+      (old self).holds_any_copy(@block_at(page), sectors) or @has_not_moved(old self, page)
+    }
+  }
+
   claim if succeeds { @agrees_with(result, sectors) }
   claim if succeeds and (old self).is_at_rest() { @had_room_for(result) }
 
   targets = @checked_targets(sectors)
   for done, sector in targets {
     invariant identical(self, Drive { ..old self, live: @live, pool: @pool })
+    invariant every page in 0..@page_count() {
+      sectors.has(@owner(page)) or @has_not_moved(old self, page)
+    }
+
     invariant @blames_fairly(old self) and if (old self).is_at_rest() { @is_at_rest() }
     invariant every other in 0..@sector_count {
       @version(other) == if targets[..done].has(other) { none } else { (old self).version(other) }
@@ -90,6 +101,13 @@ pub fn Drive.purge_history(edit self, sectors: [Int]) -> Receipt fails DriveErro
     }
   }
 
+  // A success has moved nothing but the neighbors of what it erased.
+  claim if succeeds and result.is_success() {
+    every page in 0..@page_count() {
+      (old self).holds_stale_copy(@block_at(page), sectors) or @has_not_moved(old self, page)
+    }
+  }
+
   claim if succeeds { @agrees_with(result, sectors) }
   claim if succeeds and (old self).is_at_rest() { @had_room_for(result) }
 
@@ -116,6 +134,11 @@ fn Drive.erase_stale_copies(edit self, take sectors: List<Int>) -> Receipt {
   claim @has_same_data(old self) and @keeps_unerasable_copies(old self)
   claim @agrees_with(result, sectors) and @blames_fairly(old self)
   claim if (old self).is_at_rest() { @is_at_rest() and @had_room_for(result) }
+  claim if result.is_success() {
+    every page in 0..@page_count() {
+      (old self).holds_stale_copy(@block_at(page), sectors) or @has_not_moved(old self, page)
+    }
+  }
 
   moved_before = @pages_moved
   found = @find_stale_copies(sectors)
@@ -125,6 +148,10 @@ fn Drive.erase_stale_copies(edit self, take sectors: List<Int>) -> Receipt {
   // Success depends on what the chains say is left, and not on what the steps above set out to do.
   left = @find_stale_copies(sectors).blocks
   proof stages_add_up(@pool.states())
+  prove every block in found.blocks {
+    if @chip.refuses(block) { left.has(block) }
+  }
+
   prove every block in left {
     @pool.has_block(block)
       and @holds_stale_page(block)
@@ -148,6 +175,7 @@ fn Drive.erase_blocks(edit self, blocks: [Int]) -> List<Int> {
 
   claim @has_same_data(old self) and @keeps_unerasable_copies(old self)
   claim @blames_fairly(old self) and if (old self).is_at_rest() { @is_at_rest() }
+  claim if @will_all_erase(blocks) { @only_moved_out_of(old self, blocks) }
   claim every block in result { not @chip.refuses(block) and not @holds_stale_page(block) }
   claim every page in 0..@page_count() {
     block = @block_at(page)
@@ -166,6 +194,8 @@ fn Drive.erase_blocks(edit self, blocks: [Int]) -> List<Int> {
   loop {
     invariant @has_same_data(old self) and @tracks_copies_since(old self)
     invariant @are_withdrawn(waiting) and @are_erased(erased)
+    invariant every block in waiting { blocks.has(block) }
+    invariant if @will_all_erase(blocks) { @only_moved_out_of(old self, blocks) }
     invariant @pool.busy_count() <= (old @pool).busy_count() and @blames_fairly(old self)
     invariant every block in 0..@chip.geometry.blocks {
       if @stage(block) is :withdrawn { waiting.has(block) or (old self).stage(block) is :withdrawn }
@@ -193,6 +223,7 @@ fn Drive.erase_those_that_fit(edit self, blocks: [Int], edit erased: List<Int>) 
 
   claim @has_tried(old self, blocks, result)
   claim if (old self).are_erased(old erased) { @are_erased(erased) }
+  claim if @will_all_erase(blocks) { @only_moved_out_of(old self, blocks) }
   claim result.size <= blocks.size
   claim if result.size == blocks.size { @are_stranded(result) }
 
@@ -200,6 +231,7 @@ fn Drive.erase_those_that_fit(edit self, blocks: [Int], edit erased: List<Int>) 
   for done, block in blocks {
     invariant @has_tried(old self, blocks[..done], skipped)
     invariant if (old self).are_erased(old erased) { @are_erased(erased) }
+    invariant if @will_all_erase(blocks) { @only_moved_out_of(old self, blocks) }
     invariant skipped.size <= done
     invariant if skipped.size == done { @are_stranded(skipped) }
 

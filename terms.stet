@@ -290,3 +290,20 @@ spec fn Drive.are_stranded(self, blocks: [Int]) -> Bool {
 pub spec fn Drive.had_room_for(self, receipt: Receipt) -> Bool {
   receipt.stranded_blocks.size == 0 or @stuck_count() >= @spare_blocks + 2
 }
+
+// If the page held a sector's current version, it still does.
+pub spec fn Drive.has_not_moved(self, before: Drive, page: Int) -> Bool {
+  if before.live.has(page) { @live.has(page) and @owner(page) == before.owner(page) } else { true }
+}
+
+spec fn Drive.only_moved_out_of(self, before: Drive, blocks: [Int]) -> Bool {
+  every page in 0..@page_count() { blocks.has(@block_at(page)) or @has_not_moved(before, page) }
+}
+
+spec fn Drive.will_all_erase(self, blocks: [Int]) -> Bool {
+  every block in blocks { not @chip.refuses(block) }
+}
+
+pub spec fn Drive.holds_any_copy(self, block: Int, sectors: [Int]) -> Bool {
+  any page in 0..@page_count() { @block_at(page) == block and sectors.has(@owner(page)) }
+}
