@@ -111,6 +111,17 @@ pub unique type Drive {
 // blocks aren't available for sectors.
 pub fn Drive.new(geometry: Geometry, sector_count: Int, spare_blocks: Int = 2) -> Drive
     fails SetupError {
+  claim succeeds
+    == (geometry.is_possible()
+      and spare_blocks >= 0
+      and 1 <= sector_count <= (geometry.blocks - 4 - spare_blocks) * geometry.pages_per_block)
+  claim if succeeds {
+    result.chip.geometry == geometry
+      and result.sector_count == sector_count
+      and result.spare_blocks == spare_blocks
+      and every block in 0..geometry.blocks { not result.chip.refuses(block) }
+  }
+
   claim if succeeds {
     result.is_at_rest()
       and result.stuck_count() == 0
@@ -228,7 +239,11 @@ pub fn Drive.tracking_bytes(self) -> Int {
 // Makes a block of the simulated chip refuse every erase from now on, or stop refusing. The mapping
 // only finds out when it tries to erase that block.
 pub fn Drive.set_erase_fault(edit self, block: Int, refuses: Bool) fails DriveError {
-  claim if succeeds { @chip.refuses(block) == refuses }
+  claim fails == not 0 <= block < old @chip.geometry.blocks
+  claim every other in 0..@chip.geometry.blocks {
+    @chip.refuses(other) == if other == block { refuses } else { (old @chip).refuses(other) }
+  }
+
   claim every sector in 0..@sector_count { @version(sector) == (old self).version(sector) }
 
   if not 0 <= block < @chip.geometry.blocks { fail :no_such_block(block) }
