@@ -10,7 +10,7 @@ pub module
 must not panic
 must terminate
 
-part cleanup, purge, receipt, terms, proofs/lemmas
+part cleanup, purge, receipt, terms, proofs/lemmas, proofs/steps
 
 import bitset { BitSet }
 
@@ -87,6 +87,7 @@ pub unique type Drive {
     sensitivity = @pool.state(@block_at(page)).sensitivity
     @owner(page) == nothing or was_written(@writes, @owner(page), @chip.contents(page), sensitivity)
   }
+  // A live page heads its chain.
   claim every page: Int {
     if @live.has(page) {
       @owner(page) != nothing and @copies.newest(@owner(page)) == page
@@ -100,6 +101,7 @@ pub unique type Drive {
     (if @stage(block) is :free { @chip.used(block) == 0 })
       and (if @stage(block) is :open { @chip.used(block) < @pool.pages_per_block })
   }
+  // These cover a method that's added later, too.
   claim every pub method except [write] { @writes == old @writes }
   claim every pub method {
     @blames_fairly(old self) and if (old self).is_at_rest() { @is_at_rest() }
