@@ -146,25 +146,53 @@ fn Drive.erase_stale_copies(edit self, take sectors: List<Int>) -> Receipt {
   erased_blocks = @erase_blocks(found.blocks)
 
   // Success depends on what the chains say is left, and not on what the steps above set out to do.
-  left = @find_stale_copies(sectors).blocks
+  left = @find_blocks_left(sectors)
   proof stages_add_up(@pool.states())
+
+  // An importer has to find this proof again, and these steps keep its search short.
   prove every block in found.blocks {
     if @chip.refuses(block) { left.has(block) }
   }
 
-  prove every block in left {
-    @pool.has_block(block)
-      and @holds_stale_page(block)
-      and (@has_refused(block) or (@stage(block) is :closed and @pool.free_blocks() == 0))
-  }
+  prove every block in left.refused { @holds_stale_page(block) and @has_refused(block) }
+  prove every block in left.stranded { @holds_stale_page(block) and @pool.free_blocks() == 0 }
+  prove every block in erased_blocks { not @chip.refuses(block) and not left.has(block) }
+  prove left.stranded.size == 0 or @pool.free_blocks() == 0
 
   Receipt {
     sectors,
     copies_found: found.count,
     pages_moved: @pages_moved -% moved_before,
     erased_blocks,
-    refused_blocks: left.filter(block => @pool.is_stuck(block)),
-    stranded_blocks: left.filter(block => not @pool.is_stuck(block)),
+    refused_blocks: left.refused,
+    stranded_blocks: left.stranded,
+  }
+}
+
+type BlocksLeft { refused: List<Int>, stranded: List<Int> }
+
+spec fn BlocksLeft.has(self, block: Int) -> Bool { @refused.has(block) or @stranded.has(block) }
+
+// Returns the blocks that still hold stale copies of these sectors.
+fn Drive.find_blocks_left(self, sectors: [Int]) -> BlocksLeft {
+  proved require @are_targets(sectors)
+
+  claim every page in 0..@page_count() {
+    if @is_stale_copy(page, sectors) { result.has(@block_at(page)) }
+  }
+
+  claim every block in result.refused {
+    @holds_stale_copy(block, sectors) and @stage(block) is :stuck
+  }
+
+  claim every block in result.stranded {
+    @holds_stale_copy(block, sectors) and @stage(block) is not :stuck
+  }
+
+  blocks = @find_stale_copies(sectors).blocks
+  BlocksLeft {
+    refused: blocks.filter(block => @pool.is_stuck(block)),
+    stranded: blocks.filter(block => not @pool.is_stuck(block)),
   }
 }
 
