@@ -275,7 +275,7 @@ spec fn Drive.contents_of(self, source: Source) -> [u8] {
 
 // Programs a page, and makes it the current version of a sector that has none. Nothing else
 // programs the chip, so no page can be left out of the chains.
-fn Drive.append(edit self, sector: Int, source: Source, sensitivity: Sensitivity) -> Int {
+inline fn Drive.append(edit self, sector: Int, source: Source, sensitivity: Sensitivity) -> Int {
   require 0 <= sector < @sector_count and @current_page(sector) is none
   proved require @room_for(sensitivity) > 0 or @pool.free_blocks() > 0
   proved require was_written(@writes, sector, @contents_of(source), sensitivity)
