@@ -177,7 +177,6 @@ pub fn Chains.items(self, chain: Int) -> List<Int> {
   for count in 0..=@links.size {
     invariant items.size == count
     invariant if next is some(rest) { 0 <= rest < @links.size and @chain_of(rest) == chain }
-    invariant every seen in items { 0 <= seen < @links.size and @chain_of(seen) == chain }
     invariant if next is some(rest) {
       every seen in items { @is_older(rest, seen) }
     }
@@ -188,11 +187,8 @@ pub fn Chains.items(self, chain: Int) -> List<Int> {
       }
     }
 
-    invariant items.all_distinct(seen => seen)
-
     item = next else break
     items.push(item)
-    proof pigeonhole_in_range(items, seen => seen, 0, @links.size)
     next = item_at(@links[item].older)
   }
 

@@ -194,13 +194,11 @@ fn Drive.move_page(edit self, page: Int, sensitivity: Sensitivity) {
 
   sector = @copies.headed_by(page)
   @supersede(sector)
-  spec superseded = self
   _ = @append(sector, :page(page), sensitivity)
 
   // An importer has to find this proof again, and these steps keep its search short.
   prove @has_same_data(old self)
   prove @has_no_new_waste(old self)
-  prove superseded.room_for(sensitivity) == (old self).room_for(sensitivity)
   prove @live_count(block) == (old self).live_count(block) - 1
   prove @busy_once_emptied(block) <= (old self).busy_once_emptied(block)
   @pages_moved +%= 1

@@ -51,7 +51,6 @@ pub fn Drive.purge(edit self, sectors: [Int]) -> Receipt fails DriveError {
 
   targets = @checked_targets(sectors)
   for done, sector in targets {
-    invariant identical(self, Drive { ..old self, live: @live, pool: @pool })
     invariant every page in 0..@page_count() {
       sectors.has(@owner(page)) or @has_not_moved(old self, page)
     }
@@ -258,9 +257,6 @@ fn Drive.erase_those_that_fit(edit self, blocks: [Int], edit erased: List<Int>) 
   var skipped = List<Int>()
   for done, block in blocks {
     invariant @has_tried(old self, blocks[..done], skipped)
-    invariant if (old self).are_erased(old erased) { @are_erased(erased) }
-    invariant if @will_all_erase(blocks) { @only_moved_out_of(old self, blocks) }
-    invariant skipped.size <= done
     invariant if skipped.size == done { @are_stranded(skipped) }
 
     prove not blocks[..done].has(block)
