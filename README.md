@@ -40,18 +40,35 @@ fn main() -> u8 {
 A block that refused is *stuck*. It keeps its data, including old copies of the neighbors that were moved out, so a later purge of one of those names it too. The drive never runs out of room while no more than `spare_blocks` are stuck. After that, a write may fail with `:no_room` and a purge may leave blocks stranded, but no data is lost.
 
 ## Costs
-The chains take 8 bytes and a bit for each page, however long the history, and they also serve as the map from pages back to sectors. With the usual 4-byte map entry for each sector and 24 bytes for each block, that's about 11.5 bytes a page, or 0.3% of a chip with 4 KiB pages. A purge never scans the chip.
+The chains take 8 bytes and a bit for each page, however long the history, and they also serve as the map from pages back to sectors. With the usual 4-byte map entry for each sector and 24 bytes for each block, that's about 11.5 bytes a page, or 0.3% of a chip with 4 KiB pages. Each stuck block also takes an entry in a small set, which `tracking_bytes()` leaves out. A purge never scans the chip.
 
 `stet build bench/main.stet -o tmp/bench && tmp/bench` runs a 2 GiB chip that's 80% full. On one core it made 1.26 million writes in 3.5 s, with their cleanup. Purging 263 copies of a 64-sector document then took 7 ms and moved 3,142 pages. With sensitive writes mixed among the others, it moved 7,869.
 
 ## What's proved and what's tested
-**Proved:**
-- On the simulated chip, an erase blanks all of its block and nothing else, and a refused erase changes nothing. Programming or copying a page sets that page's bytes and no others.
+**Proved,** for every size of chip and every order of calls and faults:
+- **A successful purge leaves nothing behind.** Every page of the raw chip is then blank, or holds exactly what you wrote to a sector that you didn't purge. After `purge_history`, a page may also hold a purged sector's current version. After a failed `purge`, the same is true of every block that the receipt doesn't name.
+- **Every other sector reads as before.** A sector reads as it was last written, whatever has been moved or has failed since. One that's deleted, or purged by `purge`, reads as none until you write it again. A refused write loses nothing.
+- **A block that holds a copy and won't erase is named, and the receipt reports failure.** Its refused and stranded blocks are exactly those that still hold a copy. Each one that's called refused does refuse, and none that's called erased does.
+- Every programmed page is in its sector's chain until its block has really been erased, so `stale_pages` misses none.
+- All the pages in a block were written with the same sensitivity.
+- A successful purge moves no page out of a block that held no copy.
+- A valid write is only refused if more than `spare_blocks` are stuck, and a purge only strands a block if at least two more than that are. A block only gets stuck by refusing, so on a healthy chip every valid write and purge succeeds.
 - A purge is turned down exactly when it names a sector that doesn't exist, and then changes nothing.
-- A receipt reports success exactly when it lists no refused or stranded block. That those lists are right is only tested.
+- No call on a `Drive` panics or runs forever.
+- On the simulated chip, an erase blanks all of its block and nothing else, and a refused erase changes nothing. Programming or copying a page sets that page's bytes and no others.
 
-**Checked on every call:** a block's count of live pages is zero before it's erased.
+The claims are below the type `Drive` and at the top of its methods, and terms.stet defines their words.
 
-**Only tested:** all the rest, including that a successful purge leaves no copy, that other sectors read as before, that a purge which no block refuses moves only the neighbors, that the two kinds of write never share a block, and that the drive doesn't run out of room. tests/model.tests checks those after each step of generated runs with erase faults, against a plain version that scans the raw chip. test/large.stet runs the worst cases on a million pages.
+**Where the proofs stop:**
+- They're about the simulated chip's bytes, and not about copies in your own buffers. The chip and its mapping live in memory. Power cuts, failed programming and bit errors aren't simulated.
+- Running out of memory still ends the program. A purge allocates lists of the pages and blocks that it finds.
+- They don't say how long a call takes, and they take Stet's standard library and `bitset` as given.
 
-The chip and its mapping live in memory. Power cuts, failed programming and bit errors aren't simulated.
+**Checked on every call:** the arguments that you pass directly to a `Chip` or a `Geometry`. `drive.chip.page(n)` panics if there's no such page.
+
+**Only tested:**
+- That a purge moves each neighbor just once, and what a failed one moves. That the receipt's counts and text are right, and that it lists every block that it erased. tests/model.tests checks the counts and lists after each step of generated runs with erase faults, against a plain version that scans the raw chip.
+- The cost of tracking. tests/memory.tests measures the heap, and checks that `tracking_bytes()` is exactly what a new drive allocates, that writes on a healthy chip allocate nothing, and that a long history leaves a drive no larger.
+- Which block cleanup picks, and how a drive that has outlived its spares finds room.
+- That the worst cases aren't quadratic. test/large.stet runs them on a million pages.
+- That a program which adds the package can say `must not panic` and `must terminate`. That takes about a minute, so run slow/importer.sh by hand after you change a proof.
