@@ -56,6 +56,17 @@ test "a drive that's too worn to write can still purge" {
   expect drive.purge([15]).is_success() and not is_on_chip(drive, "a015")
 }
 
+test "a write with no room gets some from an open block that has nothing live" {
+  var drive = full_drive()
+  drive.write(15, "gone", :ordinary)
+  drive.delete(15)
+  for block in 0..2 { drive.set_erase_fault(block, true) }
+  for sector in 0..5 { drive.write(sector, "next", :sensitive) }
+
+  drive.write(5, "kept", :sensitive)
+  expect text_of(drive, 5) == "kept" and drive.stuck_blocks() == [0, 1]
+}
+
 test "a fault can't be set on a block that doesn't exist" {
   var drive = full_drive()
   expect drive.set_erase_fault(each(-1, 8), true) fails :no_such_block(_)

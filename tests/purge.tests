@@ -165,3 +165,37 @@ test "a block that had no room is tried again once another has been erased" {
   receipt = drive.purge([6, 8])
   expect receipt.erased_blocks == [4, 7] and receipt.stranded_blocks.is_empty()
 }
+
+// Block 0 has sectors 0 to 3, and so on up to block 7. Four more are free, and 0 to 4 are faulty.
+fn drive_with_five_faults() -> Drive {
+  var drive = Drive(Geometry { blocks: 12, pages_per_block: 4, page_size: 4 }, 32, spare_blocks: 0)
+  for sector in 0..32 { drive.write(sector, "a{sector.zero_pad(3)}", :sensitive) }
+  for block in 0..5 { drive.set_erase_fault(block, true) }
+  drive
+}
+
+test "a purge with no room gets some from a block whose sectors have all been deleted" {
+  var drive = drive_with_five_faults()
+  _ = drive.purge([0, 4, 8, 12, 16])
+  for sector in 24..28 { drive.delete(sector) }
+
+  receipt = drive.purge([28])
+  expect receipt.is_success() and receipt.pages_moved == 3 and not is_on_chip(drive, "a028")
+}
+
+test "a purge with no room gets some from an open block that has nothing live" {
+  var drive = drive_with_five_faults()
+  drive.write(31, "gone", :ordinary)
+  drive.delete(31)
+  _ = drive.purge([0, 4, 8, 12])
+  expect drive.purge([28]).is_success() and not is_on_chip(drive, "a028")
+}
+
+test "a purge that runs out of room partway gets some from a stuck block that has recovered" {
+  var drive = drive_with_five_faults()
+  _ = drive.purge([0, 4, 8, 12])
+  drive.set_erase_fault(0, false)
+
+  receipt = drive.purge([16, 20])
+  expect receipt.refused_blocks == [4] and receipt.erased_blocks == [5]
+}
