@@ -180,6 +180,7 @@ pub fn Drive.write(edit self, sector: Int, contents: [u8], sensitivity: Sensitiv
     fails and identical(self, old self)
   }
 
+  claim if fails :no_room and (old self).is_at_rest() { @has_nothing_to_erase() }
   claim if fails { @has_same_data(old self) }
   claim if succeeds {
     @has_same_setup(old self)

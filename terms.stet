@@ -131,7 +131,16 @@ pub spec fn Drive.blames_fairly(self, before: Drive) -> Bool {
   }
 }
 
-// A purge only strands a block once the stuck ones outnumber the spares by two.
+// Each block is free, holds a current version or won't erase, so erasing alone can gain no room.
+pub spec fn Drive.has_nothing_to_erase(self) -> Bool {
+  every block in 0..@chip.geometry.blocks {
+    @stage(block) is :free or @live_count(block) > 0 or @chip.refuses(block)
+  }
+}
+
+// A purge only strands a block once the stuck ones outnumber the spares by two, and only if it
+// couldn't have made room by erasing another.
 pub spec fn Drive.had_room_for(self, receipt: Receipt) -> Bool {
-  receipt.stranded_blocks.size == 0 or @stuck_count() >= @spare_blocks + 2
+  receipt.stranded_blocks.size == 0
+    or (@stuck_count() >= @spare_blocks + 2 and @has_nothing_to_erase())
 }

@@ -49,13 +49,23 @@ fn World.has_blank_block(self) -> Bool {
   blocks_of(scan(@drive)).size < @drive.chip.geometry.blocks
 }
 
+// Returns the blocks that are programmed, and hold no sector's current version.
+fn World.dead_blocks(self, copies: [Found], stuck: [Int]) -> List<Int> {
+  needed = blocks_of(copies.filter(page => @is_current(page) and not stuck.has(page.block)))
+  blocks_of(copies).filter(block => not needed.has(block))
+}
+
+fn World.has_nothing_to_erase(self) -> Bool {
+  @dead_blocks(scan(@drive), @drive.stuck_blocks()).all(block => @faulty.has(block))
+}
+
 fn World.write(edit self, sector: Int, sensitivity: Sensitivity) {
   @serial += 1
   contents = stamp(sector, @serial, sensitivity)
   had_blank_block = @has_blank_block()
   @drive.write(sector, contents, sensitivity) catch :no_room {
     expect @has_blank_block() or not had_blank_block
-    expect @drive.stuck_blocks().size > @drive.spare_blocks
+    expect @drive.stuck_blocks().size > @drive.spare_blocks and @has_nothing_to_erase()
     return
   }
 
@@ -105,7 +115,7 @@ fn World.check_purge(self, receipt: Receipt, sectors: [Int], before: [Found], st
   expect receipt.refused_blocks.all(block => @faulty.has(block))
   expect receipt.erased_blocks == affected.filter(block => not blocks_of(left).has(block))
 
-  expect receipt.stranded_blocks.is_empty() or not @has_blank_block()
+  expect receipt.stranded_blocks.is_empty() or (not @has_blank_block() and @has_nothing_to_erase())
 
   stuck_count = Set.of(stuck_before + @drive.stuck_blocks()).size
   if stuck_count <= @drive.spare_blocks + 1 { expect receipt.stranded_blocks.is_empty() }
