@@ -16,7 +16,8 @@
 8. No call on a drive panics or hangs, so a purge always ends with a receipt or a refusal.
 
 ## Other rules
-- A write is refused for lack of room only after every stuck block has been tried again. Neither a write nor its cleanup takes the last free block, so a worn drive stops taking writes before it stops purging.
+- A write that has no room, or a purge that has no free block, tries to erase every block that holds nothing live, including the stuck ones.
+- Neither a write nor its cleanup takes the last free block, so a worn drive stops taking writes before it stops purging.
 - Sensitivity belongs to each write. A page that's moved keeps it, and a sector may have versions of both kinds.
 - When a refusal leaves a purge with two free blocks or fewer, it cleans up other blocks so that it can carry on. The receipt's `pages_moved` counts those moves too.
 - A stuck block that later erases goes back into use.

@@ -40,7 +40,7 @@ fn main() -> u8 {
 A block that refused is *stuck*. It keeps its data, including old copies of the neighbors that were moved out, so a later purge of one of those names it too. The drive never runs out of room while no more than `spare_blocks` are stuck. After that, a write may fail with `:no_room` and a purge may leave blocks stranded, but no data is lost.
 
 ## Costs
-The chains take 8 bytes and a bit for each page, however long the history, and they also serve as the map from pages back to sectors. With the usual 4-byte map entry for each sector and 24 bytes for each block, that's about 11.5 bytes a page, or 0.3% of a chip with 4 KiB pages. Each stuck block also takes an entry in a small set, which `tracking_bytes()` leaves out. A purge never scans the chip.
+The chains take 8 bytes and a bit for each page, however long the history, and they also serve as the map from pages back to sectors. With the usual 4-byte map entry for each sector and 24 bytes for each block, that's about 11.5 bytes a page, or 0.3% of a chip with 4 KiB pages. Each stuck block also takes an entry in a small set, which `tracking_bytes()` leaves out. A purge never scans the chip's pages.
 
 `stet build bench/main.stet -o tmp/bench && tmp/bench` runs a 2 GiB chip that's 80% full. On one core it made 1.26 million writes in 3.5 s, with their cleanup. Purging 263 copies of a 64-sector document then took 7 ms and moved 3,142 pages. With sensitive writes mixed among the others, it moved 7,869.
 
@@ -53,6 +53,7 @@ The chains take 8 bytes and a bit for each page, however long the history, and t
 - All the pages in a block were written with the same sensitivity.
 - A successful purge moves no page out of a block that held no copy.
 - A valid write is only refused if more than `spare_blocks` are stuck, and a purge only strands a block if at least two more than that are. A block only gets stuck by refusing, so on a healthy chip every valid write and purge succeeds.
+- A write isn't refused, and a block isn't stranded, while some block that holds only old data would erase.
 - A purge is turned down exactly when it names a sector that doesn't exist, and then changes nothing.
 - No call on a `Drive` panics or runs forever.
 - On the simulated chip, an erase blanks all of its block and nothing else, and a refused erase changes nothing. Programming or copying a page sets that page's bytes and no others.
@@ -69,6 +70,6 @@ The claims are below the type `Drive` and at the top of its methods, and terms.s
 **Only tested:**
 - That a purge moves each neighbor just once, and what a failed one moves. That the receipt's counts and text are right, and that it lists every block that it erased. tests/model.tests checks the counts and lists after each step of generated runs with erase faults, against a plain version that scans the raw chip.
 - The cost of tracking. tests/memory.tests measures the heap, and checks that `tracking_bytes()` is exactly what a new drive allocates, that writes on a healthy chip allocate nothing, and that a long history leaves a drive no larger.
-- Which block cleanup picks, and how a drive that has outlived its spares finds room.
+- Which block cleanup picks, and which pages a drive that has outlived its spares moves to find room.
 - That the worst cases aren't quadratic. test/large.stet runs them on a million pages.
 - That a program which adds the package can say `must not panic` and `must terminate`. That takes about a minute, so run slow/importer.sh by hand after you change a proof.

@@ -8,10 +8,11 @@ fn Drive.make_room_to_write(edit self, sensitivity: Sensitivity) -> Bool {
   claim @only_cleaned(old self, nothing)
   claim result == (@pool.free_blocks() > Int(@room_for(sensitivity) == 0))
   claim if result and @has_none_withdrawn() { @can_afford_write(sensitivity) }
+  claim result or @has_none_erasable()
 
   @clean_up_to_write(sensitivity)
   if @free_blocks_after_write(sensitivity) < 1 {
-    @retry_stuck_blocks()
+    @erase_dead_blocks()
     @clean_up_to_write(sensitivity)
   }
 
@@ -19,11 +20,11 @@ fn Drive.make_room_to_write(edit self, sensitivity: Sensitivity) -> Bool {
 }
 
 fn Drive.clean_up_to_write(edit self, sensitivity: Sensitivity) {
-  claim @only_cleaned(old self, nothing)
+  claim @only_cleaned(old self, nothing) and @has_no_new_waste(old self)
   claim if @pool.free_blocks() > 1 and @has_none_withdrawn() { @can_afford_write(sensitivity) }
 
   while @free_blocks_after_write(sensitivity) < working_blocks + @spare_blocks {
-    invariant @only_cleaned(old self, nothing)
+    invariant @only_cleaned(old self, nothing) and @has_no_new_waste(old self)
     decreases @wasteful_blocks(@chip.geometry.blocks)
 
     if not @clean_one_block() { break }
@@ -38,7 +39,7 @@ fn Drive.clean_up_to_write(edit self, sensitivity: Sensitivity) {
 fn Drive.clean_one_block(edit self) -> Bool {
   spec blocks = old @chip.geometry.blocks
 
-  claim @only_cleaned(old self, nothing)
+  claim @only_cleaned(old self, nothing) and @has_no_new_waste(old self)
   claim if result {
     @wasteful_blocks(blocks) < (old self).wasteful_blocks(blocks)
   }
@@ -74,14 +75,17 @@ fn Drive.open_room(self, sensitivity: Sensitivity) -> Int {
   if @pool.open_block(sensitivity) is some(block) { @chip.room(block) } else { 0 }
 }
 
-fn Drive.retry_stuck_blocks(edit self) {
+// Tries to erase every block that has nothing live, which gains room without needing any. That
+// includes the stuck ones, since they may have recovered.
+fn Drive.erase_dead_blocks(edit self) {
   claim @only_cleaned(old self, nothing) and @only_moved_out_of(old self, [])
+  claim @has_none_erasable()
 
-  blocks = @pool.stuck_blocks()
-  for done, block in blocks {
+  for block in 0..@chip.geometry.blocks {
     invariant @only_cleaned(old self, nothing) and @only_moved_out_of(old self, [])
-    invariant every later in done..blocks.size { @stage(blocks[later]) is :stuck }
+    invariant every passed in 0..block { not @is_erasable(passed) }
 
+    if not @pool.is_dead(block) { continue }
     proof live_count_is_zero(@live, @chip.geometry.start(block), @pool.pages_per_block)
     @pool.withdraw(block)
     _ = @reclaim(block)

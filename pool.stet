@@ -131,6 +131,13 @@ pub fn Pool.free_count(self) -> Int { @free.size }
 
 pub fn Pool.is_stuck(self, block: Int) -> Bool { @stuck.has(block) }
 
+// The block has been programmed, holds nothing live, and isn't already on its way to be erased.
+pub fn Pool.is_dead(self, block: Int) -> Bool {
+  require 0 <= block < @blocks.size
+
+  @blocks[block].stage is :open | :closed | :stuck and @blocks[block].live_pages == 0
+}
+
 pub fn Pool.stuck_blocks(self) -> List<Int> {
   claim every block in result { @has_block(block) and @state(block).stage is :stuck }
   claim every block in 0..@block_count() {

@@ -156,7 +156,7 @@ fn Drive.erase_stale_copies(edit self, take sectors: List<Int>) -> Receipt {
   prove every block in left.refused { @holds_stale_page(block) and @has_refused(block) }
   prove every block in left.stranded { @holds_stale_page(block) and @pool.free_blocks() == 0 }
   prove every block in erased_blocks { not @chip.refuses(block) and not left.has(block) }
-  prove left.stranded.size == 0 or @pool.free_blocks() == 0
+  prove left.stranded.size == 0 or @is_out_of_room()
 
   Receipt {
     sectors,
@@ -208,17 +208,16 @@ fn Drive.erase_blocks(edit self, blocks: [Int]) -> List<Int> {
     block = @block_at(page)
     if @is_stale(page) and not @has_refused(block) {
       @is_still_stale(old self, page)
-        and (not blocks.has(block) or (@stage(block) is :closed and @pool.free_blocks() == 0))
+        and (not blocks.has(block) or (@stage(block) is :closed and @is_out_of_room()))
     }
   }
 
   // All are withdrawn before any is emptied, so that no page moves into a block that has to go.
   @withdraw_all(blocks)
-  if @pool.free_count() == 0 { @retry_stuck_blocks() }
 
   // The emptiest go first, since they make room for the others and lose least by refusing.
   var waiting = blocks.sorted_by(block => @pool.live_pages(block)), erased = List<Int>()
-  loop {
+  while not waiting.is_empty() {
     invariant @has_same_data(old self) and @tracks_copies_since(old self)
     invariant @are_withdrawn(waiting) and @are_erased(erased)
     invariant every block in waiting { blocks.has(block) }
@@ -244,7 +243,8 @@ fn Drive.erase_blocks(edit self, blocks: [Int]) -> List<Int> {
   erased.sorted()
 }
 
-// Tries each block whose live pages have somewhere to go, and returns the others.
+// Tries each block whose live pages have somewhere to go, and returns the others. If no block is
+// free, it first makes what room it can without moving a page.
 fn Drive.erase_those_that_fit(edit self, blocks: [Int], edit erased: List<Int>) -> List<Int> {
   proved require @are_withdrawn(blocks)
 
@@ -254,10 +254,13 @@ fn Drive.erase_those_that_fit(edit self, blocks: [Int], edit erased: List<Int>) 
   claim result.size <= blocks.size
   claim if result.size == blocks.size { @are_stranded(result) }
 
+  if @pool.free_count() == 0 { @erase_dead_blocks() }
+
   var skipped = List<Int>()
   for done, block in blocks {
     invariant @has_tried(old self, blocks[..done], skipped)
     invariant if skipped.size == done { @are_stranded(skipped) }
+    invariant if skipped.size == done and @pool.free_blocks() == 0 { @is_out_of_room() }
 
     prove not blocks[..done].has(block)
     if @blocks_to_empty(block) > @pool.free_count() {
@@ -287,7 +290,7 @@ fn Drive.withdraw_all(edit self, blocks: [Int]) {
 fn Drive.close_all(edit self, blocks: [Int]) {
   proved require @are_withdrawn(blocks) and @are_stranded(blocks)
 
-  claim @only_staged(old self, blocks, :closed)
+  claim @only_staged(old self, blocks, :closed) and @are_stranded(blocks)
 
   for done, block in blocks {
     invariant @only_staged(old self, blocks[..done], :closed)

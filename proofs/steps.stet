@@ -84,9 +84,9 @@ spec fn Drive.are_erased(self, blocks: [Int]) -> Bool {
   every block in blocks { not @chip.refuses(block) and not @holds_stale_page(block) }
 }
 
-// These blocks have live pages, and no block is free to take them.
+// These blocks have live pages, and no block can take them.
 spec fn Drive.are_stranded(self, blocks: [Int]) -> Bool {
-  every block in blocks { @live_count(block) > 0 and @pool.free_blocks() == 0 }
+  every block in blocks { @live_count(block) > 0 and @is_out_of_room() }
 }
 
 spec fn Drive.will_all_erase(self, blocks: [Int]) -> Bool {
@@ -161,9 +161,21 @@ spec fn Drive.has_waste(self, block: Int) -> Bool {
     or (@stage(block) is :open and @live_count(block) < @chip.used(block))
 }
 
+// The block could be freed without moving anything.
+spec fn Drive.is_erasable(self, block: Int) -> Bool {
+  @stage(block) is :open | :closed | :stuck and @live_count(block) == 0 and not @chip.refuses(block)
+}
+
+spec fn Drive.has_none_erasable(self) -> Bool {
+  every block in 0..@chip.geometry.blocks { not @is_erasable(block) }
+}
+
+spec fn Drive.is_out_of_room(self) -> Bool { @pool.free_blocks() == 0 and @has_none_erasable() }
+
 spec fn Drive.has_no_new_waste(self, before: Drive) -> Bool {
   every block in 0..@chip.geometry.blocks {
-    if @has_waste(block) { before.has_waste(block) }
+    (if @has_waste(block) { before.has_waste(block) })
+      and (if @is_erasable(block) { before.is_erasable(block) })
   }
 }
 

@@ -127,9 +127,12 @@ fn World.check_purge(self, receipt: Receipt, sectors: [Int], before: [Found], st
 
     expect receipt.pages_moved == neighbors
 
-    // Nothing else is erased or programmed, though a stuck block may be tried again.
-    recovered = stuck_before.filter(block => not @drive.stuck_blocks().has(block))
-    kept = before.filter(page => not (receipt.erased_blocks + recovered).has(page.block))
+    // Nothing else is programmed. Dead blocks are erased too, but only if the purge needs room.
+    needs_room = not affected.is_empty() and blocks_of(before).size == @drive.chip.geometry.blocks
+    freed =
+      @dead_blocks(before, stuck_before).filter(block => needs_room and not @faulty.has(block))
+
+    kept = before.filter(page => not (receipt.erased_blocks + freed).has(page.block))
     expect kept.all(page => @drive.chip.page(page.number) == page.contents)
     expect after.size == kept.size + neighbors
   }
