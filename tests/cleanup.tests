@@ -1,3 +1,5 @@
+import forgetflash { Drive, Geometry }
+
 import ./helpers { contents, full_drive, is_on_chip, text_of }
 
 test "a full drive can be rewritten many times over" {
@@ -29,6 +31,13 @@ test "a copy that cleanup leaves in a stuck block stays in its chain" {
   for sector in [0, 4, 5, 6, 8, 9, 12, 13, 15] { drive.write(sector, "next", :sensitive) }
   expect drive.stuck_blocks() == [1]
   expect text_of(drive, 7) == "a007" and drive.stale_pages(7) == [7]
+}
+
+test "rewriting a full drive in order moves nothing, even once its spares are in use" {
+  var drive = Drive(Geometry { blocks: 16, pages_per_block: 8, page_size: 4 }, 80)
+  for block in 0..2 { drive.set_erase_fault(block, true) }
+  for n in 0..3 * 80 { drive.write(n % 80, "text", :ordinary) }
+  expect drive.stuck_blocks() == [0, 1] and drive.pages_moved == 0
 }
 
 test "a worn-out drive refuses writes, loses nothing, and recovers if its blocks do" {
