@@ -1,4 +1,6 @@
-import forgetflash { Drive, Geometry }
+import random
+
+import forgetflash { Drive, Geometry, Sensitivity }
 
 import ./helpers { contents, full_drive, is_on_chip, text_of }
 
@@ -38,6 +40,29 @@ test "rewriting a full drive in order moves nothing, even once its spares are in
   for block in 0..2 { drive.set_erase_fault(block, true) }
   for n in 0..3 * 80 { drive.write(n % 80, "text", :ordinary) }
   expect drive.stuck_blocks() == [0, 1] and drive.pages_moved == 0
+}
+
+test "a full drive moves no more pages for stuck blocks that it has spares for" (seed: u32) {
+  var rng = random.new(seed)
+  spares = rng.between(1, 4)
+  usable_blocks = rng.between(1, 8)
+  pages_per_block = rng.between(1, 8)
+  geometry = Geometry { blocks: usable_blocks + spares + 4, pages_per_block, page_size: 4 }
+  sectors = usable_blocks * pages_per_block - rng.below(pages_per_block)
+
+  var healthy = Drive(geometry, sectors, spares), worn = Drive(geometry, sectors, spares)
+  for _ in 0..spares { worn.set_erase_fault(rng.below(geometry.blocks), true) }
+
+  // Every sector is written once. After that, a write may jump, and may be sensitive.
+  jump_rate = [0.0, 0.1, 1.0][rng.below(3)]
+  sensitive_rate = [0.0, 0.3][rng.below(2)]
+  for n in 0..5 * geometry.pages() {
+    sector = if n >= sectors and rng.chance(jump_rate) { rng.below(sectors) } else { n % sectors }
+    sensitivity: Sensitivity = if rng.chance(sensitive_rate) { :sensitive } else { :ordinary }
+    healthy.write(sector, "text", sensitivity)
+    worn.write(sector, "text", sensitivity)
+    expect worn.pages_moved == healthy.pages_moved
+  }
 }
 
 test "a worn-out drive refuses writes, loses nothing, and recovers if its blocks do" {
