@@ -20,5 +20,6 @@
 - Neither a write nor its cleanup takes the last free block, so a worn drive stops taking writes before it stops purging.
 - Sensitivity belongs to each write. A page that's moved keeps it, and a sector may have versions of both kinds.
 - When a refusal leaves a purge with two free blocks or fewer, it cleans up other blocks so that it can carry on. The receipt's `pages_moved` counts those moves too.
+- Cleanup keeps two blocks and the spares free, however many blocks are stuck, until the live data needs the room. Then a spare stands in for a stuck block.
 - A stuck block that later erases goes back into use.
 - A drive's `pages_moved` wraps around after 2^63 moves. A receipt's count stays right.

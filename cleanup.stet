@@ -2,8 +2,8 @@
 
 part of forgetflash
 
-// Cleans up until a write would leave all the working and spare blocks free. If stuck blocks make
-// that impossible, it may still go ahead, as long as it leaves one for purges.
+// Cleans up until a write would leave the working blocks and the unused spares free. If stuck
+// blocks make that impossible, it may still go ahead, as long as it leaves one for purges.
 fn Drive.make_room_to_write(edit self, sensitivity: Sensitivity) -> Bool {
   claim @only_cleaned(old self, nothing)
   claim result == (@pool.free_blocks() > Int(@room_for(sensitivity) == 0))
@@ -23,7 +23,7 @@ fn Drive.clean_up_to_write(edit self, sensitivity: Sensitivity) {
   claim @only_cleaned(old self, nothing) and @has_no_new_waste(old self)
   claim if @pool.free_blocks() > 1 and @has_none_withdrawn() { @can_afford_write(sensitivity) }
 
-  while @free_blocks_after_write(sensitivity) < working_blocks + @spare_blocks {
+  while @free_blocks_after_write(sensitivity) < working_blocks + @unused_spares() {
     invariant @only_cleaned(old self, nothing) and @has_no_new_waste(old self)
     decreases @wasteful_blocks(@chip.geometry.blocks)
 
@@ -32,6 +32,19 @@ fn Drive.clean_up_to_write(edit self, sensitivity: Sensitivity) {
 
   proof stages_add_up(@pool.states())
   proof if @has_only_full_closed_blocks() { full_blocks_are_few(self) }
+}
+
+// A spare stands in for a stuck block once the data needs the room. Trying to keep it free then
+// would have cleanup empty a whole block for every page that goes stale.
+fn Drive.unused_spares(self) -> Int {
+  claim result >= @spare_blocks - @stuck_count()
+
+  stuck = @pool.stuck_count()
+  if stuck == 0 { return @spare_blocks }
+
+  data_blocks = @pool.total_live_pages.ceil_div(@pool.pages_per_block)
+  left_over = @chip.geometry.blocks - working_blocks - open_blocks - data_blocks - stuck
+  left_over.clamp(max(@spare_blocks - stuck, 0), @spare_blocks)
 }
 
 // Returns false if there's nothing to reclaim. It never moves pages into the last free block, since

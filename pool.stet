@@ -24,6 +24,7 @@ pub type Pool {
 
   stuck: Set<Int> = Set(),
   pub readonly pages_per_block: Int,
+  pub readonly total_live_pages: Int = 0,
 }
   claim @pages_per_block >= 1
   claim @closed.item_count() == @blocks.size and @closed.chain_count() == 2 * (@pages_per_block + 1)
@@ -31,6 +32,7 @@ pub type Pool {
   claim every state in @blocks {
     if state.stage is :free | :stuck { state.live_pages == 0 }
   }
+  claim @total_live_pages == @blocks.sum(state => state.live_pages)
   // Each of the other tables agrees with the blocks' stages.
   claim every block in @free.items() { block < @blocks.size and @blocks[block].stage is :free }
   claim @free.items().all_distinct(block => block)
@@ -55,8 +57,6 @@ pub type Pool {
 pub spec fn Pool.block_count(self) -> Int { @blocks.size }
 
 pub spec fn Pool.free_blocks(self) -> Int { @free.items().size }
-
-pub spec fn Pool.stuck_count(self) -> Int { @stuck.size }
 
 pub spec fn Pool.states(self) -> [Block] { @blocks }
 
@@ -129,6 +129,8 @@ pub fn Pool.size_in_bytes(self) -> Int {
 
 pub fn Pool.free_count(self) -> Int { @free.size }
 
+pub fn Pool.stuck_count(self) -> Int { @stuck.size }
+
 pub fn Pool.is_stuck(self, block: Int) -> Bool { @stuck.has(block) }
 
 // The block has been programmed, holds nothing live, and isn't already on its way to be erased.
@@ -193,6 +195,7 @@ pub fn Pool.add_live_page(edit self, block: Int) {
   claim @free_blocks() == (old self).free_blocks()
 
   @blocks[block].live_pages += 1
+  @total_live_pages += 1
 }
 
 pub fn Pool.remove_live_page(edit self, block: Int) {
@@ -203,6 +206,7 @@ pub fn Pool.remove_live_page(edit self, block: Int) {
   claim @only_set(old self, block, Block { ..before, live_pages: before.live_pages - 1 })
   claim @has_same_room(old self)
 
+  @total_live_pages -= 1
   edit state = @blocks[block]
   state.live_pages -= 1
   if state.stage is :closed {

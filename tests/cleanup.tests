@@ -38,6 +38,8 @@ test "a copy that cleanup leaves in a stuck block stays in its chain" {
 test "rewriting a full drive in order moves nothing, even once its spares are in use" {
   var drive = Drive(Geometry { blocks: 16, pages_per_block: 8, page_size: 4 }, 80)
   for block in 0..2 { drive.set_erase_fault(block, true) }
+  for sector in 0..80 { drive.write(sector, "text", :ordinary) }
+  _ = drive.purge(List.filled_by(16, sector => sector))
   for n in 0..3 * 80 { drive.write(n % 80, "text", :ordinary) }
   expect drive.stuck_blocks() == [0, 1] and drive.pages_moved == 0
 }
@@ -63,6 +65,17 @@ test "a full drive moves no more pages for stuck blocks that it has spares for" 
     worn.write(sector, "text", sensitivity)
     expect worn.pages_moved == healthy.pages_moved
   }
+}
+
+test "a drive whose data leaves room keeps its spares free, despite stuck blocks" {
+  var drive = Drive(Geometry { blocks: 16, pages_per_block: 8, page_size: 4 }, 80)
+  for block in 0..2 { drive.set_erase_fault(block, true) }
+  for sector in 0..80 { drive.write(sector, "text", :ordinary) }
+  for sector in 64..80 { drive.delete(sector) }
+  for n in 0..3 * 64 { drive.write(n % 64, "text", :ordinary) }
+
+  blank_blocks = drive.chip.bytes.chunks(8 * 4).filter(block => block.all(byte => byte == 0xff))
+  expect drive.stuck_blocks() == [0, 1] and blank_blocks.size == 2 + drive.spare_blocks
 }
 
 test "a worn-out drive refuses writes, loses nothing, and recovers if its blocks do" {
