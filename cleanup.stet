@@ -42,7 +42,7 @@ fn Drive.unused_spares(self) -> Int {
   stuck = @pool.stuck_count()
   if stuck == 0 { return @spare_blocks }
 
-  data_blocks = @pool.total_live_pages.ceil_div(@pool.pages_per_block)
+  data_blocks = Int(@pool.total_live_pages).ceil_div(@pool.pages_per_block)
   left_over = @chip.geometry.blocks - working_blocks - open_blocks - data_blocks - stuck
   left_over.clamp(max(@spare_blocks - stuck, 0), @spare_blocks)
 }

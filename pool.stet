@@ -24,9 +24,9 @@ pub type Pool {
 
   stuck: Set<Int> = Set(),
   pub readonly pages_per_block: Int,
-  pub readonly total_live_pages: Int = 0,
+  pub readonly total_live_pages: u32 = 0,
 }
-  claim @pages_per_block >= 1
+  claim @pages_per_block >= 1 and @blocks.size * @pages_per_block <= u32.max_value()
   claim @closed.item_count() == @blocks.size and @closed.chain_count() == 2 * (@pages_per_block + 1)
   claim every state in @blocks { state.live_pages <= @pages_per_block }
   claim every state in @blocks {
@@ -96,6 +96,7 @@ pub spec fn Pool.only_staged(self, before: Pool, block: Int, stage: Stage) -> Bo
 pub fn Pool.new(block_count: Int, pages_per_block: Int) -> Pool {
   require block_count >= 0 and pages_per_block >= 1
   require 2 * (pages_per_block + 1) + block_count <= u32.max_value()
+  require block_count * pages_per_block <= u32.max_value()
 
   claim result.block_count() == block_count and result.pages_per_block == pages_per_block
   claim every block in 0..block_count { result.state(block).stage is :free }
@@ -195,6 +196,7 @@ pub fn Pool.add_live_page(edit self, block: Int) {
   claim @free_blocks() == (old self).free_blocks()
 
   @blocks[block].live_pages += 1
+  prove @blocks.sum(state => state.live_pages) <= @blocks.size * @pages_per_block
   @total_live_pages += 1
 }
 
