@@ -4,6 +4,8 @@
 - **Does a purge remove a sector's current version too?** SPEC.md speaks both of erasing superseded copies and of a deleted document leaving the drive. `purge` removes every version, so that a successful receipt can't leave the document behind. `purge_history` keeps the current one.
 - **Does the mapping have to survive a power cut?** SPEC.md doesn't say so. The mapping and the simulated chip both live in memory, and end together.
 - **Should a purge fail if a block that holds none of its copies refuses?** SPEC.md says that if a block refuses, the receipt names it and reports failure. A purge that's short of room also tries to erase other blocks. If one of those refuses, it shows in `stuck_blocks()` and not in the receipt, since none of the purged data is in it.
+- **Should a purge move more than neighbors, if it would otherwise strand a block?** With no free block, moving a page or two out of some other block can make room. Rule 4 forbids that unless one of this purge's blocks refuses, so the purge fails. Any write, even a refused one, does that cleanup, and the same purge then succeeds.
+- **Should a refusal make a purge clean up when it has nothing left to erase?** It does, so that the next purge has room, but SPEC.md asks it to move as little else as it can. On a full drive with 64 pages to a block, a purge whose two blocks both refused moved 4,032 pages, of which 126 were neighbors.
 
 ## Rules that must always hold
 1. When a receipt reports success, nobody who reads the raw chip can find an earlier version of those sectors, not even a copy that cleanup made.

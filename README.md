@@ -40,9 +40,11 @@ fn main() -> u8 {
 A block that refused is *stuck*. It keeps its data, including old copies of the neighbors that were moved out, so a later purge of one of those names it too. The drive never runs out of room while no more than `spare_blocks` are stuck. After that, a write may fail with `:no_room` and a purge may leave blocks stranded, but no data is lost.
 
 ## Costs
-The chains take 8 bytes and a bit for each page, however long the history, and they also serve as the map from pages back to sectors. With the usual 4-byte map entry for each sector and 24 bytes for each block, that's about 11.5 bytes a page, or 0.3% of a chip with 4 KiB pages. Each stuck block also takes an entry in a small set, which `tracking_bytes()` leaves out. A purge never scans the chip's pages.
+The chains take 8 bytes and a bit for each page, however long the history, and they also serve as the map from pages back to sectors. With the usual 4-byte map entry for each sector and 24 bytes for each block, that's about 11.5 bytes a page, or 0.3% of a chip with 4 KiB pages. Small blocks cost more: 17 bytes a page with four pages to a block, and 35 with one. Each stuck block also takes an entry in a small set, which `tracking_bytes()` leaves out. A purge never scans the chip's pages.
 
 `stet build bench/main.stet -o tmp/bench && tmp/bench` runs a 2 GiB chip that's 80% full. On one core it made 1.26 million writes in 3.5 s, with their cleanup. Purging 263 copies of a 64-sector document then took 7 ms and moved 3,142 pages. With sensitive writes mixed among the others, it moved 7,869.
+
+Leave some of the chip unused if you rewrite sectors in no order. A drive with as many sectors as the chip can hold then moves almost a whole block for each write, however many spares it has.
 
 ## What's proved and what's tested
 **Proved,** for every size of chip and every order of calls and faults:
@@ -65,11 +67,12 @@ The claims are below the type `Drive` and at the top of its methods, and terms.s
 - Running out of memory still ends the program. A purge allocates lists of the pages and blocks that it finds.
 - They don't say how long a call takes, and they take Stet's standard library and `bitset` as given.
 
-**Checked on every call:** the arguments that you pass directly to a `Chip` or a `Geometry`. `drive.chip.page(n)` panics if there's no such page.
+**Checked on every call:** the arguments that you pass directly to a `Chip`. `drive.chip.page(n)` panics if there's no such page. A `Geometry`'s `block_of` and `first_page` don't check that the page or block exists.
 
 **Only tested:**
-- That a purge moves each neighbor just once, and what a failed one moves. That the receipt's counts and text are right, and that it lists every block that it erased. tests/model.tests checks the counts and lists after each step of generated runs with erase faults, against a plain version that scans the raw chip.
+- That a purge moves each neighbor just once, and that a failed one moves nothing else while a spare is left. That the receipt's counts and text are right, and that `erased_blocks` has every erased block that held a copy. It leaves out blocks that were only erased to make room. tests/model.tests checks the counts and lists after each step of generated runs with erase faults, against a plain version that scans the raw chip.
 - The cost of tracking. tests/memory.tests measures the heap, and checks that `tracking_bytes()` is exactly what a new drive allocates, that writes on a healthy chip allocate nothing, and that a long history leaves a drive no larger.
 - Which block cleanup picks, and which pages a drive that has outlived its spares moves to find room.
-- That the worst cases aren't quadratic. test/large.stet runs them on a million pages.
+- That a full drive moves no more pages for stuck blocks that it has spares for.
+- That the longest chain, and a purge from every block, don't take quadratic time. test/large.stet runs them on a healthy chip of a million pages.
 - That a program which adds the package can say `must not panic` and `must terminate`. That takes about a minute, so run slow/importer.sh by hand after you change a proof.
