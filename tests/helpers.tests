@@ -1,4 +1,4 @@
-import forgetflash { Drive, Geometry }
+import forgetflash { Drive, Geometry, Sensitivity }
 
 // Eight blocks of four pages, with four bytes in a page.
 pub const small = Geometry { blocks: 8, pages_per_block: 4, page_size: 4 }
@@ -13,6 +13,19 @@ pub fn full_drive() -> Drive {
   drive
 }
 
+// Block 0 has sectors 0 to 3, and so on up to block 7. Four more are free, and the first few are
+// faulty. The sectors are sensitive, unless they're listed.
+pub fn drive_with_faults(faults: Int, ordinary: [Int] = []) -> Drive {
+  var drive = Drive(Geometry { blocks: 12, pages_per_block: 4, page_size: 4 }, 32, spare_blocks: 0)
+  for sector in 0..32 {
+    sensitivity: Sensitivity = if ordinary.has(sector) { :ordinary } else { :sensitive }
+    drive.write(sector, "a{sector.zero_pad(3)}", sensitivity)
+  }
+
+  for block in 0..faults { drive.set_erase_fault(block, true) }
+  drive
+}
+
 pub fn contents(drive: Drive) -> List<Text?> {
   List.filled_by(drive.sector_count, sector => text_of(drive, sector))
 }
@@ -21,3 +34,8 @@ pub fn text_of(drive: Drive, sector: Int) -> Text? { (try drive.read(sector)).ut
 
 // Searches the raw chip, without any help from the mapping.
 pub fn is_on_chip(drive: Drive, text: Str) -> Bool { drive.chip.bytes.contains(text) }
+
+pub fn bytes_of_block(drive: Drive, block: Int) -> List<u8> {
+  size = drive.chip.geometry.pages_per_block * drive.chip.geometry.page_size
+  copy drive.chip.bytes[block * size..(block + 1) * size]
+}

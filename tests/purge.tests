@@ -1,6 +1,6 @@
 import forgetflash { Drive, Geometry }
 
-import ./helpers { contents, full_drive, is_on_chip, small_drive, text_of }
+import ./helpers { contents, drive_with_faults, full_drive, is_on_chip, small_drive, text_of }
 
 test "a purge erases every version, and moves only the neighbors" {
   var drive = small_drive()
@@ -166,16 +166,8 @@ test "a block that had no room is tried again once another has been erased" {
   expect receipt.erased_blocks == [4, 7] and receipt.stranded_blocks.is_empty()
 }
 
-// Block 0 has sectors 0 to 3, and so on up to block 7. Four more are free, and 0 to 4 are faulty.
-fn drive_with_five_faults() -> Drive {
-  var drive = Drive(Geometry { blocks: 12, pages_per_block: 4, page_size: 4 }, 32, spare_blocks: 0)
-  for sector in 0..32 { drive.write(sector, "a{sector.zero_pad(3)}", :sensitive) }
-  for block in 0..5 { drive.set_erase_fault(block, true) }
-  drive
-}
-
 test "a purge with no room gets some from a block whose sectors have all been deleted" {
-  var drive = drive_with_five_faults()
+  var drive = drive_with_faults(5)
   _ = drive.purge([0, 4, 8, 12, 16])
   for sector in 24..28 { drive.delete(sector) }
 
@@ -184,7 +176,7 @@ test "a purge with no room gets some from a block whose sectors have all been de
 }
 
 test "a purge with no room gets some from an open block that has nothing live" {
-  var drive = drive_with_five_faults()
+  var drive = drive_with_faults(5)
   drive.write(31, "gone", :ordinary)
   drive.delete(31)
   _ = drive.purge([0, 4, 8, 12])
@@ -192,7 +184,7 @@ test "a purge with no room gets some from an open block that has nothing live" {
 }
 
 test "a purge that runs out of room partway gets some from a stuck block that has recovered" {
-  var drive = drive_with_five_faults()
+  var drive = drive_with_faults(5)
   _ = drive.purge([0, 4, 8, 12])
   drive.set_erase_fault(0, false)
 

@@ -1,0 +1,130 @@
+// How a purge on a worn drive makes room by cleaning up blocks that hold none of its copies.
+
+import forgetflash { Drive }
+
+import ./helpers { bytes_of_block, contents, drive_with_faults, is_on_chip, text_of }
+
+// Blocks 0 to 4 are stuck, none is free, and block 11 has room for one sensitive page.
+fn worn_drive(deleted: [Int], ordinary: [Int] = []) -> Drive {
+  var drive = drive_with_faults(5, ordinary)
+  _ = drive.purge([0, 4, 8, 12, 16])
+  for sector in deleted { drive.delete(sector) }
+  drive
+}
+
+test "a purge with no room moves an unrelated page to make some" {
+  var drive = worn_drive(deleted: [24, 25, 26]), expected = contents(drive)
+  expect "{drive.purge([28])}" == "purged 1 sector: found 1 copy, moved 4 pages, erased blocks [7]"
+
+  expected[28] = none
+  expect contents(drive) == expected and not is_on_chip(drive, "a028")
+}
+
+test "purging a sector's history makes room in the same way" {
+  var drive = worn_drive(deleted: [24, 25, 26, 28])
+  expected = contents(drive)
+  receipt = drive.purge_history([28])
+  expect "{receipt}" == "purged 1 sector: found 1 copy, moved 4 pages, erased blocks [7]"
+  expect contents(drive) == expected and not is_on_chip(drive, "a028")
+}
+
+test "a block is stranded, and nothing moves, if no other block's pages fit" {
+  var drive = worn_drive(deleted: [24, 25])
+  before = copy drive.chip.bytes
+  receipt = drive.purge([28])
+  expect receipt.stranded_blocks == [7] and receipt.pages_moved == 0 and drive.chip.bytes == before
+}
+
+test "an ordinary page isn't moved to a sensitive block to make room" {
+  var drive = worn_drive(deleted: [24, 25, 26], ordinary: [24, 25, 26, 27])
+  before = copy drive.chip.bytes
+  receipt = drive.purge([28])
+  expect receipt.stranded_blocks == [7] and receipt.pages_moved == 0 and drive.chip.bytes == before
+}
+
+test "a block that refuses to make room is stuck, and the receipt counts its move" {
+  var drive = worn_drive(deleted: [24, 25, 26])
+  drive.set_erase_fault(6, true)
+  expect "{drive.purge([28])}"
+    == "FAILED to purge 1 sector: found 1 copy, moved 1 page, erased blocks []; "
+      + "no room to empty blocks [7]"
+
+  expect drive.stuck_blocks() == [0, 1, 2, 3, 4, 6] and text_of(drive, 27) == "a027"
+}
+
+// Like `worn_drive`, but block 11 has room for two pages.
+fn worn_drive_with_two_pages(deleted: [Int]) -> Drive {
+  var drive = drive_with_faults(5)
+  _ = drive.purge([0, 1, 4, 8, 12, 16])
+  for sector in deleted { drive.delete(sector) }
+  drive
+}
+
+test "a purge makes room from the block with the fewest live pages" {
+  var drive = worn_drive_with_two_pages(deleted: [20, 21, 24, 25, 26])
+  block_5 = bytes_of_block(drive, 5)
+  expect "{drive.purge([28])}" == "purged 1 sector: found 1 copy, moved 4 pages, erased blocks [7]"
+  expect not is_on_chip(drive, "a024") and bytes_of_block(drive, 5) == block_5
+}
+
+test "a purge frees just one block, and tries the next if that one refuses" {
+  var drive = worn_drive_with_two_pages(deleted: [20, 21, 22, 24, 25, 26])
+  drive.set_erase_fault(each(5, 6, 11), true)
+  receipt = drive.purge([28])
+  expect receipt.is_success() and receipt.erased_blocks == [7]
+  expect is_on_chip(drive, "a020") != is_on_chip(drive, "a024")
+  expect receipt.pages_moved == 4 + (drive.stuck_blocks().size - 5)
+}
+
+test "a purge that has a free block moves only neighbors, however worn the drive" {
+  var drive = drive_with_faults(5)
+  _ = drive.purge([0, 4, 8, 12])
+  for sector in [24, 25, 26] { drive.delete(sector) }
+
+  block_6 = bytes_of_block(drive, 6)
+  receipt = drive.purge([28])
+  expect receipt.is_success() and receipt.pages_moved == 3 and bytes_of_block(drive, 6) == block_6
+}
+
+// No block is free. The open ordinary block is 8, which has sectors 30 and 31 and two blank pages.
+fn drive_whose_room_is_beside_the_memo() -> Drive {
+  var drive = drive_with_faults(4, ordinary: [24, 25, 26, 27])
+  drive.write(30, "memo", :ordinary)
+  drive.write(31, "next", :ordinary)
+  _ = drive.purge([0, 4, 8, 12])
+  drive
+}
+
+test "a purge makes room even if the open block is one that it has to erase" {
+  var drive = drive_whose_room_is_beside_the_memo()
+  for sector in [24, 25, 26] { drive.delete(sector) }
+  var expected = contents(drive)
+
+  // Sector 27 moves into block 8, and then out again with its new neighbor.
+  receipt = drive.purge([30])
+  expect "{receipt}" == "purged 1 sector: found 1 copy, moved 3 pages, erased blocks [8]"
+
+  expected[30] = none
+  expect contents(drive) == expected and not is_on_chip(drive, "memo")
+}
+
+test "the room in a stranded block is still there for the next purge" {
+  var drive = drive_whose_room_is_beside_the_memo()
+  expect drive.purge([30]).stranded_blocks == [8]
+
+  for sector in [24, 25] { drive.delete(sector) }
+  expect drive.purge([each(20, 30)]).is_success()
+}
+
+test "a purge can make room from one of its own blocks, and the receipt lists that block" {
+  var drive = drive_whose_room_is_beside_the_memo()
+  receipt = drive.purge([24, 25, 26, 30])
+  expect "{receipt}" == "purged 4 sectors: found 4 copies, moved 3 pages, erased blocks [6, 8]"
+}
+
+test "a history purge fails if making room leaves one of its sectors in a block that refuses" {
+  var drive = worn_drive_with_two_pages(deleted: [20, 21, 24, 25, 26, 28])
+  drive.set_erase_fault(6, true)
+  expect drive.purge_history([27, 28]).refused_blocks == [6]
+  expect text_of(drive, 27) == "a027"
+}
