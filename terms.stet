@@ -138,9 +138,29 @@ pub spec fn Drive.has_nothing_to_erase(self) -> Bool {
   }
 }
 
+// Emptying the block would gain room, and its live pages fit in the open block of their kind.
+spec fn Drive.fits_in_open_block(self, block: Int) -> Bool {
+  @stage(block) is :closed
+    and @live_count(block) < @pool.pages_per_block
+    and @live_count(block) <= @room_for(@pool.state(block).sensitivity)
+}
+
+// The block takes no pages, though it has more room than the open block of its kind.
+spec fn Drive.hides_room(self, block: Int) -> Bool {
+  @stage(block) is :closed
+    and @pool.pages_per_block - @chip.used(block) > @room_for(@pool.state(block).sensitivity)
+}
+
+// Cleanup can't gain any room without a free block, whichever block it were to move pages into.
+pub spec fn Drive.has_nothing_to_empty(self) -> Bool {
+  every block in 0..@chip.geometry.blocks {
+    not @fits_in_open_block(block) and not @hides_room(block)
+  }
+}
+
 // A purge only strands a block once the stuck ones outnumber the spares by two, and only if it
-// couldn't have made room by erasing another.
+// couldn't have made room by erasing or emptying another.
 pub spec fn Drive.had_room_for(self, receipt: Receipt) -> Bool {
   receipt.stranded_blocks.size == 0
-    or (@stuck_count() >= @spare_blocks + 2 and @has_nothing_to_erase())
+    or (@stuck_count() >= @spare_blocks + 2 and @has_nothing_to_erase() and @has_nothing_to_empty())
 }

@@ -59,6 +59,33 @@ fn World.has_nothing_to_erase(self) -> Bool {
   @dead_blocks(scan(@drive), @drive.stuck_blocks()).all(block => @faulty.has(block))
 }
 
+// What the raw chip shows of a block that's programmed and isn't stuck.
+data Usage { block: Int, kind: u8, live: Int, room: Int }
+
+fn World.usages(self, copies: [Found], stuck: [Int]) -> List<Usage> {
+  var usages = List<Usage>()
+  for pages in copies.chunks_by(page => page.block) {
+    if stuck.has(pages[0].block) { continue }
+    usages.push(Usage {
+      block: pages[0].block,
+      kind: pages[0].contents[stamp_size - 1],
+      live: pages.count(page => @is_current(page)),
+      room: @drive.chip.geometry.pages_per_block - pages.size,
+    })
+  }
+
+  usages
+}
+
+fn most_room(usages: [Usage], kind: u8) -> Int {
+  usages.filter(usage => usage.kind == kind).map(usage => usage.room).max() else 0
+}
+
+// Returns the blocks whose live pages fit in the block of their kind that has the most room.
+fn blocks_that_fit(usages: [Usage]) -> List<Usage> {
+  usages.filter(usage => max(usage.live, usage.room + 1) <= most_room(usages, usage.kind))
+}
+
 fn World.write(edit self, sector: Int, sensitivity: Sensitivity) {
   @serial += 1
   contents = stamp(sector, @serial, sensitivity)
@@ -115,7 +142,10 @@ fn World.check_purge(self, receipt: Receipt, sectors: [Int], before: [Found], st
   expect receipt.refused_blocks.all(block => @faulty.has(block))
   expect receipt.erased_blocks == affected.filter(block => not blocks_of(left).has(block))
 
-  expect receipt.stranded_blocks.is_empty() or (not @has_blank_block() and @has_nothing_to_erase())
+  if not receipt.stranded_blocks.is_empty() {
+    expect not @has_blank_block() and @has_nothing_to_erase()
+    expect blocks_that_fit(@usages(after, @drive.stuck_blocks())).is_empty()
+  }
 
   stuck_count = Set.of(stuck_before + @drive.stuck_blocks()).size
   if stuck_count <= @drive.spare_blocks + 1 { expect receipt.stranded_blocks.is_empty() }
@@ -208,4 +238,92 @@ test "a drive agrees with a scan of its chip through a long life" (seed: u32) {
 
     world.check()
   }
+}
+
+// Returns a full drive with no blank block, in which most of the sectors have then been deleted.
+// A few drives outlast the purges that should wear them out.
+fn worn_world(edit rng: random.Rng) -> World {
+  blocks = rng.between(12, 20)
+  pages_per_block = rng.between(3, 8)
+  sectors = (blocks - 4) * pages_per_block - rng.below(pages_per_block)
+  ordinary_rate = [0.0, 0.5][rng.below(2)]
+
+  var world = World(blocks, pages_per_block, sectors, 0)
+  for sector in 0..sectors {
+    world.write(sector, if rng.chance(ordinary_rate) { :ordinary } else { :sensitive })
+  }
+
+  for block in 0..blocks - 5 {
+    if not world.has_blank_block() { break }
+    world.set_fault(block, true)
+    world.purge([scan(world.drive).first_where(page => page.block == block)?.sector else 0])
+  }
+
+  for usage in world.usages(scan(world.drive), world.drive.stuck_blocks()) {
+    pages = scan(world.drive).filter(page => page.block == usage.block and world.is_current(page))
+    for page in pages.first_items(rng.below(max(pages.size, 1))) { world.delete(page.sector) }
+    if rng.chance(0.25) { world.set_fault(usage.block, true) }
+  }
+
+  world
+}
+
+test "a drive with no blank block agrees with a scan of its chip" (seed: u32) {
+  set_time_limit(120s)
+  var rng = random.new(seed)
+  var world = worn_world(edit rng)
+  for _ in 0..6 {
+    sectors = List.filled_by(rng.between(1, 4), _ => rng.below(world.drive.sector_count))
+    if rng.chance(0.5) { world.purge(sectors) } else { world.purge_history(sectors) }
+    world.check()
+  }
+}
+
+test "a purge with no room empties the cheapest blocks that fit, until one erases" (seed: u32) {
+  set_time_limit(120s)
+  var rng = random.new(seed)
+  var world = worn_world(edit rng)
+  copies = scan(world.drive)
+  stuck_before = world.drive.stuck_blocks()
+  usages = world.usages(copies, stuck_before)
+  if world.has_blank_block() or usages.any(usage => usage.live == 0) { return }
+
+  // The sector's only copy is in the fullest of the blocks that have no room.
+  target = usages.filter(usage => usage.room == 0).max_by(usage => usage.live) else return
+  sector = copies.first_where(page => {
+    page.block == target.block
+      and world.is_current(page)
+      and copies.count(other => other.sector == page.sector) == 1
+  })?.sector else return
+
+  world.set_fault(target.block, false)
+  moved_before = world.drive.pages_moved
+  world.purge([sector])
+  world.check()
+
+  // A tie may go either way, so tied blocks are taken in the order that the drive took them.
+  stuck = world.drive.stuck_blocks()
+  changed = blocks_of(copies.filter(page => world.drive.chip.page(page.number) != page.contents))
+  others = usages
+    .filter(usage => usage.room == 0 and usage.block != target.block)
+    .sorted_by(usage => (usage.live, not stuck.has(usage.block), not changed.has(usage.block)))
+
+  var room = [most_room(usages, 0), most_room(usages, 1)]
+  var has_room = target.live - 1 <= room[target.kind], moves = 0
+  var erased = List<Int>(), refused = List<Int>()
+  for other in others {
+    if has_room or other.live > room[other.kind] { continue }
+    room[other.kind] -= other.live
+    moves += other.live
+    has_room = not world.faulty.has(other.block)
+    if has_room { erased.push(other.block) } else { refused.push(other.block) }
+  }
+
+  if has_room {
+    moves += target.live - 1
+    erased.push(target.block)
+  }
+
+  expect changed == erased.sorted() and stuck == (stuck_before + refused).sorted()
+  expect world.drive.pages_moved - moved_before == moves
 }
