@@ -57,7 +57,14 @@ fn Drive.clean_one_block(edit self) -> Bool {
     @wasteful_blocks(blocks) < (old self).wasteful_blocks(blocks)
   }
 
+  claim if result and not (old self).has_free_block() {
+    @pool.busy_count() < (old @pool).busy_count()
+  }
+
   claim if not result and @pool.free_blocks() > 1 { @has_only_full_closed_blocks() }
+  claim if not result {
+    identical(self, old self) and every block in 0..blocks { not @fits_in_open_block(block) }
+  }
 
   block = @pool.cheapest(
     state => @pool.free_count() > 1 or state.live_pages <= @open_room(state.sensitivity)
@@ -112,9 +119,10 @@ fn Drive.reclaim(edit self, block: Int) -> Bool {
 
   claim @only_cleaned(old self, block) and @only_moved_out_of(old self, [block])
   claim result == not @chip.refuses(block)
-  claim @has_no_new_waste(old self)
+  claim @has_no_new_waste(old self) and @pool.busy_count() <= (old self).busy_once_emptied(block)
   claim if result { not @holds_stale_page(block) }
   claim @stage(block) == if result { :free } else { :stuck }
+  claim if result { @has_free_block() }
   claim every other in 0..@chip.geometry.blocks {
     if (old self).stage(other) is :stuck { @stage(other) is :stuck }
   }

@@ -5,7 +5,8 @@ import ./chains { Chains, nothing }
 // The two kinds of write are kept in separate blocks.
 pub type Sensitivity = ordinary | sensitive
 
-// A block goes through these in order, and is then free again, or stuck if it wouldn't erase.
+// A block goes through these in order, and is then free again, or stuck if it wouldn't erase. It
+// only goes back a step for a purge that's short of room or that retries it.
 pub type Stage = free | open | closed | withdrawn | stuck
 
 pub data Block { stage: Stage = :free, sensitivity: Sensitivity = :ordinary, live_pages: u32 = 0 }
@@ -133,6 +134,12 @@ pub fn Pool.free_count(self) -> Int { @free.size }
 pub fn Pool.stuck_count(self) -> Int { @stuck.size }
 
 pub fn Pool.is_stuck(self, block: Int) -> Bool { @stuck.has(block) }
+
+pub fn Pool.stage(self, block: Int) -> Stage {
+  require 0 <= block < @blocks.size
+
+  @blocks[block].stage
+}
 
 // The block has been programmed, holds nothing live, and isn't already on its way to be erased.
 pub fn Pool.is_dead(self, block: Int) -> Bool {
@@ -273,6 +280,31 @@ pub fn Pool.close(edit self, block: Int) {
   @withdraw(block)
   @blocks[block].stage = :closed
   @closed.push(@blocks[block].rank(), block)
+}
+
+// Makes a closed block take the new pages of its kind, and closes the one that did.
+pub fn Pool.reopen(edit self, block: Int) {
+  spec kind = (old self).state(block).sensitivity
+
+  require @blocks[block].stage is :closed
+
+  claim @block_count() == (old self).block_count() and @pages_per_block == old @pages_per_block
+  claim @free_blocks() == (old self).free_blocks() and @busy_count() == (old self).busy_count()
+  claim every other in 0..@block_count() {
+    before = (old self).state(other)
+    stage = if (old self).open_for(kind) == other { Stage.closed } else { before.stage }
+    @state(other) == Block { ..before, stage: if other == block { :open } else { stage } }
+  }
+
+  claim every other: Sensitivity {
+    @open_for(other) == if other == kind { some(block) } else { (old self).open_for(other) }
+  }
+
+  sensitivity = @blocks[block].sensitivity
+  if @open_block(sensitivity) is some(current) { @close(current) }
+  @withdraw(block)
+  @blocks[block].stage = :open
+  @open[Int(sensitivity)] = block
 }
 
 // Takes back a withdrawn block that has been erased.

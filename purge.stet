@@ -39,8 +39,8 @@ pub fn Drive.purge(edit self, sectors: [Int]) -> Receipt fails DriveError {
     every page in 0..@page_count() { result.names(@block_at(page)) or @is_innocent(page, sectors) }
   }
 
-  // A success has moved nothing but the neighbors of what it erased.
-  claim if succeeds and result.is_success() {
+  // If a block was free, a success has moved nothing but the neighbors of what it erased.
+  claim if succeeds and result.is_success() and (old self).has_free_block() {
     every page in 0..@page_count() {
       (old self).holds_any_copy(@block_at(page), sectors) or @has_not_moved(old self, page)
     }
@@ -100,8 +100,8 @@ pub fn Drive.purge_history(edit self, sectors: [Int]) -> Receipt fails DriveErro
     }
   }
 
-  // A success has moved nothing but the neighbors of what it erased.
-  claim if succeeds and result.is_success() {
+  // If a block was free, a success has moved nothing but the neighbors of what it erased.
+  claim if succeeds and result.is_success() and (old self).has_free_block() {
     every page in 0..@page_count() {
       (old self).holds_stale_copy(@block_at(page), sectors) or @has_not_moved(old self, page)
     }
@@ -133,7 +133,7 @@ fn Drive.erase_stale_copies(edit self, take sectors: List<Int>) -> Receipt {
   claim @has_same_data(old self) and @keeps_unerasable_copies(old self)
   claim @agrees_with(result, sectors) and @blames_fairly(old self)
   claim if (old self).is_at_rest() { @is_at_rest() and @had_room_for(result) }
-  claim if result.is_success() {
+  claim if result.is_success() and (old self).has_free_block() {
     every page in 0..@page_count() {
       (old self).holds_stale_copy(@block_at(page), sectors) or @has_not_moved(old self, page)
     }
@@ -141,11 +141,12 @@ fn Drive.erase_stale_copies(edit self, take sectors: List<Int>) -> Receipt {
 
   moved_before = @pages_moved
   found = @find_stale_copies(sectors)
-
-  erased_blocks = @erase_blocks(found.blocks)
+  @erase_making_room(found.blocks)
 
   // Success depends on what the chains say is left, and not on what the steps above set out to do.
   left = @find_blocks_left(sectors)
+  unerased = Set.of(left.refused + left.stranded)
+  erased_blocks = found.blocks.filter(block => not unerased.has(block))
   proof stages_add_up(@pool.states())
 
   // An importer has to find this proof again, and these steps keep its search short.
@@ -154,9 +155,12 @@ fn Drive.erase_stale_copies(edit self, take sectors: List<Int>) -> Receipt {
   }
 
   prove every block in left.refused { @holds_stale_page(block) and @has_refused(block) }
-  prove every block in left.stranded { @holds_stale_page(block) and @pool.free_blocks() == 0 }
+  prove every block in left.stranded {
+    @holds_stale_page(block) and @pool.free_blocks() == 0 and @has_nothing_to_empty()
+  }
+
   prove every block in erased_blocks { not @chip.refuses(block) and not left.has(block) }
-  prove left.stranded.size == 0 or @is_out_of_room()
+  prove left.stranded.size == 0 or (@is_out_of_room() and @has_nothing_to_empty())
 
   Receipt {
     sectors,
@@ -195,31 +199,78 @@ fn Drive.find_blocks_left(self, sectors: [Int]) -> BlocksLeft {
   }
 }
 
-// Erases as many of the blocks as it can, and returns those, in order.
-fn Drive.erase_blocks(edit self, blocks: [Int]) -> List<Int> {
-  proved require blocks.all_distinct(block => block)
-  proved require every block in blocks { @pool.has_block(block) and @stage(block) is not :free }
+// Erases as many of the blocks as it can, and frees another whenever that's the only way to go on.
+fn Drive.erase_making_room(edit self, blocks: [Int]) {
+  proved require @are_in_use(blocks)
 
   claim @has_same_data(old self) and @keeps_unerasable_copies(old self)
   claim @blames_fairly(old self) and if (old self).is_at_rest() { @is_at_rest() }
-  claim if @will_all_erase(blocks) { @only_moved_out_of(old self, blocks) }
-  claim every block in result { not @chip.refuses(block) and not @holds_stale_page(block) }
+  claim if @will_all_erase(blocks) and (old self).has_free_block() {
+    @only_moved_out_of(old self, blocks)
+  }
+
   claim every page in 0..@page_count() {
     block = @block_at(page)
     if @is_stale(page) and not @has_refused(block) {
-      @is_still_stale(old self, page)
-        and (not blocks.has(block) or (@stage(block) is :closed and @is_out_of_room()))
+      (@is_still_stale(old self, page) and not blocks.has(block))
+        or (@stage(block) is not :stuck and @is_out_of_room() and @has_nothing_to_empty())
     }
+  }
+
+  var waiting = @erase_blocks(blocks)
+  while not waiting.is_empty() {
+    invariant @has_erased_all_but(old self, blocks, waiting) and @are_waiting(waiting)
+    invariant if @will_all_erase(blocks) and (old self).has_free_block() {
+      waiting.size == 0 and @only_moved_out_of(old self, blocks)
+    }
+
+    decreases waiting.size
+
+    has_room = @free_one_block()
+    prove @has_erased_all_but(old self, blocks, waiting)
+    prove every page in 0..@page_count() {
+      if @is_stale(page) { @stage(@block_at(page)) is not :free }
+    }
+
+    prove has_room or @is_out_of_room()
+    prove every block in waiting {
+      if @stage(block) is :stuck { @has_refused(block) }
+    }
+
+    if not has_room { return }
+
+    // The block that was freed may be one of these.
+    unerased = waiting.filter(block => @pool.stage(block) is not :free)
+    prove every block in waiting { unerased.has(block) or @stage(block) is :free }
+    prove unerased.size <= waiting.size
+    prove @has_erased_all_but(old self, blocks, unerased)
+    waiting = @erase_blocks(unerased)
+  }
+}
+
+// Erases the blocks that there's room to empty, and returns the others.
+fn Drive.erase_blocks(edit self, blocks: [Int]) -> List<Int> {
+  proved require @are_in_use(blocks)
+
+  claim @has_erased_all_but(old self, blocks, result)
+  claim every block in 0..@chip.geometry.blocks {
+    if (old self).has_refused(block) { @has_refused(block) or blocks.has(block) }
+  }
+
+  claim if @will_all_erase(blocks) { @only_moved_out_of(old self, blocks) }
+  claim @are_waiting(result) and result.size <= blocks.size
+  claim if (old self).has_free_block() {
+    result.size == 0 or (result.size < blocks.size and not @will_all_erase(blocks))
   }
 
   // All are withdrawn before any is emptied, so that no page moves into a block that has to go.
   @withdraw_all(blocks)
 
   // The emptiest go first, since they make room for the others and lose least by refusing.
-  var waiting = blocks.sorted_by(block => @pool.live_pages(block)), erased = List<Int>()
+  var waiting = blocks.sorted_by(block => @pool.live_pages(block))
   while not waiting.is_empty() {
     invariant @has_same_data(old self) and @tracks_copies_since(old self)
-    invariant @are_withdrawn(waiting) and @are_erased(erased)
+    invariant @are_withdrawn(waiting)
     invariant every block in waiting { blocks.has(block) }
     invariant if @will_all_erase(blocks) { @only_moved_out_of(old self, blocks) }
     invariant @pool.busy_count() <= (old @pool).busy_count() and @blames_fairly(old self)
@@ -231,28 +282,42 @@ fn Drive.erase_blocks(edit self, blocks: [Int]) -> List<Int> {
       waiting.has(block) or @has_refused(block) or not @holds_stale_page(block)
     }
 
+    invariant every block in 0..@chip.geometry.blocks {
+      if (old self).has_refused(block) { @has_refused(block) or blocks.has(block) }
+    }
+
+    invariant waiting.size <= blocks.size
+    invariant if (old self).has_free_block() {
+      waiting.size == 0
+        or (waiting.size == blocks.size and @has_free_block())
+        or (waiting.size < blocks.size and not @will_all_erase(blocks))
+    }
+
     decreases waiting.size
 
-    skipped = @erase_those_that_fit(waiting, edit erased)
+    skipped = @erase_those_that_fit(waiting)
     is_stalled = skipped.size >= waiting.size
     waiting = skipped
     if is_stalled { break }
   }
 
   @close_all(waiting)
-  erased.sorted()
+  waiting
 }
 
 // Tries each block whose live pages have somewhere to go, and returns the others. If no block is
 // free, it first makes what room it can without moving a page.
-fn Drive.erase_those_that_fit(edit self, blocks: [Int], edit erased: List<Int>) -> List<Int> {
+fn Drive.erase_those_that_fit(edit self, blocks: [Int]) -> List<Int> {
   proved require @are_withdrawn(blocks)
 
   claim @has_tried(old self, blocks, result)
-  claim if (old self).are_erased(old erased) { @are_erased(erased) }
   claim if @will_all_erase(blocks) { @only_moved_out_of(old self, blocks) }
   claim result.size <= blocks.size
   claim if result.size == blocks.size { @are_stranded(result) }
+  claim if (old self).has_free_block() {
+    (blocks.size == 0 or result.size < blocks.size)
+      and if @will_all_erase(blocks) { result.size == 0 }
+  }
 
   if @pool.free_count() == 0 { @erase_dead_blocks() }
 
@@ -261,13 +326,16 @@ fn Drive.erase_those_that_fit(edit self, blocks: [Int], edit erased: List<Int>) 
     invariant @has_tried(old self, blocks[..done], skipped)
     invariant if skipped.size == done { @are_stranded(skipped) }
     invariant if skipped.size == done and @pool.free_blocks() == 0 { @is_out_of_room() }
+    invariant if (old self).has_free_block() and (done == 0 or @will_all_erase(blocks)) {
+      @has_free_block() and skipped.size == 0
+    }
+
+    invariant if (old self).has_free_block() and done > 0 { skipped.size < done }
 
     prove not blocks[..done].has(block)
     if @blocks_to_empty(block) > @pool.free_count() {
       skipped.push(block)
-    } else if @reclaim(block) {
-      erased.push(block)
-    } else {
+    } else if not @reclaim(block) {
       @regain_room()
     }
   }
@@ -309,6 +377,41 @@ fn Drive.regain_room(edit self) {
     decreases @wasteful_blocks(@chip.geometry.blocks)
 
     if not @clean_one_block() { return }
+  }
+}
+
+// Empties the cheapest blocks that fit in an open one, until one erases. Returns false if none did.
+fn Drive.free_one_block(edit self) -> Bool {
+  claim @only_cleaned(old self, nothing)
+  claim result == @has_free_block()
+  claim result or @has_nothing_to_empty()
+  claim if (old self).has_none_erasable() { @has_none_erasable() }
+
+  while @pool.free_count() == 0 {
+    invariant @only_cleaned(old self, nothing)
+    invariant if (old self).has_none_erasable() { @has_none_erasable() }
+    decreases @pool.busy_count()
+
+    @open_roomiest_blocks()
+    if not @clean_one_block() { return false }
+  }
+
+  true
+}
+
+// A purge closes the blocks that it has no room to empty, and one of those may have been open. Its
+// blank pages are still worth having, even though whatever moves there has to move again.
+fn Drive.open_roomiest_blocks(edit self) {
+  claim @only_reopened(old self)
+  claim every block in 0..@chip.geometry.blocks { not @hides_room(block) }
+
+  for block in 0..@chip.geometry.blocks {
+    invariant @only_reopened(old self)
+    invariant every passed in 0..block { not @hides_room(passed) }
+
+    if @pool.stage(block) is :closed and @chip.room(block) > @open_room(@pool.sensitivity(block)) {
+      @pool.reopen(block)
+    }
   }
 }
 

@@ -121,6 +121,8 @@ spec fn Drive.has_none_withdrawn(self) -> Bool {
 
 spec fn Drive.busy_limit(self) -> Int { @chip.geometry.blocks - working_blocks - @spare_blocks }
 
+pub spec fn Drive.has_free_block(self) -> Bool { @pool.free_blocks() > 0 }
+
 // Returns the size of `stuck_blocks()`.
 pub spec fn Drive.stuck_count(self) -> Int { @pool.stuck_count() }
 

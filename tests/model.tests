@@ -149,7 +149,16 @@ fn World.check_purge(self, receipt: Receipt, sectors: [Int], before: [Found], st
 
   stuck_count = Set.of(stuck_before + @drive.stuck_blocks()).size
   if stuck_count <= @drive.spare_blocks + 1 { expect receipt.stranded_blocks.is_empty() }
-  if receipt.refused_blocks.is_empty() or stuck_count < @drive.spare_blocks {
+
+  // A purge may move more than neighbors after a refusal, or if that's its only way to a free
+  // block.
+  needs_room = not affected.is_empty() and blocks_of(before).size == @drive.chip.geometry.blocks
+  erasable = @dead_blocks(before, stuck_before).filter(block => not @faulty.has(block))
+  may_make_room = needs_room
+    and erasable.is_empty()
+    and not blocks_that_fit(@usages(before, stuck_before)).is_empty()
+  if (receipt.refused_blocks.is_empty() or stuck_count < @drive.spare_blocks)
+      and not may_make_room {
     emptied = receipt.erased_blocks + receipt.refused_blocks
     neighbors = before.count(
       page => emptied.has(page.block) and @is_current(page) and not stuck_before.has(page.block)
@@ -158,10 +167,7 @@ fn World.check_purge(self, receipt: Receipt, sectors: [Int], before: [Found], st
     expect receipt.pages_moved == neighbors
 
     // Nothing else is programmed. Dead blocks are erased too, but only if the purge needs room.
-    needs_room = not affected.is_empty() and blocks_of(before).size == @drive.chip.geometry.blocks
-    freed =
-      @dead_blocks(before, stuck_before).filter(block => needs_room and not @faulty.has(block))
-
+    freed = erasable.filter(_ => needs_room)
     kept = before.filter(page => not (receipt.erased_blocks + freed).has(page.block))
     expect kept.all(page => @drive.chip.page(page.number) == page.contents)
     expect after.size == kept.size + neighbors
