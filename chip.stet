@@ -81,6 +81,10 @@ pub type Chip {
   pub readonly bytes: List<u8>,
 
   blocks: List<BlockState>,
+
+  // How many pages have been copied, wrapping at 2^63. Only proofs have this, so it takes no
+  // memory.
+  pub readonly pages_copied: ProofOnly<Int> = proof_only(0),
 }
   claim @geometry.is_possible() and @geometry.is_laid_out()
   claim @bytes.size == @geometry.page_count() * @geometry.page_size
@@ -122,7 +126,7 @@ pub spec fn Chip.refuses(self, block: Int) -> Bool {
 pub fn Chip.new(geometry: Geometry) -> Chip {
   require geometry.is_possible()
 
-  claim result.geometry == geometry
+  claim result.geometry == geometry and result.pages_copied == 0
   claim every block in 0..geometry.blocks { result.used(block) == 0 and not result.refuses(block) }
 
   Chip {
@@ -156,7 +160,7 @@ pub fn Chip.program(edit self, block: Int, contents: [u8]) -> Int {
   require 0 <= block < @geometry.blocks and @room(block) > 0
 
   claim @only_page_was_set(old @bytes, result, contents)
-  claim @took_page(old self, block, result, contents)
+  claim @took_page(old self, block, result, contents) and @pages_copied == old @pages_copied
 
   page = @use_next_page(block)
   start = page * @geometry.page_size
@@ -172,10 +176,12 @@ pub fn Chip.copy_page(edit self, source: Int, block: Int) -> Int {
 
   claim @only_page_was_set(old @bytes, result, (old self).contents(source))
   claim @took_page(old self, block, result, (old self).contents(source))
+  claim @pages_copied == old @pages_copied +% 1
 
   page = @use_next_page(block)
   size = @geometry.page_size
   @bytes.copy_items(source * size, page * size, size)
+  @pages_copied = proof_only(@pages_copied +% 1)
   page
 }
 
@@ -222,7 +228,7 @@ pub fn Chip.erase(edit self, block: Int) -> Bool {
     byte == if result and block * size <= at < (block + 1) * size { 0xff } else { (old @bytes)[at] }
   }
 
-  claim @geometry == old @geometry
+  claim @geometry == old @geometry and @pages_copied == old @pages_copied
   claim every other in 0..@geometry.blocks {
     @used(other) == (if result and other == block { 0 } else { (old self).used(other) })
       and @refuses(other) == (old self).refuses(other)
@@ -244,7 +250,7 @@ pub fn Chip.erase(edit self, block: Int) -> Bool {
 pub fn Chip.set_erase_fault(edit self, block: Int, refuses: Bool) {
   require 0 <= block < @geometry.blocks
 
-  claim @geometry == old @geometry and @bytes == old @bytes
+  claim @geometry == old @geometry and @bytes == old @bytes and @pages_copied == old @pages_copied
   claim every other in 0..@geometry.blocks {
     @used(other) == (old self).used(other)
       and @refuses(other) == if other == block { refuses } else { (old self).refuses(other) }

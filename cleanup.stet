@@ -226,5 +226,4 @@ fn Drive.move_page(edit self, page: Int, sensitivity: Sensitivity) {
   prove @has_no_new_waste(old self)
   prove @live_count(block) == (old self).live_count(block) - 1
   prove @busy_once_emptied(block) <= (old self).busy_once_emptied(block)
-  @pages_moved +%= 1
 }

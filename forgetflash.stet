@@ -101,6 +101,8 @@ pub unique type Drive {
     (if @stage(block) is :free { @chip.used(block) == 0 })
       and (if @stage(block) is :open { @chip.used(block) < @pool.pages_per_block })
   }
+  // Every page that the chip has copied is counted.
+  claim @pages_moved == @chip.pages_copied
   // These cover a method that's added later, too.
   claim every pub method except [write] { @writes == old @writes }
   claim every pub method {
@@ -315,6 +317,7 @@ inline fn Drive.append(edit self, sector: Int, source: Source, sensitivity: Sens
     :page(original) => @chip.copy_page(original, block)
   }
 
+  if source is :page(_) { @pages_moved +%= 1 }
   @copies.push(sector, page)
   @live.add(page)
   proof live_counts_follow(old @live, @live, page, @chip.geometry)

@@ -46,7 +46,10 @@ pub fn Drive.purge(edit self, sectors: [Int]) -> Receipt fails DriveError {
     }
   }
 
-  claim if succeeds { @agrees_with(result, sectors) }
+  claim if succeeds {
+    @agrees_with(result, sectors) and @counts_every_move(old self, result)
+  }
+
   claim if succeeds and (old self).is_at_rest() { @had_room_for(result) }
 
   targets = @checked_targets(sectors)
@@ -107,7 +110,10 @@ pub fn Drive.purge_history(edit self, sectors: [Int]) -> Receipt fails DriveErro
     }
   }
 
-  claim if succeeds { @agrees_with(result, sectors) }
+  claim if succeeds {
+    @agrees_with(result, sectors) and @counts_every_move(old self, result)
+  }
+
   claim if succeeds and (old self).is_at_rest() { @had_room_for(result) }
 
   receipt = @erase_stale_copies(@checked_targets(sectors))
@@ -131,7 +137,8 @@ fn Drive.erase_stale_copies(edit self, take sectors: List<Int>) -> Receipt {
   proved require @are_targets(sectors)
 
   claim @has_same_data(old self) and @keeps_unerasable_copies(old self)
-  claim @agrees_with(result, sectors) and @blames_fairly(old self)
+  claim @agrees_with(result, sectors) and @counts_every_move(old self, result)
+  claim @blames_fairly(old self)
   claim if (old self).is_at_rest() { @is_at_rest() and @had_room_for(result) }
   claim if result.is_success() and (old self).has_free_block() {
     every page in 0..@page_count() {

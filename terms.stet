@@ -83,6 +83,11 @@ pub spec fn Drive.agrees_with(self, receipt: Receipt, sectors: [Int]) -> Bool {
     })
 }
 
+// The receipt counts each page that the chip has copied, whatever it was moved for.
+pub spec fn Drive.counts_every_move(self, before: Drive, receipt: Receipt) -> Bool {
+  receipt.pages_moved == @chip.pages_copied -% before.chip.pages_copied
+}
+
 // Nothing that the caller chose has changed: the drive's shape, or which blocks are faulty.
 pub spec fn Drive.has_same_setup(self, before: Drive) -> Bool {
   @chip.geometry == before.chip.geometry
