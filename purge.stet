@@ -326,6 +326,10 @@ fn Drive.erase_those_that_fit(edit self, blocks: [Int]) -> List<Int> {
       and if @will_all_erase(blocks) { result.size == 0 }
   }
 
+  // Cleanup follows a refusal even if nothing is left to erase, since the next purge needs the
+  // room.
+  claim if @ends_in_refusal(blocks, result) { @has_regained_room() }
+
   if @pool.free_count() == 0 { @erase_dead_blocks() }
 
   var skipped = List<Int>()
@@ -337,6 +341,7 @@ fn Drive.erase_those_that_fit(edit self, blocks: [Int]) -> List<Int> {
       @has_free_block() and skipped.size == 0
     }
 
+    invariant if @ends_in_refusal(blocks[..done], skipped) { @has_regained_room() }
     invariant if (old self).has_free_block() and done > 0 { skipped.size < done }
 
     prove not blocks[..done].has(block)
@@ -377,7 +382,8 @@ fn Drive.close_all(edit self, blocks: [Int]) {
 // A block that refuses has used up room and given none back. This keeps a free block beyond the
 // working ones, so that the purge can carry on after the next refusal too.
 fn Drive.regain_room(edit self) {
-  claim @only_cleaned(old self, nothing)
+  claim @only_cleaned(old self, nothing) and @has_regained_room()
+  claim before Drive.clean_one_block(drive) { drive.pool.free_blocks() < 3 }
 
   while @pool.free_count() <= working_blocks {
     invariant @only_cleaned(old self, nothing)
@@ -390,6 +396,7 @@ fn Drive.regain_room(edit self) {
 // Empties the cheapest blocks that fit in an open one, until one erases. Returns false if none did.
 fn Drive.free_one_block(edit self) -> Bool {
   claim @only_cleaned(old self, nothing)
+  claim before Drive.clean_one_block(drive) { not drive.has_free_block() }
   claim result == @has_free_block()
   claim result or @has_nothing_to_empty()
   claim if (old self).has_none_erasable() { @has_none_erasable() }

@@ -132,6 +132,20 @@ spec fn Drive.will_all_erase(self, blocks: [Int]) -> Bool {
   every block in blocks { not @chip.refuses(block) }
 }
 
+// The last of these blocks was tried, and refused.
+spec fn Drive.ends_in_refusal(self, blocks: [Int], skipped: [Int]) -> Bool {
+  blocks.last() is some(block) and not skipped.has(block) and @chip.refuses(block)
+}
+
+// Three blocks are free, or cleanup can do no more without risking the last free one.
+spec fn Drive.has_regained_room(self) -> Bool {
+  if @pool.free_blocks() <= 1 {
+    every block in 0..@chip.geometry.blocks { not @fits_in_open_block(block) }
+  } else {
+    @pool.free_blocks() >= 3 or @has_only_full_closed_blocks()
+  }
+}
+
 // The block is stuck, and would refuse again.
 spec fn Drive.has_refused(self, block: Int) -> Bool {
   @stage(block) is :stuck and @chip.refuses(block)

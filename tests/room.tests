@@ -1,6 +1,8 @@
 // How a purge on a worn drive makes room by cleaning up blocks that hold none of its copies.
 
-import forgetflash { Drive }
+import random
+
+import forgetflash { Drive, Geometry }
 
 import ./helpers { bytes_of_block, contents, drive_with_faults, is_on_chip, text_of }
 
@@ -127,4 +129,77 @@ test "a history purge fails if making room leaves one of its sectors in a block 
   drive.set_erase_fault(6, true)
   expect drive.purge_history([27, 28]).refused_blocks == [6]
   expect text_of(drive, 27) == "a027"
+}
+
+fn blank_blocks(drive: Drive) -> List<Int> {
+  List
+    .filled_by(drive.chip.geometry.blocks, block => block)
+    .filter(block => bytes_of_block(drive, block).all(byte => byte == 0xff))
+}
+
+test "after its last block refuses, a purge cleans up until three blocks are free" {
+  var drive = drive_with_faults(2)
+  for sector in [20, 21, 24, 25, 26] { drive.delete(sector) }
+  block_5 = bytes_of_block(drive, 5)
+
+  expect "{drive.purge([0, 4])}"
+    == "FAILED to purge 2 sectors: found 2 copies, moved 7 pages, erased blocks []; "
+      + "blocks [0, 1] refused to erase"
+
+  expect blank_blocks(drive) == [6, 10, 11] and bytes_of_block(drive, 5) == block_5
+}
+
+// A plain count of the room on a drive that has one kind of write.
+type Room { pages_per_block: Int, free_blocks: Int, open_pages: Int = 0, moves: Int = 0 }
+
+fn Room.move_pages(edit self, count: Int) {
+  if count > @open_pages {
+    @free_blocks -= 1
+    @open_pages += @pages_per_block
+  }
+
+  @open_pages -= count
+  @moves += count
+}
+
+// Takes the live counts of the blocks that could be cleaned, with the cheapest last.
+fn Room.clean_up(edit self, edit others: List<Int>) {
+  while @free_blocks < 3 and others.last() is some(live) {
+    if @free_blocks <= 1 and live > @open_pages { return }
+    _ = others.pop()
+    @move_pages(live)
+    @free_blocks += 1
+  }
+}
+
+test "the cleanup after each refusal moves and frees just what a plain count does" (seed: u32) {
+  var rng = random.new(seed)
+  spares = rng.between(0, 2)
+  used_blocks = rng.between(8, 16)
+  pages_per_block = rng.between(2, 8)
+  geometry = Geometry { blocks: used_blocks + spares + 4, pages_per_block, page_size: 4 }
+  var drive = Drive(geometry, used_blocks * pages_per_block, spares)
+  for sector in 0..drive.sector_count { drive.write(sector, "text", :sensitive) }
+
+  // The purge takes a sector from each of the first few blocks, too few to use up every free one.
+  targets = rng.between(2, spares + 3)
+  faulty = List.filled_by(targets, _ => rng.chance(0.8))
+  for block, refuses in faulty { drive.set_erase_fault(block, refuses) }
+
+  var others = List<Int>()
+  for block in targets..used_blocks {
+    deleted = rng.below(pages_per_block + 1)
+    for page in 0..deleted { drive.delete(block * pages_per_block + page) }
+    if deleted > 0 { others.push(pages_per_block - deleted) }
+  }
+
+  others.sort_by(live => -live)
+  var room = Room { pages_per_block, free_blocks: spares + 4 }
+  for refuses in faulty {
+    room.move_pages(pages_per_block - 1)
+    if refuses { room.clean_up(edit others) } else { room.free_blocks += 1 }
+  }
+
+  receipt = drive.purge(List.filled_by(targets, block => block * pages_per_block))
+  expect receipt.pages_moved == room.moves and blank_blocks(drive).size == room.free_blocks
 }
