@@ -1,5 +1,6 @@
-// Runs the two extremes on a chip of a million pages: one sector with the longest possible chain,
-// and a purge that touches every block. Either would take hours if it were quadratic.
+// Runs the extremes on a chip of a million pages: one sector with the longest possible chain, and a
+// purge that touches every block, with and without room. Each would take hours if it were
+// quadratic.
 
 import forgetflash { Drive, Geometry }
 
@@ -15,6 +16,7 @@ fn check_that(is_true: Bool, what: Str) {
 fn main() {
   purge_longest_chain()
   purge_from_every_block()
+  purge_with_no_free_block()
 }
 
 fn purge_longest_chain() {
@@ -38,5 +40,30 @@ fn purge_from_every_block() {
   check_that(receipt.pages_moved == sectors / 2, "each neighbor moves once")
   for sector in 1..sectors by 2 {
     check_that(drive.read(sector)?.le32(0) == u32(sector), "each neighbor reads as before")
+  }
+}
+
+fn purge_with_no_free_block() {
+  var drive = Drive(geometry, sectors)
+  for sector in 0..sectors { drive.write(sector, u32(sector).le_bytes(), :sensitive) }
+
+  // Six refusals use up the free blocks, and leave 62 pages in the open one.
+  for block in 0..6 { drive.set_erase_fault(block, true) }
+  _ = drive.purge(List.filled_by(62, n => n % 6 * 64 + n / 6))
+
+  // Each of the next 62 blocks keeps one live page, and only the first of them will erase.
+  for block in 6..68 {
+    for page in 1..64 { drive.delete(block * 64 + page) }
+    drive.set_erase_fault(block, block > 6)
+  }
+
+  document = List.filled_by(sectors / 64 - 68, n => (68 + n) * 64)
+  receipt = drive.purge(document)
+  check_that(receipt.is_success(), "the purge makes room")
+
+  refusals = drive.stuck_blocks().size - 6
+  check_that(receipt.pages_moved == refusals + 1 + 63 * document.size, "it frees just one block")
+  for sector in 6 * 64..68 * 64 by 64 {
+    check_that(drive.read(sector)?.le32(0) == u32(sector), "what it moved reads as before")
   }
 }
