@@ -37,6 +37,8 @@ fn main() -> u8 {
 ## When a block refuses
 **Check `receipt.is_success()`.** If it's false, copies are still on the chip, in the receipt's `refused_blocks`, or in its `stranded_blocks` if there was no room to move their neighbors. The other affected blocks have been erased, `purge`'s sectors read as none anyway, and purging them again retries what's left.
 
+Erasing comes before moving little. A purge that would otherwise strand a block first frees another: the one with the fewest live pages, among those that fit in the room that's left. After one of its own blocks refuses, it also cleans up until three blocks are free, if it can. The receipt's `pages_moved` counts all of those moves, but its lists name only blocks that held a copy.
+
 A block that refused is *stuck*. It keeps its data, including old copies of the neighbors that were moved out, so a later purge of one of those names it too. The drive never runs out of room while no more than `spare_blocks` are stuck. After that, a write may fail with `:no_room` and a purge may leave blocks stranded, but no data is lost.
 
 ## Costs
@@ -53,9 +55,12 @@ Leave some of the chip unused if you rewrite sectors in no order. A drive with a
 - **A block that holds a copy and won't erase is named, and the receipt reports failure.** Its refused and stranded blocks are exactly those that still hold a copy. Each one that's called refused does refuse, and none that's called erased does.
 - Every programmed page is in its sector's chain until its block has really been erased, so `stale_pages` misses none.
 - All the pages in a block were written with the same sensitivity.
-- A successful purge moves no page out of a block that held no copy.
+- If a block was free when it began, a successful purge moves no page out of a block that held no copy.
+- The receipt's `pages_moved` is the number of pages that the chip copied during the purge, whatever they were moved for.
 - A valid write is only refused if more than `spare_blocks` are stuck, and a purge only strands a block if at least two more than that are. A block only gets stuck by refusing, so on a healthy chip every valid write and purge succeeds.
 - A write isn't refused, and a block isn't stranded, while some block that holds only old data would erase.
+- **A purge doesn't give up while it could make room.** If it strands a block, then no block that's partly stale would fit in the open block of its kind, and no other block of that kind has more room, stuck ones aside. The cleanup that makes room stops at the first free block.
+- The cleanup after a refusal stops as soon as three blocks are free, and not before, unless nothing more can be emptied without using the last free block. It runs even if the block that refused was the last to be tried.
 - A purge is turned down exactly when it names a sector that doesn't exist, and then changes nothing.
 - No call on a `Drive` panics or runs forever.
 - On the simulated chip, an erase blanks all of its block and nothing else, and a refused erase changes nothing. Programming or copying a page sets that page's bytes and no others.
@@ -70,9 +75,9 @@ The claims are below the type `Drive` and at the top of its methods, and terms.s
 **Checked on every call:** the arguments that you pass directly to a `Chip`. `drive.chip.page(n)` panics if there's no such page. A `Geometry`'s `block_of` and `first_page` don't check that the page or block exists.
 
 **Only tested:**
-- That a purge moves each neighbor just once, and that a failed one moves nothing else while a spare is left. That the receipt's counts and text are right, and that `erased_blocks` has every erased block that held a copy. It leaves out blocks that were only erased to make room. tests/model.tests checks the counts and lists after each step of generated runs with erase faults, against a plain version that scans the raw chip.
+- That a purge that isn't short of room moves each neighbor just once, and that a failed one moves nothing else while a spare is left. That the receipt's `copies_found` and text are right, and that `erased_blocks` has every erased block that held a copy. It leaves out blocks that were only erased to make room. tests/model.tests checks the counts and lists after each step of generated runs with erase faults, against a plain version that scans the raw chip.
 - The cost of tracking. tests/memory.tests measures the heap, and checks that `tracking_bytes()` is exactly what a new drive allocates, that writes on a healthy chip allocate nothing, and that a long history leaves a drive no larger.
-- Which block cleanup picks, and which pages a drive that has outlived its spares moves to find room.
+- Which block cleanup picks, and so that a purge makes room from the one with the fewest live pages. That cleanup follows a refusal that isn't the last. tests/model.tests and tests/room.tests compare the moves on drawn drives with a plain count.
 - That a full drive moves no more pages for stuck blocks that it has spares for.
-- That the longest chain, and a purge from every block, don't take quadratic time. test/large.stet runs them on a healthy chip of a million pages.
+- That the longest chain, and a purge from every block, don't take quadratic time. test/large.stet runs them on a healthy chip of a million pages, and the second on a worn one too.
 - That a program which adds the package can say `must not panic` and `must terminate`. That takes about a minute, so run slow/importer.sh by hand after you change a proof.
