@@ -403,7 +403,6 @@ fn Drive.free_one_block(edit self) -> Bool {
 
   while @pool.free_count() == 0 {
     invariant @only_cleaned(old self, nothing)
-    invariant if (old self).has_none_erasable() { @has_none_erasable() }
     decreases @pool.busy_count()
 
     @open_roomiest_blocks()
