@@ -107,8 +107,15 @@ fn Drive.erase_dead_blocks(edit self) {
 
     if not @pool.is_dead(block) { continue }
     proof live_count_is_zero(@live, @chip.geometry.start(block), @pool.pages_per_block)
+    spec before = self
     @pool.withdraw(block)
     _ = @reclaim(block)
+
+    // An importer has to find this proof again, and these steps keep its search short.
+    prove @only_moved_out_of(before, [])
+    prove @only_cleaned(before, nothing)
+    prove @has_same_data(old self) and @blames_fairly(old self)
+    prove @tracks_copies_since(old self)
   }
 }
 

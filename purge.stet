@@ -302,7 +302,16 @@ fn Drive.erase_blocks(edit self, blocks: [Int]) -> List<Int> {
 
     decreases waiting.size
 
+    spec before = self
     skipped = @erase_those_that_fit(waiting)
+
+    // An importer has to find this proof again, and this step keeps its search short.
+    prove every block in 0..@chip.geometry.blocks {
+      if @holds_stale_page(block) and not @has_refused(block) {
+        before.holds_stale_page(block) and not before.has_refused(block)
+      }
+    }
+
     is_stalled = skipped.size >= waiting.size
     waiting = skipped
     if is_stalled { break }
@@ -335,6 +344,11 @@ fn Drive.erase_those_that_fit(edit self, blocks: [Int]) -> List<Int> {
   var skipped = List<Int>()
   for done, block in blocks {
     invariant @has_tried(old self, blocks[..done], skipped)
+
+    // An importer has to find this proof again, and these two keep its search short.
+    invariant every at in done..blocks.size { @stage(blocks[at]) is :withdrawn }
+    invariant if @will_all_erase(blocks) { @only_moved_out_of(old self, blocks) }
+
     invariant if skipped.size == done { @are_stranded(skipped) }
     invariant if skipped.size == done and @pool.free_blocks() == 0 { @is_out_of_room() }
     invariant if (old self).has_free_block() and (done == 0 or @will_all_erase(blocks)) {
@@ -350,6 +364,12 @@ fn Drive.erase_those_that_fit(edit self, blocks: [Int]) -> List<Int> {
     } else if not @reclaim(block) {
       @regain_room()
     }
+
+    // So do these.
+    prove every other in skipped { @pool.has_block(other) and @stage(other) is :withdrawn }
+    prove @are_withdrawn(skipped)
+    prove @has_same_data(old self) and @blames_fairly(old self)
+    prove @tracks_copies_since(old self)
   }
 
   skipped

@@ -139,6 +139,7 @@ spec fn Drive.ends_in_refusal(self, blocks: [Int], skipped: [Int]) -> Bool {
 
 // Three blocks are free, or cleanup can do no more without risking the last free one.
 spec fn Drive.has_regained_room(self) -> Bool {
+  opaque
   if @pool.free_blocks() <= 1 {
     every block in 0..@chip.geometry.blocks { not @fits_in_open_block(block) }
   } else {
