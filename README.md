@@ -60,7 +60,7 @@ Leave some of the chip unused if you rewrite sectors in no order. A drive with a
 - A valid write is only refused if more than `spare_blocks` are stuck, and a purge only strands a block if at least two more than that are. A block only gets stuck by refusing, so on a healthy chip every valid write and purge succeeds.
 - A write isn't refused, and a block isn't stranded, while some block that holds only old data would erase.
 - **A purge doesn't give up while it could make room.** If it strands a block, then no block that's partly stale would fit in the open block of its kind, and no other block of that kind has more room, stuck ones aside. The cleanup that makes room stops at the first free block.
-- The cleanup after a refusal stops as soon as three blocks are free, and not before, unless no more closed blocks can be cleaned without using the last free one. It runs even if the block that refused was the last on the purge's list.
+- The cleanup after a refusal stops as soon as three blocks are free, and not before, unless no more closed blocks can be cleaned without using the last free one. It runs whenever one of the purge's own blocks is tried in its turn and refuses, even the last.
 - A purge is turned down exactly when it names a sector that doesn't exist, and then changes nothing.
 - No call on a `Drive` panics or runs forever.
 - On the simulated chip, an erase blanks all of its block and nothing else, and a refused erase changes nothing. Programming or copying a page sets that page's bytes and no others.
@@ -77,7 +77,7 @@ The claims are below the type `Drive` and at the top of its methods, and terms.s
 **Only tested:**
 - That a purge that isn't short of room moves each neighbor just once, and that a failed one moves nothing else while a spare is left. That the receipt's `copies_found` and text are right, and that `erased_blocks` has every erased block that held a copy. It leaves out blocks that were only erased to make room. tests/model.tests checks the counts and lists after each step of generated runs with erase faults, against a plain version that scans the raw chip.
 - The cost of tracking. tests/memory.tests measures the heap, and checks that `tracking_bytes()` is exactly what a new drive allocates, that writes on a healthy chip allocate nothing, and that a long history leaves a drive no larger.
-- Which block cleanup picks, including that a purge makes room from the one with the fewest live pages. That cleanup follows the earlier refusals too, and that a purge cleans up at no other time. tests/model.tests and tests/room.tests compare the moves on drawn drives with a plain count.
+- Which block cleanup picks, including that a purge makes room from the one with the fewest live pages. That a purge cleans up at no other time. tests/model.tests and tests/room.tests compare the moves on drawn drives with a plain count.
 - That a full drive moves no more pages for stuck blocks that it has spares for.
 - That the longest chain, and a purge from every block, don't take quadratic time. test/large.stet runs them on a healthy chip of a million pages, and the second on a worn one too.
 - That a program which adds the package can say `must not panic` and `must terminate`. That takes about a minute, so run slow/importer.sh by hand after you change a proof.

@@ -355,6 +355,7 @@ fn Drive.erase_those_that_fit(edit self, blocks: [Int]) -> List<Int> {
       @has_free_block() and skipped.size == 0
     }
 
+    // Every refusal is followed by cleanup, and not only the last.
     invariant if @ends_in_refusal(blocks[..done], skipped) { @has_regained_room() }
     invariant if (old self).has_free_block() and done > 0 { skipped.size < done }
 
