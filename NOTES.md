@@ -11,10 +11,13 @@
 8. No call on a drive panics or hangs, so a purge always ends with a receipt or a refusal.
 9. A purge never tells me that it has no room while it could make some by cleaning up another block.
 10. Whatever a purge moves to make room still reads as before, stays among its own kind, and is counted in the receipt.
+11. Saving a drive and opening it again changes nothing that I can observe, then or later.
+12. Whatever bytes I open, I get a refusal or a drive that keeps every rule, and never a panic or a hang.
+13. An image saved after a successful purge holds no trace of the versions that it removed.
 
 ## Other rules
 - `purge` removes a sector's current version too, and `purge_history` keeps it.
-- The mapping needn't survive a power cut.
+- A drive needn't survive a power cut in the middle of a call.
 - A block that refuses, but holds no copy of the purged sectors, doesn't fail the purge. It shows only in `stuck_blocks()`.
 - A purge that would otherwise strand a block first frees another, whose live pages fit in the open block of their kind. It takes the one with the fewest live pages, and either on a tie. If that one refuses, it's stuck, and the purge tries the next that fits. It frees no more than it needs to go on.
 - For that, the open block of a kind is the one with the most blank pages that isn't stuck, even if the purge has to erase it or an earlier one stranded it. Pages that move into a block that's then erased move twice, and count twice.
@@ -26,3 +29,6 @@
 - Cleanup keeps two blocks and the spares free, however many blocks are stuck, until the live data needs the room. Then a spare stands in for a stuck block.
 - A stuck block takes no pages, even if it has blank ones. If it later erases, it goes back into use.
 - A drive's `pages_moved` wraps around after 2^63 moves. A receipt's count stays right.
+- An image that ends inside the mark is not an image, and one that ends inside the format number is damaged. The mark and then the format number are judged before the checksum, so a changed byte in either gives that reason, and not "damaged".
+- An image that keeps more blocks in use than its spares allow is damaged, since the drive couldn't keep rule 6. So is one in which a block with no programmed page isn't free.
+- An image doesn't say which kind of write a free block last held.
