@@ -196,6 +196,22 @@ pub fn Chains.items(self, chain: Int) -> List<Int> {
   items
 }
 
+// Where an item is: its chain, and how many items of that chain are older.
+pub data Place { chain: u32, position: u32 }
+
+// Returns the place of each item, or none for one that's in no chain.
+pub fn Chains.places(self) -> List<Place?> {
+  var places = List<Place?>.filled(@links.size, none)
+  for chain in 0..@heads.size {
+    items = @items(chain)
+    for newer, item in items {
+      places[item] = Place { chain: u32(chain), position: u32(items.size - 1 - newer) }
+    }
+  }
+
+  places
+}
+
 pub fn Chains.size_in_bytes(self) -> Int { 4 * @heads.size + 8 * @links.size }
 
 fn item_at(link: u32) -> Int? {

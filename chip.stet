@@ -246,6 +246,12 @@ pub fn Chip.erase(edit self, block: Int) -> Bool {
   true
 }
 
+internal fn Chip.has_erase_fault(self, block: Int) -> Bool {
+  require 0 <= block < @geometry.blocks
+
+  @blocks[block].refuses_erase
+}
+
 // Makes a block refuse every erase from now on, or stop refusing.
 pub fn Chip.set_erase_fault(edit self, block: Int, refuses: Bool) {
   require 0 <= block < @geometry.blocks

@@ -10,12 +10,13 @@ pub module
 must not panic
 must terminate
 
-part cleanup, purge, receipt, terms, proofs/lemmas, proofs/steps
+part cleanup, purge, receipt, saving, terms, proofs/lemmas, proofs/steps
 
 import bitset { BitSet }
 
 import ./chains { Chains, nothing }
 import ./chip { is_blank }
+import ./image { BlockRecord, Header, PageRecord, Snapshot }
 import ./pool { Pool }
 
 pub type Geometry = chip.Geometry

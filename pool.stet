@@ -159,6 +159,14 @@ pub fn Pool.stuck_blocks(self) -> List<Int> {
   @stuck.keys().sorted()
 }
 
+// Returns each block's position among the free ones, or among the closed ones of its rank. It's 0
+// for the one that has waited longest, and for a block in any other stage.
+pub fn Pool.positions(self) -> List<u32> {
+  var positions = @closed.places().map(place => place?.position else 0)
+  for position, block in @free { positions[block] = u32(position) }
+  positions
+}
+
 pub fn Pool.live_pages(self, block: Int) -> Int {
   require 0 <= block < @blocks.size
 

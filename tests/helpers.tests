@@ -26,6 +26,20 @@ pub fn drive_with_faults(faults: Int, ordinary: [Int] = []) -> Drive {
   drive
 }
 
+// Twelve blocks of four pages, with eight bytes in a page.
+pub fn desk_drive() -> Drive {
+  Drive(Geometry { blocks: 12, pages_per_block: 4, page_size: 8 }, 32, spare_blocks: 0)
+}
+
+// Pages 0 and 2 hold the two drafts of sector 7, and page 1 holds sector 8.
+pub fn drive_with_drafts(first: Str = "draft #1", second: Str = "draft #2") -> Drive {
+  var drive = desk_drive()
+  drive.write(7, first, :sensitive)
+  drive.write(8, "expenses", :sensitive)
+  drive.write(7, second, :sensitive)
+  drive
+}
+
 pub fn contents(drive: Drive) -> List<Text?> {
   List.filled_by(drive.sector_count, sector => text_of(drive, sector))
 }
