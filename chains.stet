@@ -212,6 +212,28 @@ pub fn Chains.places(self) -> List<Place?> {
   places
 }
 
+// Undoes `places`. The positions only decide the order, so a gap or a tie in them does no harm.
+pub fn Chains.restore(chain_count: Int, places: [Place?]) -> Chains {
+  require chain_count >= 0 and chain_count + places.size <= no_link
+  proved require every place in places {
+    if place is some(member) { member.chain < chain_count }
+  }
+
+  var chains = Chains(chain_count, places.size)
+  for item in oldest_first(places.map(place => place?.position else 0)) {
+    if places[item] is some(place) { chains.push(place.chain, item) }
+  }
+
+  chains
+}
+
+// Returns the items in the order of their positions.
+pub fn oldest_first(positions: [u32]) -> List<Int> {
+  var items = List.filled_by(positions.size, item => item)
+  items.sort_by_int(item => positions[item])
+  items
+}
+
 pub fn Chains.size_in_bytes(self) -> Int { 4 * @heads.size + 8 * @links.size }
 
 fn item_at(link: u32) -> Int? {

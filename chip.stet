@@ -72,7 +72,7 @@ pub spec fn Geometry.is_laid_out(self) -> Bool {
     })
 }
 
-type BlockState { programmed: u32 = 0, refuses_erase: Bool = false }
+internal data BlockState { programmed: u32 = 0, refuses_erase: Bool = false }
 
 pub type Chip {
   pub readonly geometry: Geometry,
@@ -134,6 +134,27 @@ pub fn Chip.new(geometry: Geometry) -> Chip {
     bytes: List.filled(geometry.pages() * geometry.page_size, erased_byte),
     blocks: List.filled(geometry.blocks, BlockState {}),
   }
+}
+
+// Returns none if a block has too many pages programmed, or a page that isn't programmed has data.
+internal fn Chip.restore(
+  geometry: Geometry,
+  bytes: [u8],
+  take blocks: List<BlockState>,
+  pages_copied: Int,
+) -> Chip? {
+  require geometry.is_possible()
+  require bytes.size == geometry.pages() * geometry.page_size and blocks.size == geometry.blocks
+
+  if blocks.any(state => state.programmed > geometry.pages_per_block) { return none }
+  for page in 0..geometry.pages() {
+    block = geometry.block_of(page)
+    if page < geometry.first_page(block) + blocks[block].programmed { continue }
+    start = page * geometry.page_size
+    if bytes[start..start + geometry.page_size].any(byte => byte != erased_byte) { return none }
+  }
+
+  Chip { geometry, bytes, blocks, pages_copied: proof_only(pages_copied) }
 }
 
 pub fn Chip.page(self, page: Int) -> [u8] {

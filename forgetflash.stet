@@ -14,7 +14,7 @@ part cleanup, purge, receipt, saving, terms, proofs/lemmas, proofs/steps
 
 import bitset { BitSet }
 
-import ./chains { Chains, nothing }
+import ./chains { Chains, Place, nothing }
 import ./chip { is_blank }
 import ./image { BlockRecord, Header, PageRecord, Snapshot }
 import ./pool { Pool }
@@ -22,6 +22,7 @@ import ./pool { Pool }
 pub type Geometry = chip.Geometry
 pub type Chip = chip.Chip
 pub type Sensitivity = pool.Sensitivity
+pub type OpenError = image.OpenError
 
 // One is for cleanup to move pages into, and the other is kept for purges.
 const working_blocks = 2
@@ -137,13 +138,7 @@ pub fn Drive.new(geometry: Geometry, sector_count: Int, spare_blocks: Int = 2) -
   if not geometry.is_possible() { fail :impossible_geometry }
   if spare_blocks < 0 { fail :negative_spare_blocks }
 
-  usable_blocks = geometry.blocks - working_blocks - open_blocks
-  most = if usable_blocks > spare_blocks {
-    (usable_blocks - spare_blocks) * geometry.pages_per_block
-  } else {
-    0
-  }
-
+  most = most_sectors(geometry, spare_blocks)
   if not 1 <= sector_count <= most { fail :bad_sector_count(most) }
 
   live = BitSet.of_words(List.filled(geometry.pages().ceil_div(64), u64(0)))
@@ -162,6 +157,17 @@ pub fn Drive.new(geometry: Geometry, sector_count: Int, spare_blocks: Int = 2) -
     copies: Chains(sector_count, geometry.pages()),
     live,
     pool: Pool(geometry.blocks, geometry.pages_per_block),
+  }
+}
+
+fn most_sectors(geometry: Geometry, spare_blocks: Int) -> Int {
+  require geometry.is_possible() and spare_blocks >= 0
+
+  usable_blocks = geometry.blocks - working_blocks - open_blocks
+  if usable_blocks > spare_blocks {
+    (usable_blocks - spare_blocks) * geometry.pages_per_block
+  } else {
+    0
   }
 }
 

@@ -1,6 +1,6 @@
 // Keeps track of what each block is being used for. It never touches the chip.
 
-import ./chains { Chains, nothing }
+import ./chains { Chains, nothing, oldest_first }
 
 // The two kinds of write are kept in separate blocks.
 pub type Sensitivity = ordinary | sensitive
@@ -117,6 +117,50 @@ pub fn Pool.new(block_count: Int, pages_per_block: Int) -> Pool {
     closed: Chains(2 * (pages_per_block + 1), block_count),
     pages_per_block,
   }
+}
+
+// Makes a pool whose blocks are in these states, and wait in the order that `positions` gave.
+// Returns none if a block is withdrawn, a free or stuck one has live pages, or two of a kind are
+// open.
+pub fn Pool.restore(states: [Block], positions: [u32], pages_per_block: Int) -> Pool? {
+  require pages_per_block >= 1 and positions.size == states.size
+  require 2 * (pages_per_block + 1) + states.size <= u32.max_value()
+  require states.size * pages_per_block <= u32.max_value()
+  proved require every state in states { state.live_pages <= pages_per_block }
+
+  // A withdrawn block is in none of the tables, so each can join its own in the usual way.
+  var pool = Pool {
+    blocks: states.map(state => Block { ..state, stage: :withdrawn }),
+    free: Deque(),
+    closed: Chains(2 * (pages_per_block + 1), states.size),
+    pages_per_block,
+    total_live_pages: u32(states.sum(state => state.live_pages)),
+  }
+
+  pool.free.reserve(states.size)
+  for block in oldest_first(positions) {
+    if not pool.take_back(block, states[block].stage) { return none }
+  }
+
+  pool
+}
+
+// Gives a withdrawn block this stage, or returns false if it can't have it.
+fn Pool.take_back(edit self, block: Int, stage: Stage) -> Bool {
+  require @blocks[block].stage is :withdrawn
+
+  match stage {
+    :free if @live_pages(block) == 0 => @release(block)
+    :stuck if @live_pages(block) == 0 => @mark_stuck(block)
+    :closed => @close(block)
+    :open if @open_block(@sensitivity(block)) is none => {
+      @blocks[block].stage = :open
+      @open[Int(@sensitivity(block))] = block
+    }
+    else => return false
+  }
+
+  true
 }
 
 // Blocks of one rank need the same room to empty, and those of a lower rank need no more.

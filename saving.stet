@@ -6,6 +6,19 @@ part of forgetflash
 // purge can't reach it, so the caller has to destroy it.
 pub fn Drive.save(self) -> List<u8> { image.encode(@snapshot()) }
 
+// Returns a drive that carries on just as the saved one would have. It moves and erases nothing.
+pub fn Drive.open(bytes: [u8]) -> Drive fails OpenError {
+  snapshot = image.decode(bytes)
+  drive = restore_drive(snapshot) else fail :damaged
+
+  // Only one set of records describes a drive, so there's nowhere in them to hide anything.
+  if drive.block_records() != snapshot.blocks or drive.page_records() != snapshot.pages {
+    fail :damaged
+  }
+
+  drive
+}
+
 // Anything that can't affect a later call is left out, so that it can't be a trace of purged data.
 fn Drive.snapshot(self) -> Snapshot {
   Snapshot {
@@ -42,4 +55,87 @@ fn Drive.page_records(self) -> List<PageRecord> {
       position: place.position,
     }
   })
+}
+
+// Returns none unless the snapshot describes a drive that keeps every rule.
+fn restore_drive(snapshot: Snapshot) -> Drive? {
+  Header { geometry, sector_count, spare_blocks, pages_moved } = snapshot.header
+  if not 1 <= sector_count <= most_sectors(geometry, spare_blocks) { return none }
+  if not has_sound_blocks(snapshot) or not has_sound_pages(snapshot) { return none }
+
+  states = snapshot.blocks.map(record => {
+    chip.BlockState { programmed: record.programmed, refuses_erase: record.refuses_erase }
+  })
+
+  restored = try Chip.restore(geometry, snapshot.chip_bytes, states, pages_moved)
+  copies = Chains.restore(sector_count, snapshot.pages.map(place_of))
+  live = try restore_live(snapshot.pages, copies)
+  Drive {
+    chip: restored,
+    sector_count,
+    spare_blocks,
+    pages_moved,
+    copies,
+    live,
+    pool: try restore_pool(geometry, snapshot.blocks, live),
+  }
+}
+
+// The working and spare blocks aren't in use, and each block's stage suits how full it is.
+fn has_sound_blocks(snapshot: Snapshot) -> Bool {
+  Header { geometry, spare_blocks, .. } = snapshot.header
+  busy = snapshot.blocks.count(record => record.stage is :open | :closed)
+  busy <= geometry.blocks - working_blocks - spare_blocks and snapshot.blocks.all(record => {
+    (record.stage is :free) == (record.programmed == 0)
+      and (record.stage is not :open or record.programmed < geometry.pages_per_block)
+  })
+}
+
+// The programmed pages, and no others, belong to a sector.
+fn has_sound_pages(snapshot: Snapshot) -> Bool {
+  geometry = snapshot.header.geometry
+  for page, record in snapshot.pages {
+    block = geometry.block_of(page)
+    is_programmed = page < geometry.first_page(block) + snapshot.blocks[block].programmed
+    if is_programmed == (record.state is :blank) { return false }
+    if record.sector >= snapshot.header.sector_count { return false }
+  }
+
+  true
+}
+
+fn place_of(record: PageRecord) -> Place? {
+  if record.state is :blank { return none }
+  Place { chain: record.sector, position: record.position }
+}
+
+// Returns none unless each current version is its sector's newest copy, so that none has two.
+fn restore_live(pages: [PageRecord], copies: Chains) -> BitSet? {
+  var live = BitSet.of_words(List.filled(pages.size.ceil_div(64), u64(0)))
+  for page, record in pages {
+    if record.state is not :current { continue }
+    if copies.head(record.sector) != page { return none }
+    live.add(page)
+  }
+
+  live
+}
+
+fn restore_pool(geometry: Geometry, blocks: [BlockRecord], live: BitSet) -> Pool? {
+  states = List.filled_by(blocks.size, block => pool.Block {
+    stage: blocks[block].stage,
+    sensitivity: blocks[block].sensitivity,
+    live_pages: live_pages_in(live, geometry.first_page(block), geometry.pages_per_block),
+  })
+
+  Pool.restore(states, blocks.map(record => record.position), geometry.pages_per_block)
+}
+
+fn live_pages_in(live: BitSet, first: Size, size: Size) -> u32 {
+  var count: u32 = 0
+  for offset in 0..size {
+    if live.has(first + offset) { count += 1 }
+  }
+
+  count
 }

@@ -40,6 +40,8 @@ pub fn drive_with_drafts(first: Str = "draft #1", second: Str = "draft #2") -> D
   drive
 }
 
+pub fn reopen(edit drive: Drive) { drive = Drive.open(drive.save()) }
+
 pub fn contents(drive: Drive) -> List<Text?> {
   List.filled_by(drive.sector_count, sector => text_of(drive, sector))
 }
