@@ -1,6 +1,6 @@
 // Runs the extremes on a chip of a million pages: one sector with the longest possible chain, and a
-// purge that touches every block, with and without room. Each would take hours if it were
-// quadratic.
+// purge that touches every block, with and without room. Each drive is saved and opened first. Any
+// of that would take hours if it were quadratic.
 
 import forgetflash { Drive, Geometry }
 
@@ -13,6 +13,14 @@ fn check_that(is_true: Bool, what: Str) {
   if not is_true { fail CheckFailed { what } }
 }
 
+fn reopen(edit drive: Drive) {
+  image = drive.save()
+  most = drive.chip.bytes.size + 16 * geometry.pages() + 32 * geometry.blocks + 256
+  check_that(image.size <= most, "the image is small")
+  drive = Drive.open(image)
+  check_that(drive.save() == image, "the image is saved again as it was")
+}
+
 fn main() {
   purge_longest_chain()
   purge_from_every_block()
@@ -23,6 +31,7 @@ fn purge_longest_chain() {
   var drive = Drive(geometry, sectors)
   for _ in 0..2 * geometry.pages() { drive.write(0, "memo", :sensitive) }
 
+  reopen(edit drive)
   receipt = drive.purge([0])
   check_that(receipt.is_success() and receipt.copies_found > 1_000_000, "the chain is purged")
   check_that(drive.chip.bytes.all(byte => byte == 0xff), "the chip is blank")
@@ -35,6 +44,7 @@ fn purge_from_every_block() {
     drive.write(sector, contents, :sensitive)
   }
 
+  reopen(edit drive)
   receipt = drive.purge(List.filled_by(sectors / 2, n => 2 * n))
   check_that(receipt.is_success() and not drive.chip.bytes.contains("memo"), "the memos are gone")
   check_that(receipt.pages_moved == sectors / 2, "each neighbor moves once")
@@ -57,6 +67,7 @@ fn purge_with_no_free_block() {
     drive.set_erase_fault(block, block > 6)
   }
 
+  reopen(edit drive)
   document = List.filled_by(sectors / 64 - 68, n => (68 + n) * 64)
   receipt = drive.purge(document)
   check_that(receipt.is_success(), "the purge makes room")

@@ -31,6 +31,13 @@ test "tracking_bytes is exactly what a drive allocates" {
   expect allocated_for_tracking(geometry) == largest_drive(geometry).tracking_bytes()
 }
 
+test "a drive that's opened holds no more memory than a new one" {
+  var drive = largest_drive(geometry_of(each(10, 100), each(1, 4, 64)))
+  when_new = memory_held(drive)
+  for n in 0..1_000 { drive.write(n % drive.sector_count, "text", :sensitive) }
+  expect memory_held(Drive.open(drive.save())) <= when_new
+}
+
 test "a drive allocates at most 12.5 bytes a page" {
   geometry = geometry_of(256, each(64, 256))
   expect 2 * allocated_for_tracking(geometry) <= 25 * geometry.pages()

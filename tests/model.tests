@@ -5,6 +5,8 @@ import random
 
 import forgetflash { Drive, Geometry, Receipt, Sensitivity }
 
+import ./helpers { reopen }
+
 const stamp_size = 5
 
 data Found { number: Int, block: Int, sector: Int, contents: List<u8> }
@@ -202,6 +204,7 @@ type Step =
   | purge(Sectors)
   | purge_history(Sectors)
   | set_fault(Block, Bool)
+  | reopen
 
 test "a small full drive agrees with a scan of its chip" (steps: List<Step>) {
   var world = World(7, 2, 6, 0)
@@ -213,6 +216,7 @@ test "a small full drive agrees with a scan of its chip" (steps: List<Step>) {
       :purge(sectors) => world.purge(sectors)
       :purge_history(sectors) => world.purge_history(sectors)
       :set_fault(block, refuses) => world.set_fault(block, refuses)
+      :reopen => reopen(edit world.drive)
     }
 
     world.check()
@@ -282,6 +286,7 @@ test "a drive with no blank block agrees with a scan of its chip" (seed: u32) {
     sectors = List.filled_by(rng.between(1, 4), _ => rng.below(world.drive.sector_count))
     if rng.chance(0.5) { world.purge(sectors) } else { world.purge_history(sectors) }
     world.check()
+    if rng.chance(0.5) { reopen(edit world.drive) }
   }
 }
 
