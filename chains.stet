@@ -199,8 +199,14 @@ pub fn Chains.items(self, chain: Int) -> List<Int> {
 // Where an item is: its chain, and how many items of that chain are older.
 pub data Place { chain: u32, position: u32 }
 
+pub spec fn chain_in(place: Place?) -> Int {
+  if place is some(member) { Int(member.chain) } else { nothing }
+}
+
 // Returns the place of each item, or none for one that's in no chain.
 pub fn Chains.places(self) -> List<Place?> {
+  claim result.size == @item_count()
+
   var places = List<Place?>.filled(@links.size, none)
   for chain in 0..@heads.size {
     items = @items(chain)
@@ -219,8 +225,17 @@ pub fn Chains.restore(chain_count: Int, places: [Place?]) -> Chains {
     if place is some(member) { member.chain < chain_count }
   }
 
+  claim result.chain_count() == chain_count and result.item_count() == places.size
+  claim every item, place in places { result.chain_of(item) == chain_in(place) }
+
   var chains = Chains(chain_count, places.size)
-  for item in oldest_first(places.map(place => place?.position else 0)) {
+  order = oldest_first(places.map(place => place?.position else 0))
+  for done, item in order {
+    invariant chains.chain_count() == chain_count and chains.item_count() == places.size
+    invariant every other, place in places {
+      chains.chain_of(other) == if order[..done].has(other) { chain_in(place) } else { nothing }
+    }
+
     if places[item] is some(place) { chains.push(place.chain, item) }
   }
 
@@ -229,6 +244,10 @@ pub fn Chains.restore(chain_count: Int, places: [Place?]) -> Chains {
 
 // Returns the items in the order of their positions.
 pub fn oldest_first(positions: [u32]) -> List<Int> {
+  claim result.size == positions.size and result.all_distinct(item => item)
+  claim every item in result { 0 <= item < positions.size }
+  claim every item in 0..positions.size { result.has(item) }
+
   var items = List.filled_by(positions.size, item => item)
   items.sort_by_int(item => positions[item])
   items

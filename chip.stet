@@ -146,8 +146,23 @@ internal fn Chip.restore(
   require geometry.is_possible()
   require bytes.size == geometry.pages() * geometry.page_size and blocks.size == geometry.blocks
 
+  claim if result is some(chip) {
+    chip.geometry == geometry
+      and chip.bytes == bytes
+      and chip.pages_copied == pages_copied
+      and every block, state in blocks {
+        chip.used(block) == state.programmed and chip.refuses(block) == state.refuses_erase
+      }
+  }
+
   if blocks.any(state => state.programmed > geometry.pages_per_block) { return none }
   for page in 0..geometry.pages() {
+    invariant every passed in 0..page {
+      home = geometry.block_at(passed)
+      passed < geometry.start(home) + blocks[home].programmed
+        or is_blank(page_in(bytes, geometry.page_size, passed))
+    }
+
     block = geometry.block_of(page)
     if page < geometry.first_page(block) + blocks[block].programmed { continue }
     start = page * geometry.page_size

@@ -23,8 +23,12 @@ pub data Snapshot {
   blocks: List<BlockRecord>,
   pages: List<PageRecord>,
 }
+  where header.geometry.is_possible()
+    and blocks.size == header.geometry.blocks
+    and pages.size == header.geometry.blocks * header.geometry.pages_per_block
+    and chip_bytes.size == pages.size * header.geometry.page_size
 
-pub data Header { geometry: Geometry, sector_count: Int, spare_blocks: Int, pages_moved: Int }
+pub data Header { geometry: Geometry, sector_count: u32, spare_blocks: u32, pages_moved: Int }
 
 // A case is stored as its position in its type, so reordering the cases would change the format.
 pub data BlockRecord {
@@ -108,11 +112,13 @@ fn image_size(geometry: Geometry) -> Int {
 }
 
 fn put_header(edit out: List<u8>, header: Header) {
+  require header.geometry.is_possible()
+
   out.put_be32(u32(header.geometry.blocks))
   out.put_be32(u32(header.geometry.pages_per_block))
   out.put_be64(u64(header.geometry.page_size))
-  out.put_be32(u32(header.sector_count))
-  out.put_be32(u32(header.spare_blocks))
+  out.put_be32(header.sector_count)
+  out.put_be32(header.spare_blocks)
   out.put_be64(u64.wrap(header.pages_moved))
 }
 

@@ -128,6 +128,14 @@ pub fn Pool.restore(states: [Block], positions: [u32], pages_per_block: Int) -> 
   require states.size * pages_per_block <= u32.max_value()
   proved require every state in states { state.live_pages <= pages_per_block }
 
+  claim if result is some(pool) {
+    pool.pages_per_block == pages_per_block
+      and pool.states() == states
+      and every state in states { state.stage is not :withdrawn }
+  }
+
+  prove states.sum(state => state.live_pages) <= states.size * pages_per_block
+
   // A withdrawn block is in none of the tables, so each can join its own in the usual way.
   var pool = Pool {
     blocks: states.map(state => Block { ..state, stage: :withdrawn }),
@@ -138,7 +146,17 @@ pub fn Pool.restore(states: [Block], positions: [u32], pages_per_block: Int) -> 
   }
 
   pool.free.reserve(states.size)
-  for block in oldest_first(positions) {
+  order = oldest_first(positions)
+  for done, block in order {
+    invariant pool.pages_per_block == pages_per_block and pool.block_count() == states.size
+    invariant every other, state in states {
+      if order[..done].has(other) {
+        pool.state(other) == state and state.stage is not :withdrawn
+      } else {
+        pool.state(other) == Block { ..state, stage: :withdrawn }
+      }
+    }
+
     if not pool.take_back(block, states[block].stage) { return none }
   }
 
@@ -149,13 +167,17 @@ pub fn Pool.restore(states: [Block], positions: [u32], pages_per_block: Int) -> 
 fn Pool.take_back(edit self, block: Int, stage: Stage) -> Bool {
   require @blocks[block].stage is :withdrawn
 
+  claim if result {
+    @only_staged(old self, block, stage) and stage is not :withdrawn
+  }
+
   match stage {
     :free if @live_pages(block) == 0 => @release(block)
     :stuck if @live_pages(block) == 0 => @mark_stuck(block)
     :closed => @close(block)
     :open if @open_block(@sensitivity(block)) is none => {
       @blocks[block].stage = :open
-      @open[Int(@sensitivity(block))] = block
+      @open[Int(@blocks[block].sensitivity)] = block
     }
     else => return false
   }
@@ -206,6 +228,8 @@ pub fn Pool.stuck_blocks(self) -> List<Int> {
 // Returns each block's position among the free ones, or among the closed ones of its rank. It's 0
 // for the one that has waited longest, and for a block in any other stage.
 pub fn Pool.positions(self) -> List<u32> {
+  claim result.size == @block_count()
+
   var positions = @closed.places().map(place => place?.position else 0)
   for position, block in @free { positions[block] = u32(position) }
   positions

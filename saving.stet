@@ -8,6 +8,8 @@ pub fn Drive.save(self) -> List<u8> { image.encode(@snapshot()) }
 
 // Returns a drive that carries on just as the saved one would have. It moves and erases nothing.
 pub fn Drive.open(bytes: [u8]) -> Drive fails OpenError {
+  claim if succeeds { result.is_at_rest() }
+
   snapshot = image.decode(bytes)
   drive = restore_drive(snapshot) else fail :damaged
 
@@ -24,8 +26,8 @@ fn Drive.snapshot(self) -> Snapshot {
   Snapshot {
     header: Header {
       geometry: @chip.geometry,
-      sector_count: @sector_count,
-      spare_blocks: @spare_blocks,
+      sector_count: u32(@sector_count),
+      spare_blocks: u32(@spare_blocks),
       pages_moved: @pages_moved,
     },
     chip_bytes: @chip.bytes,
@@ -59,6 +61,8 @@ fn Drive.page_records(self) -> List<PageRecord> {
 
 // Returns none unless the snapshot describes a drive that keeps every rule.
 fn restore_drive(snapshot: Snapshot) -> Drive? {
+  claim if result is some(drive) { drive.is_at_rest() }
+
   Header { geometry, sector_count, spare_blocks, pages_moved } = snapshot.header
   if not 1 <= sector_count <= most_sectors(geometry, spare_blocks) { return none }
   if not has_sound_blocks(snapshot) or not has_sound_pages(snapshot) { return none }
@@ -78,7 +82,20 @@ fn restore_drive(snapshot: Snapshot) -> Drive? {
     copies,
     live,
     pool: try restore_pool(geometry, snapshot.blocks, live),
+    writes: proof_only(writes_on(restored, snapshot)),
   }
+}
+
+// An opened drive's history begins with a write for each copy that its image has.
+spec fn writes_on(restored: Chip, snapshot: Snapshot) -> List<Write> {
+  range_list(0, snapshot.pages.size)
+    .filter(page => snapshot.pages.get(page)?.state != :blank)
+    .map(page => Write {
+      sector: snapshot.pages.get(page)?.sector else 0,
+      contents: restored.contents(page),
+      sensitivity: snapshot.blocks.get(restored.geometry.block_at(page))?.sensitivity
+        else :ordinary,
+    })
 }
 
 // The working and spare blocks aren't in use, and each block's stage suits how full it is.
@@ -93,8 +110,12 @@ fn has_sound_blocks(snapshot: Snapshot) -> Bool {
 
 // The programmed pages, and no others, belong to a sector.
 fn has_sound_pages(snapshot: Snapshot) -> Bool {
+  claim result == every page in 0..snapshot.pages.size { is_sound_page(snapshot, page) }
+
   geometry = snapshot.header.geometry
   for page, record in snapshot.pages {
+    invariant every passed in 0..page { is_sound_page(snapshot, passed) }
+
     block = geometry.block_of(page)
     is_programmed = page < geometry.first_page(block) + snapshot.blocks[block].programmed
     if is_programmed == (record.state is :blank) { return false }
@@ -104,6 +125,14 @@ fn has_sound_pages(snapshot: Snapshot) -> Bool {
   true
 }
 
+spec fn is_sound_page(snapshot: Snapshot, page: Int) -> Bool {
+  block = snapshot.header.geometry.block_at(page)
+  programmed = snapshot.blocks.get(block)?.programmed else 0
+  record = snapshot.pages.get(page) else PageRecord {}
+  (page < snapshot.header.geometry.start(block) + programmed) == (record.state is not :blank)
+    and record.sector < snapshot.header.sector_count
+}
+
 fn place_of(record: PageRecord) -> Place? {
   if record.state is :blank { return none }
   Place { chain: record.sector, position: record.position }
@@ -111,8 +140,28 @@ fn place_of(record: PageRecord) -> Place? {
 
 // Returns none unless each current version is its sector's newest copy, so that none has two.
 fn restore_live(pages: [PageRecord], copies: Chains) -> BitSet? {
+  proved require every record in pages { record.sector < copies.chain_count() }
+
+  claim if result is some(live) {
+    every page: Int {
+      live.has(page) == (0 <= page < pages.size and pages[page].state is :current)
+    }
+  }
+
+  claim (result is not none) == every page, record in pages {
+    if record.state is :current { copies.newest(record.sector) == page }
+  }
+
   var live = BitSet.of_words(List.filled(pages.size.ceil_div(64), u64(0)))
   for page, record in pages {
+    invariant every other: Int {
+      live.has(other) == (0 <= other < page and pages[other].state is :current)
+    }
+
+    invariant every passed in 0..page {
+      if pages[passed].state is :current { copies.newest(pages[passed].sector) == passed }
+    }
+
     if record.state is not :current { continue }
     if copies.head(record.sector) != page { return none }
     live.add(page)
@@ -122,18 +171,39 @@ fn restore_live(pages: [PageRecord], copies: Chains) -> BitSet? {
 }
 
 fn restore_pool(geometry: Geometry, blocks: [BlockRecord], live: BitSet) -> Pool? {
+  require geometry.is_possible()
+    and geometry.blocks > open_blocks
+    and blocks.size == geometry.blocks
+
+  claim if result is some(restored) {
+    restored.pages_per_block == geometry.pages_per_block
+      and restored.block_count() == blocks.size
+      and restored.busy_count() == blocks.count(record => record.stage is :open | :closed)
+      and every block, record in blocks {
+        state = restored.state(block)
+        state.stage == record.stage
+          and state.stage is not :withdrawn
+          and state.sensitivity == record.sensitivity
+          and state.live_pages == count_live(live, geometry.start(block), geometry.pages_per_block)
+      }
+  }
+
   states = List.filled_by(blocks.size, block => pool.Block {
     stage: blocks[block].stage,
     sensitivity: blocks[block].sensitivity,
-    live_pages: live_pages_in(live, geometry.first_page(block), geometry.pages_per_block),
+    live_pages: live_pages_in(live, geometry.first_page(block), u32(geometry.pages_per_block)),
   })
 
   Pool.restore(states, blocks.map(record => record.position), geometry.pages_per_block)
 }
 
-fn live_pages_in(live: BitSet, first: Size, size: Size) -> u32 {
+fn live_pages_in(live: BitSet, first: Size, size: u32) -> u32 {
+  claim result == count_live(live, first, size)
+
   var count: u32 = 0
   for offset in 0..size {
+    invariant count == count_live(live, first, offset)
+
     if live.has(first + offset) { count += 1 }
   }
 
