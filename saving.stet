@@ -4,13 +4,35 @@ part of forgetflash
 
 // Returns the drive's image, which has every byte of the chip, including the stale copies. A later
 // purge can't reach it, so the caller has to destroy it.
-pub fn Drive.save(self) -> List<u8> { image.encode(@snapshot()) }
+pub fn Drive.save(self) -> List<u8> {
+  // The raw chip is there in one run, and the rest has a size that only the geometry decides.
+  claim appears_at(result, @chip.bytes, 48)
+  claim result.size == @chip.bytes.size + 9 * @page_count() + 11 * @chip.geometry.blocks + 52
+
+  snapshot = @snapshot()
+  bytes = image.encode(snapshot)
+  proof image.layout_has_parts(bytes, snapshot)
+  bytes
+}
 
 // Returns a drive that carries on just as the saved one would have. It moves and erases nothing.
 pub fn Drive.open(bytes: [u8]) -> Drive fails OpenError {
+  spec has_mark = bytes.starts_with("forgetflash\n")
+  spec format = bytes.be32(12) else 1
+
   claim if succeeds { result.is_at_rest() }
+  claim if not has_mark {
+    fails :not_an_image
+  } else if format != 1 {
+    fails :unknown_format(number) and number == format
+  } else {
+    succeeds or fails :damaged
+  }
+
+  claim if succeeds { image.is_whole(bytes) }
 
   snapshot = image.decode(bytes)
+  proof image.layout_is_whole(bytes, snapshot)
   drive = restore_drive(snapshot) else fail :damaged
 
   // Only one set of records describes a drive, so there's nowhere in them to hide anything.
@@ -19,6 +41,20 @@ pub fn Drive.open(bytes: [u8]) -> Drive fails OpenError {
   }
 
   drive
+}
+
+// If an image opens, then it doesn't with any one byte changed, or with bytes cut off or added.
+pub proof fn damage_is_refused(saved: [u8], damaged: [u8], at: Int, byte: u8) {
+  require damaged != saved
+  require damaged.is_prefix_of(saved)
+    or saved.is_prefix_of(damaged)
+    or (0 <= at < saved.size and damaged == saved.with_item_at(at, byte))
+
+  claim if Drive.open(saved) returns _ { not Drive.open(damaged) returns _ }
+
+  if image.is_whole(saved) and damaged.size == saved.size {
+    image.changes_are_noticed(saved, at, byte)
+  }
 }
 
 // Anything that can't affect a later call is left out, so that it can't be a trace of purged data.
