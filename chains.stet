@@ -1,6 +1,8 @@
 // A fixed number of doubly linked chains, over items that are numbered from 0. An item is in at
 // most one chain. An item costs eight bytes, a chain costs four, and a change takes constant time.
 
+part proofs/positions
+
 const no_link: u32 = 0xffff_ffff
 
 // In claims, this stands for no chain or no item.
@@ -66,7 +68,7 @@ pub spec fn Chains.newest(self, chain: Int) -> Int {
 spec fn Chains.joined_at(self, item: Int) -> Int { @members.times.get(item) else 0 }
 
 // Both are in one chain, which `item` joined first.
-spec fn Chains.is_older(self, item: Int, other: Int) -> Bool {
+pub spec fn Chains.is_older(self, item: Int, other: Int) -> Bool {
   @chain_of(item) != nothing
     and @chain_of(item) == @chain_of(other)
     and @joined_at(item) < @joined_at(other)
@@ -171,6 +173,7 @@ pub fn Chains.items(self, chain: Int) -> List<Int> {
   }
 
   claim result.all_distinct(item => item) and result.size <= @item_count()
+  claim every newer, item in result { @position(item) == result.size - 1 - newer }
 
   // No chain reaches this bound. It shows that the walk ends, even to a check that reads no claims.
   var items = List<Int>(), next = @head(chain)
@@ -187,7 +190,12 @@ pub fn Chains.items(self, chain: Int) -> List<Int> {
       }
     }
 
+    invariant every newer, seen in items {
+      @position(seen) == count - newer + if next is some(rest) { @position(rest) } else { -1 }
+    }
+
     item = next else break
+    proof position_follows_link(self, item)
     items.push(item)
     next = item_at(@links[item].older)
   }
@@ -205,12 +213,26 @@ pub spec fn chain_in(place: Place?) -> Int {
 
 // Returns the place of each item, or none for one that's in no chain.
 pub fn Chains.places(self) -> List<Place?> {
-  claim result.size == @item_count()
+  claim @has_places(result)
 
   var places = List<Place?>.filled(@links.size, none)
   for chain in 0..@heads.size {
+    invariant places.size == @links.size
+    invariant every item, place in places {
+      if @chain_of(item) < chain { @has_place(item, place) } else { place is none }
+    }
+
     items = @items(chain)
     for newer, item in items {
+      invariant places.size == @links.size
+      invariant every other, place in places {
+        if @chain_of(other) < chain or items[..newer].has(other) {
+          @has_place(other, place)
+        } else {
+          place is none
+        }
+      }
+
       places[item] = Place { chain: u32(chain), position: u32(items.size - 1 - newer) }
     }
   }
@@ -227,13 +249,20 @@ pub fn Chains.restore(chain_count: Int, places: [Place?]) -> Chains {
 
   claim result.chain_count() == chain_count and result.item_count() == places.size
   claim every item, place in places { result.chain_of(item) == chain_in(place) }
+  claim result.is_ordered_by(places.map(place => place?.position else 0))
 
   var chains = Chains(chain_count, places.size)
-  order = oldest_first(places.map(place => place?.position else 0))
+  positions = places.map(place => place?.position else 0)
+  order = oldest_first(positions)
   for done, item in order {
+    invariant chains.is_ordered_by(positions)
     invariant chains.chain_count() == chain_count and chains.item_count() == places.size
     invariant every other, place in places {
       chains.chain_of(other) == if order[..done].has(other) { chain_in(place) } else { nothing }
+    }
+
+    prove every other in 0..places.size {
+      chains.chain_of(other) == nothing or positions[other] <= positions[item]
     }
 
     if places[item] is some(place) { chains.push(place.chain, item) }
@@ -247,6 +276,9 @@ pub fn oldest_first(positions: [u32]) -> List<Int> {
   claim result.size == positions.size and result.all_distinct(item => item)
   claim every item in result { 0 <= item < positions.size }
   claim every item in 0..positions.size { result.has(item) }
+  claim every at, item in result {
+    every earlier in result[..at] { positions[earlier] <= positions[item] }
+  }
 
   var items = List.filled_by(positions.size, item => item)
   items.sort_by_int(item => positions[item])

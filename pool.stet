@@ -1,5 +1,7 @@
 // Keeps track of what each block is being used for. It never touches the chip.
 
+part proofs/queues
+
 import ./chains { Chains, nothing, oldest_first }
 
 // The two kinds of write are kept in separate blocks.
@@ -131,8 +133,10 @@ pub fn Pool.restore(states: [Block], positions: [u32], pages_per_block: Int) -> 
   claim if result is some(pool) {
     pool.pages_per_block == pages_per_block
       and pool.states() == states
-      and every state in states { state.stage is not :withdrawn }
+      and pool.is_ordered_by(positions)
   }
+
+  claim (result is not none) == can_be_restored(states)
 
   prove states.sum(state => state.live_pages) <= states.size * pages_per_block
 
@@ -149,12 +153,17 @@ pub fn Pool.restore(states: [Block], positions: [u32], pages_per_block: Int) -> 
   order = oldest_first(positions)
   for done, block in order {
     invariant pool.pages_per_block == pages_per_block and pool.block_count() == states.size
+    invariant pool.is_ordered_by(positions)
     invariant every other, state in states {
       if order[..done].has(other) {
         pool.state(other) == state and state.stage is not :withdrawn
       } else {
         pool.state(other) == Block { ..state, stage: :withdrawn }
       }
+    }
+
+    prove every other in 0..states.size {
+      pool.state(other).stage is :withdrawn or positions[other] <= positions[block]
     }
 
     if not pool.take_back(block, states[block].stage) { return none }
@@ -167,8 +176,23 @@ pub fn Pool.restore(states: [Block], positions: [u32], pages_per_block: Int) -> 
 fn Pool.take_back(edit self, block: Int, stage: Stage) -> Bool {
   require @blocks[block].stage is :withdrawn
 
+  claim if result { @only_staged(old self, block, stage) }
+  claim result == match stage {
+    :free | :stuck => (old self).state(block).live_pages == 0
+    :open => (old self).open_for((old self).state(block).sensitivity) is none
+    :closed => true
+    :withdrawn => false
+  }
+
   claim if result {
-    @only_staged(old self, block, stage) and stage is not :withdrawn
+    @free.items()
+      == if stage is :free { (old @free).items() + [u32(block)] } else { (old @free).items() }
+  }
+
+  claim every a in 0..@block_count() {
+    every b in 0..@block_count() {
+      if @closed.is_older(a, b) { b == block or (old @closed).is_older(a, b) }
+    }
   }
 
   match stage {
@@ -228,10 +252,19 @@ pub fn Pool.stuck_blocks(self) -> List<Int> {
 // Returns each block's position among the free ones, or among the closed ones of its rank. It's 0
 // for the one that has waited longest, and for a block in any other stage.
 pub fn Pool.positions(self) -> List<u32> {
-  claim result.size == @block_count()
+  claim @has_positions(result)
 
   var positions = @closed.places().map(place => place?.position else 0)
-  for position, block in @free { positions[block] = u32(position) }
+  for position, block in @free {
+    invariant positions.size == @blocks.size and @closed.has_positions(positions)
+    invariant every at in 0..position { positions[@free.items()[at]] == at }
+    invariant every other, state in @blocks {
+      state.stage is :free | :closed or positions[other] == 0
+    }
+
+    positions[block] = u32(position)
+  }
+
   positions
 }
 
