@@ -155,6 +155,14 @@ internal fn Chip.restore(
       }
   }
 
+  claim every saved: Chip {
+    if saved.geometry == geometry
+        and saved.bytes == bytes
+        and every block, state in blocks { saved.used(block) == state.programmed } {
+      result is not none
+    }
+  }
+
   if blocks.any(state => state.programmed > geometry.pages_per_block) { return none }
   for page in 0..geometry.pages() {
     invariant every passed in 0..page {

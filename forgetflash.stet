@@ -10,7 +10,7 @@ pub module
 must not panic
 must terminate
 
-part cleanup, purge, receipt, saving, terms, proofs/lemmas, proofs/steps
+part cleanup, purge, receipt, saving, terms, proofs/lemmas, proofs/snapshots, proofs/steps
 
 import bitset { BitSet }
 
@@ -74,7 +74,8 @@ pub unique type Drive {
 
   pool: Pool,
 
-  // Every write that has succeeded. Only proofs have this list, so it takes no memory.
+  // Every write that has succeeded. An opened drive starts with one for each copy in its image.
+  // Only proofs have this list, so it takes no memory.
   pub readonly writes: ProofOnly<List<Write>> = proof_only([]),
 }
   claim @copies.chain_count() == @sector_count and @copies.item_count() == @page_count()
@@ -100,7 +101,7 @@ pub unique type Drive {
     @live_count(block) == count_live(@live, @chip.geometry.start(block), @pool.pages_per_block)
   }
   claim every block in 0..@chip.geometry.blocks {
-    (if @stage(block) is :free { @chip.used(block) == 0 })
+    (@stage(block) is :free) == (@chip.used(block) == 0)
       and (if @stage(block) is :open { @chip.used(block) < @pool.pages_per_block })
   }
   // Every page that the chip has copied is counted.

@@ -5,6 +5,8 @@ part of forgetflash
 // Returns the drive's image, which has every byte of the chip, including the stale copies. A later
 // purge can't reach it, so the caller has to destroy it.
 pub fn Drive.save(self) -> List<u8> {
+  claim @is_saved_as(result)
+
   // The raw chip is there in one run, and the rest has a size that only the geometry decides.
   claim appears_at(result, @chip.bytes, 48)
   claim result.size == @chip.bytes.size + 9 * @page_count() + 11 * @chip.geometry.blocks + 52
@@ -20,7 +22,15 @@ pub fn Drive.open(bytes: [u8]) -> Drive fails OpenError {
   spec has_mark = bytes.starts_with("forgetflash\n")
   spec format = bytes.be32(12) else 1
 
-  claim if succeeds { result.is_at_rest() }
+  claim if succeeds { result.is_at_rest() and result.is_saved_as(bytes) }
+
+  claim if succeeds { result.has_only_writes_on_chip() }
+
+  // A saved drive always opens, and nothing in it has changed.
+  claim every saved: Drive {
+    if saved.is_at_rest() and saved.is_saved_as(bytes) { succeeds and result.has_same_state(saved) }
+  }
+
   claim if not has_mark {
     fails :not_an_image
   } else if format != 1 {
@@ -33,14 +43,80 @@ pub fn Drive.open(bytes: [u8]) -> Drive fails OpenError {
 
   snapshot = image.decode(bytes)
   proof image.layout_is_whole(bytes, snapshot)
-  drive = restore_drive(snapshot) else fail :damaged
-
-  // Only one set of records describes a drive, so there's nowhere in them to hide anything.
-  if drive.block_records() != snapshot.blocks or drive.page_records() != snapshot.pages {
-    fail :damaged
+  prove every saved: Drive {
+    if saved.is_saved_as(bytes) { saved.is_described_by(snapshot) }
   }
 
+  drive = restore_drive(snapshot) else fail :damaged
+  prove every saved: Drive {
+    if saved.is_at_rest() and saved.is_described_by(snapshot) {
+      drive.has_same_state(saved) and drive.is_described_by(snapshot)
+    }
+  } by {
+    restoring_changes_nothing(saved, drive, snapshot)
+  }
+
+  blocks = drive.block_records()
+  pages = drive.page_records()
+  proof if drive.is_described_by(snapshot) { records_are_unique(drive, snapshot, blocks, pages) }
+
+  // Only one set of records describes a drive, so there's nowhere in them to hide anything.
+  if blocks != snapshot.blocks or pages != snapshot.pages { fail :damaged }
   drive
+}
+
+pub proof fn reopening_changes_nothing(drive: Drive) {
+  require drive.is_at_rest()
+  claim Drive.open(drive.save()).has_same_state(drive)
+}
+
+pub proof fn nothing_hides_in_an_image(bytes: [u8]) {
+  claim if Drive.open(bytes) returns drive { drive.save() == bytes }
+
+  prove every drive: Drive {
+    every again: List<u8> {
+      if drive.is_saved_as(bytes) and drive.is_saved_as(again) { again == bytes }
+    }
+  } by {
+    images_agree(drive, again, drive, bytes)
+  }
+}
+
+// Only the raw chip and the checksum depend on what was written, and nothing depends on what's
+// gone.
+pub proof fn images_agree(drive: Drive, bytes: [u8], other: Drive, other_bytes: [u8]) {
+  spec chip_end = 48 + drive.chip.bytes.size
+
+  require drive.is_saved_as(bytes) and other.is_saved_as(other_bytes)
+  require drive.has_same_mapping(other)
+
+  claim bytes.size == other_bytes.size and chip_end + 4 <= bytes.size
+  claim bytes[..48] == other_bytes[..48]
+  claim bytes[chip_end..bytes.size - 4] == other_bytes[chip_end..bytes.size - 4]
+  claim if drive.chip.bytes == other.chip.bytes { bytes == other_bytes }
+
+  prove every mine: Snapshot {
+    every theirs: Snapshot {
+      if drive.is_described_by(mine) and other.is_described_by(theirs) {
+        mine.header == theirs.header and mine.blocks == theirs.blocks and mine.pages == theirs.pages
+      }
+    }
+  } by {
+    records_follow_the_mapping(drive, other, theirs)
+    records_are_unique(drive, mine, theirs.blocks, theirs.pages)
+  }
+
+  prove every snapshot: Snapshot {
+    if bytes == image.layout(snapshot) { image.has_parts(bytes, snapshot) }
+  } by {
+    image.layout_has_parts(bytes, snapshot)
+  }
+
+  prove every snapshot: Snapshot {
+    if other_bytes == image.layout(snapshot) { image.has_parts(other_bytes, snapshot) }
+  } by {
+    image.layout_has_parts(other_bytes, snapshot)
+  }
 }
 
 // If an image opens, then it doesn't with any one byte changed, or with bytes cut off or added.
@@ -59,6 +135,8 @@ pub proof fn damage_is_refused(saved: [u8], damaged: [u8], at: Int, byte: u8) {
 
 // Anything that can't affect a later call is left out, so that it can't be a trace of purged data.
 fn Drive.snapshot(self) -> Snapshot {
+  claim @is_described_by(result)
+
   Snapshot {
     header: Header {
       geometry: @chip.geometry,
@@ -73,6 +151,8 @@ fn Drive.snapshot(self) -> Snapshot {
 }
 
 fn Drive.block_records(self) -> List<BlockRecord> {
+  claim @has_block_records(result)
+
   positions = @pool.positions()
   List.filled_by(@chip.geometry.blocks, block => BlockRecord {
     stage: @pool.stage(block),
@@ -84,6 +164,8 @@ fn Drive.block_records(self) -> List<BlockRecord> {
 }
 
 fn Drive.page_records(self) -> List<PageRecord> {
+  claim @has_page_records(result)
+
   places = @copies.places()
   List.filled_by(places.size, page => {
     place = places[page] else return PageRecord {}
@@ -97,7 +179,15 @@ fn Drive.page_records(self) -> List<PageRecord> {
 
 // Returns none unless the snapshot describes a drive that keeps every rule.
 fn restore_drive(snapshot: Snapshot) -> Drive? {
-  claim if result is some(drive) { drive.is_at_rest() }
+  claim if result is some(drive) {
+    drive.is_at_rest() and drive.follows(snapshot) and drive.has_only_writes_on_chip()
+  }
+
+  claim every saved: Drive {
+    if saved.is_at_rest() and saved.is_described_by(snapshot) { result is not none }
+  } by {
+    saved_records_are_sound(saved, snapshot)
+  }
 
   Header { geometry, sector_count, spare_blocks, pages_moved } = snapshot.header
   if not 1 <= sector_count <= most_sectors(geometry, spare_blocks) { return none }
@@ -109,6 +199,14 @@ fn restore_drive(snapshot: Snapshot) -> Drive? {
 
   restored = try Chip.restore(geometry, snapshot.chip_bytes, states, pages_moved)
   copies = Chains.restore(sector_count, snapshot.pages.map(place_of))
+  prove every saved: Drive {
+    if saved.is_described_by(snapshot) {
+      every sector in 0..sector_count { copies.newest(sector) == saved.copies.newest(sector) }
+    }
+  } by {
+    chains_are_restored(saved, copies, snapshot)
+  }
+
   live = try restore_live(snapshot.pages, copies)
   Drive {
     chip: restored,
@@ -120,18 +218,6 @@ fn restore_drive(snapshot: Snapshot) -> Drive? {
     pool: try restore_pool(geometry, snapshot.blocks, live),
     writes: proof_only(writes_on(restored, snapshot)),
   }
-}
-
-// An opened drive's history begins with a write for each copy that its image has.
-spec fn writes_on(restored: Chip, snapshot: Snapshot) -> List<Write> {
-  range_list(0, snapshot.pages.size)
-    .filter(page => snapshot.pages.get(page)?.state != :blank)
-    .map(page => Write {
-      sector: snapshot.pages.get(page)?.sector else 0,
-      contents: restored.contents(page),
-      sensitivity: snapshot.blocks.get(restored.geometry.block_at(page))?.sensitivity
-        else :ordinary,
-    })
 }
 
 // The working and spare blocks aren't in use, and each block's stage suits how full it is.
@@ -159,14 +245,6 @@ fn has_sound_pages(snapshot: Snapshot) -> Bool {
   }
 
   true
-}
-
-spec fn is_sound_page(snapshot: Snapshot, page: Int) -> Bool {
-  block = snapshot.header.geometry.block_at(page)
-  programmed = snapshot.blocks.get(block)?.programmed else 0
-  record = snapshot.pages.get(page) else PageRecord {}
-  (page < snapshot.header.geometry.start(block) + programmed) == (record.state is not :blank)
-    and record.sector < snapshot.header.sector_count
 }
 
 fn place_of(record: PageRecord) -> Place? {
@@ -214,6 +292,7 @@ fn restore_pool(geometry: Geometry, blocks: [BlockRecord], live: BitSet) -> Pool
   claim if result is some(restored) {
     restored.pages_per_block == geometry.pages_per_block
       and restored.block_count() == blocks.size
+      and restored.is_ordered_by(blocks.map(record => record.position))
       and restored.busy_count() == blocks.count(record => record.stage is :open | :closed)
       and every block, record in blocks {
         state = restored.state(block)
@@ -222,6 +301,17 @@ fn restore_pool(geometry: Geometry, blocks: [BlockRecord], live: BitSet) -> Pool
           and state.sensitivity == record.sensitivity
           and state.live_pages == count_live(live, geometry.start(block), geometry.pages_per_block)
       }
+  }
+
+  claim every saved: Drive {
+    if saved.is_at_rest()
+        and saved.chip.geometry == geometry
+        and saved.has_block_records(blocks)
+        and every page: Int { live.has(page) == saved.live.has(page) } {
+      result is not none
+    }
+  } by {
+    live_counts_agree(live, saved.live, geometry)
   }
 
   states = List.filled_by(blocks.size, block => pool.Block {

@@ -105,6 +105,38 @@ pub spec fn Drive.has_same_data(self, before: Drive) -> Bool {
     and every sector in 0..@sector_count { @version(sector) == before.version(sector) }
 }
 
+// All that the drive keeps is the same, apart from the bytes on its chip.
+pub spec fn Drive.has_same_mapping(self, other: Drive) -> Bool {
+  @has_same_setup(other)
+    and @pages_moved == other.pages_moved
+    and @copies.has_same_order(other.copies)
+    and @pool.has_same_order(other.pool)
+    and (every page: Int { @live.has(page) == other.live.has(page) })
+    and every block in 0..@chip.geometry.blocks { @chip.used(block) == other.chip.used(block) }
+}
+
+pub spec fn Drive.has_same_state(self, other: Drive) -> Bool {
+  @has_same_mapping(other)
+    and @chip.bytes == other.chip.bytes
+    and every sector in 0..@sector_count { @version(sector) == other.version(sector) }
+}
+
+// Each of `writes` is a copy that's on the chip, in the chain of the sector that it was written to.
+pub spec fn Drive.has_only_writes_on_chip(self) -> Bool {
+  every write in @writes {
+    any page in 0..@page_count() {
+      @owner(page) == write.sector and @chip.contents(page) == write.contents
+    }
+  }
+}
+
+// The bytes describe this drive, in the layout that README.md gives.
+pub spec fn Drive.is_saved_as(self, bytes: [u8]) -> Bool {
+  any snapshot: Snapshot {
+    @is_described_by(snapshot) and bytes == image.layout(snapshot)
+  }
+}
+
 // If the page held a sector's current version, it still does.
 pub spec fn Drive.has_not_moved(self, before: Drive, page: Int) -> Bool {
   not before.live.has(page) or (@live.has(page) and @owner(page) == before.owner(page))
