@@ -180,6 +180,8 @@ pub fn Chains.items(self, chain: Int) -> List<Int> {
   for count in 0..=@links.size {
     invariant items.size == count
     invariant if next is some(rest) { 0 <= rest < @links.size and @chain_of(rest) == chain }
+
+    // The walk only goes back in time, which is why it meets no item twice.
     invariant if next is some(rest) {
       every seen in items { @is_older(rest, seen) }
     }
@@ -217,14 +219,8 @@ pub fn Chains.places(self) -> List<Place?> {
 
   var places = List<Place?>.filled(@links.size, none)
   for chain in 0..@heads.size {
-    invariant places.size == @links.size
-    invariant every item, place in places {
-      if @chain_of(item) < chain { @has_place(item, place) } else { place is none }
-    }
-
     items = @items(chain)
     for newer, item in items {
-      invariant places.size == @links.size
       invariant every other, place in places {
         if @chain_of(other) < chain or items[..newer].has(other) {
           @has_place(other, place)

@@ -23,8 +23,7 @@ pub fn Drive.open(bytes: [u8]) -> Drive fails OpenError {
   spec format = bytes.be32(12) else 1
 
   claim if succeeds { result.is_at_rest() and result.is_saved_as(bytes) }
-
-  claim if succeeds { result.has_only_writes_on_chip() }
+  claim if succeeds { result.has_only_writes_on_chip() and image.is_whole(bytes) }
 
   // A saved drive always opens, and nothing in it has changed.
   claim every saved: Drive {
@@ -39,13 +38,8 @@ pub fn Drive.open(bytes: [u8]) -> Drive fails OpenError {
     succeeds or fails :damaged
   }
 
-  claim if succeeds { image.is_whole(bytes) }
-
   snapshot = image.decode(bytes)
   proof image.layout_is_whole(bytes, snapshot)
-  prove every saved: Drive {
-    if saved.is_saved_as(bytes) { saved.is_described_by(snapshot) }
-  }
 
   drive = restore_drive(snapshot) else fail :damaged
   prove every saved: Drive {
@@ -72,14 +66,6 @@ pub proof fn reopening_changes_nothing(drive: Drive) {
 
 pub proof fn nothing_hides_in_an_image(bytes: [u8]) {
   claim if Drive.open(bytes) returns drive { drive.save() == bytes }
-
-  prove every drive: Drive {
-    every again: List<u8> {
-      if drive.is_saved_as(bytes) and drive.is_saved_as(again) { again == bytes }
-    }
-  } by {
-    images_agree(drive, again, drive, bytes)
-  }
 }
 
 // Only the raw chip and the checksum depend on what was written, and nothing depends on what's
@@ -106,16 +92,8 @@ pub proof fn images_agree(drive: Drive, bytes: [u8], other: Drive, other_bytes: 
     records_are_unique(drive, mine, theirs.blocks, theirs.pages)
   }
 
-  prove every snapshot: Snapshot {
-    if bytes == image.layout(snapshot) { image.has_parts(bytes, snapshot) }
-  } by {
-    image.layout_has_parts(bytes, snapshot)
-  }
-
-  prove every snapshot: Snapshot {
-    if other_bytes == image.layout(snapshot) { image.has_parts(other_bytes, snapshot) }
-  } by {
-    image.layout_has_parts(other_bytes, snapshot)
+  prove every snapshot: Snapshot { image.has_parts(image.layout(snapshot), snapshot) } by {
+    image.layout_has_parts(image.layout(snapshot), snapshot)
   }
 }
 
@@ -236,8 +214,6 @@ fn has_sound_pages(snapshot: Snapshot) -> Bool {
 
   geometry = snapshot.header.geometry
   for page, record in snapshot.pages {
-    invariant every passed in 0..page { is_sound_page(snapshot, passed) }
-
     block = geometry.block_of(page)
     is_programmed = page < geometry.first_page(block) + snapshot.blocks[block].programmed
     if is_programmed == (record.state is :blank) { return false }
@@ -268,14 +244,6 @@ fn restore_live(pages: [PageRecord], copies: Chains) -> BitSet? {
 
   var live = BitSet.of_words(List.filled(pages.size.ceil_div(64), u64(0)))
   for page, record in pages {
-    invariant every other: Int {
-      live.has(other) == (0 <= other < page and pages[other].state is :current)
-    }
-
-    invariant every passed in 0..page {
-      if pages[passed].state is :current { copies.newest(pages[passed].sector) == passed }
-    }
-
     if record.state is not :current { continue }
     if copies.head(record.sector) != page { return none }
     live.add(page)
@@ -328,8 +296,6 @@ fn live_pages_in(live: BitSet, first: Size, size: u32) -> u32 {
 
   var count: u32 = 0
   for offset in 0..size {
-    invariant count == count_live(live, first, offset)
-
     if live.has(first + offset) { count += 1 }
   }
 

@@ -119,13 +119,7 @@ pub proof fn changes_are_noticed(bytes: [u8], at: Int, byte: u8) {
   claim not is_whole(bytes.with_item_at(at, byte))
 
   end = bytes.size - 4
-  changed = bytes.with_item_at(at, byte)
-  if at < end {
-    prove changed[..end] == bytes[..end].with_item_at(at, byte)
-    crc.crc32_shows_change(0, bytes[..end], at, byte)
-  } else {
-    prove changed[..end] == bytes[..end]
-  }
+  if at < end { crc.crc32_shows_change(0, bytes[..end], at, byte) }
 }
 
 proof fn records_are_spaced<T: Exact>(records: [T], size: Int, bytes_of: fn(T) -> List<u8>) {

@@ -74,13 +74,6 @@ proof fn older_items_come_first(chains: Chains, a: Int, b: Int) {
   if chains.links[b].older != a { older_items_come_first(chains, a, chains.links[b].older) }
 }
 
-proof fn no_two_are_as_old(chains: Chains, a: Int, b: Int) {
-  require chains.chain_of(a) == chains.chain_of(b) and chains.chain_of(a) != nothing and a != b
-  claim chains.is_older(a, b) or chains.is_older(b, a)
-
-  prove chains.links[a].newer >= chains.links.size or chains.is_older(a, chains.links[a].newer)
-}
-
 pub proof fn positions_give_the_order(saved: Chains, restored: Chains, positions: [u32]) {
   require saved.has_positions(positions)
   require restored.has_same_members(saved) and restored.is_ordered_by(positions)
@@ -90,13 +83,7 @@ pub proof fn positions_give_the_order(saved: Chains, restored: Chains, positions
     every b in 0..positions.size { restored.is_older(a, b) == saved.is_older(a, b) }
   } by {
     if a != b and saved.chain_of(a) == saved.chain_of(b) and saved.chain_of(a) != nothing {
-      no_two_are_as_old(saved, a, b)
-      no_two_are_as_old(restored, a, b)
-      if saved.is_older(a, b) {
-        older_items_come_first(saved, a, b)
-      } else {
-        older_items_come_first(saved, b, a)
-      }
+      if saved.is_older(a, b) { older_items_come_first(saved, a, b) }
     }
   }
 }
@@ -104,11 +91,5 @@ pub proof fn positions_give_the_order(saved: Chains, restored: Chains, positions
 pub proof fn order_gives_the_positions(chains: Chains, other: Chains) {
   require chains.has_same_order(other)
   claim every chain in 0..chains.chain_count() { chains.newest(chain) == other.newest(chain) }
-  claim every item in 0..chains.item_count() { chains.position(item) == other.position(item) } by {
-    count_same(
-      range_list(0, chains.item_count()),
-      older => chains.is_older(older, item),
-      older => other.is_older(older, item),
-    )
-  }
+  claim every item in 0..chains.item_count() { chains.position(item) == other.position(item) }
 }

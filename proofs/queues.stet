@@ -52,7 +52,6 @@ pub proof fn positions_give_the_order(saved: Pool, restored: Pool, positions: [u
   free_blocks_are_queued(saved)
   free_blocks_are_queued(restored)
   prove every block in restored.free.items() { saved.free.items().has(block) }
-  prove every block in saved.free.items() { restored.free.items().has(block) }
   queues_agree(saved.free.items(), restored.free.items(), positions)
 }
 
@@ -95,9 +94,5 @@ proof fn queues_agree(a: [u32], b: [u32], positions: [u32]) {
 
   claim a == b
 
-  if a.size > 0 {
-    prove b.has(a[a.size - 1])
-    prove b[b.size - 1] == a[a.size - 1]
-    queues_agree(a[..a.size - 1], b[..b.size - 1], positions)
-  }
+  if a.size > 0 { queues_agree(a[..a.size - 1], b[..b.size - 1], positions) }
 }

@@ -108,8 +108,6 @@ proof fn live_counts_agree(live: BitSet, other: BitSet, geometry: Geometry) {
   claim every block in 0..geometry.blocks {
     count_live(live, geometry.start(block), geometry.pages_per_block)
       == count_live(other, geometry.start(block), geometry.pages_per_block)
-  } by {
-    live_count_follows(live, other, 0, geometry.start(block), geometry.pages_per_block)
   }
 }
 
