@@ -30,5 +30,4 @@
 - A stuck block takes no pages, even if it has blank ones. If it later erases, it goes back into use.
 - A drive's `pages_moved` wraps around after 2^63 moves. A receipt's count stays right.
 - An image that ends inside the mark is not an image, and one that ends inside the format number is damaged. The mark and then the format number are judged before the checksum, so a changed byte in either gives that reason, and not "damaged".
-- An image that keeps more blocks in use than its spares allow is damaged, since the drive couldn't keep rule 6. So is one in which a block with no programmed page isn't free.
-- An image doesn't say which kind of write a free block last held.
+- An image needn't describe a history that could have happened. It opens if it meets the README's rules, as one does that reverses a sector's copies within a block.

@@ -30,6 +30,8 @@ fn main() -> u8 {
 | `purge(sectors)` | Deletes the sectors and erases every version of them. Pass a whole document in one call. |
 | `purge_history(sectors)` | Erases the earlier versions, and keeps the current ones. |
 | `stale_pages(sector)` | Lists the pages that still hold a superseded copy. |
+| `save()` | Returns the drive's image, as bytes for you to store. **A later purge can't reach it.** |
+| `Drive.open(image)` | Returns a drive that carries on just as the saved one would have, or fails with an `OpenError`. |
 | `chip.bytes`, `chip.page(n)` | Reads the raw chip, so that you can audit a purge. |
 | `set_erase_fault(block, refuses)` | Makes a simulated block refuse to erase, or stop refusing. |
 | `stuck_blocks()`, `pages_moved`, `tracking_bytes()` | Report the drive's health and costs. |
@@ -41,10 +43,66 @@ Erasing comes before moving little. A purge that would otherwise strand a block 
 
 A block that refused is *stuck*. It keeps its data, including old copies of the neighbors that were moved out, so a later purge of one of those names it too. The drive never runs out of room while no more than `spare_blocks` are stuck. After that, a write may fail with `:no_room` and a purge may leave blocks stranded, but no data is lost.
 
+## Saving a drive
+`image = drive.save()` puts a drive away, however full or worn it is, and `Drive.open(image)` picks it up again, with its stale copies, stuck blocks and erase faults. Neither moves or erases anything.
+
+**An image is a copy of the whole chip.** A purge can't reach an image that was saved earlier, or another drive that was opened from one. After a purge, save again, and destroy every earlier image yourself, including its backups. An image that's saved after a successful purge holds no trace of the versions that it removed.
+
+| `Drive.open` fails with | When |
+|-|-|
+| `:not_an_image` | The bytes don't begin with the mark. |
+| `:unknown_format(number)` | They have the mark, and a format number other than 1. |
+| `:damaged` | Anything else is wrong: the size, the checksum, or any rule below. |
+
+The checksum only catches accidents. Someone who puts it right can change what a page holds or which sector it belongs to, so long as the image still describes a sound drive.
+
+### The image's layout
+Numbers are big-endian, and unsigned unless it says otherwise. There's no padding. *B* is the number of blocks, *P* is *B* × the pages in a block, and *S* is the page size. Pages are numbered across the chip, so block 1 follows block 0.
+
+| Offset | Bytes | What |
+|-|-|-|
+| 0 | 12 | The mark: `forgetflash` in ASCII, and a line feed (0x0a) |
+| 12 | 4 | The format number, which is 1 |
+| 16 | 4 | *B* |
+| 20 | 4 | Pages in a block |
+| 24 | 8 | *S* |
+| 32 | 4 | `sector_count` |
+| 36 | 4 | `spare_blocks` |
+| 40 | 8 | `pages_moved`, in two's complement |
+| 48 | *P* × *S* | The raw chip, unaltered. Page *n* is at 48 + *n* × *S* |
+| 48 + *P* × *S* | 11 × *B* | A record for each block, in order |
+| 48 + *P* × *S* + 11 × *B* | 9 × *P* | A record for each page, in order |
+| The last 4 bytes | 4 | The CRC-32 of all the bytes before it |
+
+That's the CRC-32 of gzip and PNG, which Python's `zlib.crc32` gives: polynomial 0x04c11db7, reflected, starting from 0xffffffff and inverted at the end. For the ASCII `123456789` it's 0xcbf43926.
+
+| In a block's record | Bytes | What |
+|-|-|-|
+| 0 | 1 | Its stage: 0 is free, 1 is open (taking new pages), 2 is closed and 4 is stuck. No image has a 3 |
+| 1 | 1 | Its kind: 1 if it holds sensitive writes, and 0 if it holds ordinary ones or is free |
+| 2 | 1 | 1 if it has an erase fault, and otherwise 0 |
+| 3 | 4 | How many of its pages are programmed, counting from its first |
+| 7 | 4 | Its position. Free blocks are used from position 0 up. Closed blocks of one kind with the same number of current pages are numbered from 0 too, and cleanup takes the highest first. For any other block it's 0 |
+
+| In a page's record | Bytes | What |
+|-|-|-|
+| 0 | 1 | 0 if it's blank, 1 if it holds a stale copy, and 2 if it holds a current version |
+| 1 | 4 | Its sector, or 0 if it's blank |
+| 5 | 4 | Its position, which is how many older copies of that sector are on the chip, or 0 if it's blank |
+
+An image is damaged unless all of this holds:
+- `Drive(…)` would accept its setup, and no more than *B* − 2 − `spare_blocks` blocks are open or closed.
+- A block is free exactly when none of its pages is programmed. An open block isn't full, and is the only open one of its kind. A stuck block holds no current version.
+- A page's record says blank exactly when the page isn't programmed, and all of its bytes are then 0xff. Any other page's sector exists.
+- A current version is its sector's newest copy. A sector that has none reads as none.
+- Each run of positions goes 0, 1, 2 and so on, with no gap or repeat.
+
 ## Costs
 The chains take 8 bytes and a bit for each page, however long the history, and they also serve as the map from pages back to sectors. With the usual 4-byte map entry for each sector and 24 bytes for each block, that's about 11.5 bytes a page, or 0.3% of a chip with 4 KiB pages. Small blocks cost more: 17 bytes a page with four pages to a block, and 35 with one. Each stuck block also takes an entry in a small set, which `tracking_bytes()` leaves out. A purge never scans the chip's pages.
 
 `stet build bench/main.stet -o tmp/bench && tmp/bench` runs a 2 GiB chip that's 80% full. On one core it made 1.26 million writes in 3.5 s, with their cleanup. Purging 263 copies of a 64-sector document then took 7 ms and moved 3,142 pages. With sensitive writes mixed among the others, it moved 7,869.
+
+An image is the raw chip, 9 bytes a page, 11 a block and 52 more. Saving and opening take time and memory in proportion to that, and nothing is allocated for an image whose size isn't the one that it declares. With a million pages of 4 bytes, each took under 0.1 s. With pages of 4 KiB, saving took 3 s and opening 0.5 s.
 
 Leave some of the chip unused if you rewrite sectors in no order. A drive with as many sectors as the chip can hold then moves almost a whole block for each write, however many spares it has.
 
@@ -62,22 +120,26 @@ Leave some of the chip unused if you rewrite sectors in no order. A drive with a
 - **A purge doesn't give up while it could make room.** If it strands a block, then no block that's partly stale would fit in the open block of its kind, and no other block of that kind has more room, stuck ones aside. The cleanup that makes room stops at the first free block.
 - The cleanup after a refusal stops as soon as three blocks are free, and not before, unless no more closed blocks can be cleaned without using the last free one. It runs whenever one of the purge's own blocks is tried in its turn and refuses, even the last.
 - A purge is turned down exactly when it names a sector that doesn't exist, and then changes nothing.
-- No call on a `Drive` panics or runs forever.
+- **A saved drive always opens, and is just as it was.** It has the same setup, faults, count of moves and raw chip, and every sector reads the same. Each sector has the same copies in the same order, each block has the same stage, each that's in use has the same kind, and free and closed blocks wait in the same order.
+- **Any bytes give a refusal, or a drive for which all of this list holds.** For an opened drive, "what you wrote" begins with the copies in its image. The refusal gives the right one of the three reasons. If an image opens, it doesn't with any one byte changed, or with bytes cut off or added.
+- **An image holds only the raw chip and the mapping,** in the layout above. If two drives have the same mapping, their images differ only in the raw chip and the checksum, and are identical if their chips are.
+- No call on a `Drive` panics or runs forever, and that includes opening one.
 - On the simulated chip, an erase blanks all of its block and nothing else, and a refused erase changes nothing. Programming or copying a page sets that page's bytes and no others.
 
-The claims are below the type `Drive` and at the top of its methods, and terms.stet defines their words.
+The claims are below the type `Drive`, at the top of its methods and in saving.stet's public lemmas. terms.stet defines their words, and proofs/layout.stet and proofs/snapshots.stet those about an image.
 
 **Where the proofs stop:**
-- They're about the simulated chip's bytes, and not about copies in your own buffers. The chip and its mapping live in memory. Power cuts, failed programming and bit errors aren't simulated.
-- Running out of memory still ends the program. A purge allocates lists of the pages and blocks that it finds.
+- They're about the simulated chip's bytes, and not about copies in your own buffers. Storing an image safely is up to you. Power cuts, failed programming and bit errors aren't simulated.
+- Running out of memory still ends the program. A purge allocates lists of the pages and blocks that it finds, and saving or opening copies the chip.
 - They don't say how long a call takes, and they take Stet's standard library and `bitset` as given.
 
-**Checked on every call:** the arguments that you pass directly to a `Chip`. `drive.chip.page(n)` panics if there's no such page. A `Geometry`'s `block_of` and `first_page` don't check that the page or block exists.
+**Checked on every call:** the arguments that you pass directly to a `Chip`. `drive.chip.page(n)` panics if there's no such page. A `Geometry`'s `block_of` and `first_page` don't check that the page or block exists. `Drive.open` ends by checking that the drive it has built gives the image's own records, which is why any image that opens is proved to be saved again as the same bytes.
 
 **Only tested:**
 - That a purge that isn't short of room moves each neighbor just once, and that a failed one moves nothing else while a spare is left. That the receipt's `copies_found` and text are right, and that `erased_blocks` has every erased block that held a copy. It leaves out blocks that were only erased to make room. tests/model.tests checks the counts and lists after each step of generated runs with erase faults, against a plain version that scans the raw chip.
+- That a reopened drive gives the same answers, receipts and raw chip on later calls, and that what you write never affects the mapping. An image keeping no trace of a purged version rests on the second. tests/twins.tests gives pairs of drawn drives the same calls, and reopens one or gives it other contents.
 - The cost of tracking. tests/memory.tests measures the heap, and checks that `tracking_bytes()` is exactly what a new drive allocates, that writes on a healthy chip allocate nothing, and that a long history leaves a drive no larger.
 - Which block cleanup picks, including that a purge makes room from the one with the fewest live pages. That a purge cleans up at no other time. tests/model.tests and tests/room.tests compare the moves on drawn drives with a plain count.
 - That a full drive moves no more pages for stuck blocks that it has spares for.
-- That the longest chain, and a purge from every block, don't take quadratic time. test/large.stet runs them on a healthy chip of a million pages, and the second on a worn one too.
-- That a program which adds the package can say `must not panic` and `must terminate`. That takes about a minute, so run slow/importer.sh by hand after you change a proof.
+- That the longest chain, a purge from every block, saving and opening don't take quadratic time. test/large.stet runs them on a healthy chip of a million pages, and all but the first on a worn one too. tests/bad_images.tests checks that a size that's only declared allocates nothing.
+- That a program which adds the package can say `must not panic` and `must terminate`. That takes about two minutes, so run slow/importer.sh by hand after you change a proof.
