@@ -1,5 +1,8 @@
 # Notes
 
+## Open questions
+- **Should shrinking drop a sector that reads as none, but still has copies on the chip?** That's one that was deleted, or whose purge failed. The ticket says that a sector that reads as none is no obstacle, but this one is refused until it has been purged. Forgetting its copies would break rules 1 and 3: after growing again, a purge of it would report success with the document still on the chip. The ticket rules out erasing them, and today's image can't hold a page whose sector doesn't exist (rule 11). The price is that a copy in a block that never erases keeps the drive from ever shrinking past its sector. Allowing that would take a change to the image's rules, and the copy could only be purged by growing again.
+
 ## Rules that must always hold
 1. When a receipt reports success, nobody who reads the raw chip can find an earlier version of those sectors, not even a copy that cleanup made.
 2. Every sector that I didn't purge reads as I last wrote it, whatever was moved or failed, and what I deleted never comes back.
@@ -14,6 +17,10 @@
 11. Saving a drive and opening it again changes nothing that I can observe, then or later.
 12. Whatever bytes I open, I get a refusal or a drive that keeps every rule, and never a panic or a hang.
 13. An image saved after a successful purge holds no trace of the versions that it removed.
+14. When I change the number of sectors, every sector that the drive keeps reads as before, and has the same stale pages.
+15. A sector that's added reads as none until I write it.
+16. A change to the number of sectors that's refused leaves the drive just as it was.
+17. Shrinking never drops a sector that reads as something, or one that still has a copy on the chip.
 
 ## Other rules
 - `purge` removes a sector's current version too, and `purge_history` keeps it.
@@ -31,3 +38,4 @@
 - A drive's `pages_moved` wraps around after 2^63 moves. A receipt's count stays right.
 - An image that ends inside the mark is not an image, and one that ends inside the format number is damaged. The mark and then the format number are judged before the checksum, so a changed byte in either gives that reason, and not "damaged".
 - An image needn't describe a history that could have happened. It opens if it meets the README's rules, as one does that reverses a sector's copies within a block.
+- A refused shrink names the lowest dropped sector that reads as something, even if a lower one has stale copies. Only if all of them read as none does it name the lowest that needs a purge.
