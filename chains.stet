@@ -1,5 +1,5 @@
-// A fixed number of doubly linked chains, over items that are numbered from 0. An item is in at
-// most one chain. An item costs eight bytes, a chain costs four, and a change takes constant time.
+// Doubly linked chains, over a fixed number of items that are numbered from 0. An item is in at
+// most one chain. It costs eight bytes, and joins or leaves in constant time. A chain costs four.
 
 part proofs/positions
 
@@ -97,6 +97,15 @@ pub fn Chains.new(chain_count: Int, item_count: Int) -> Chains {
       Members { chains: items.map(_ => nothing), times: items.map(_ => 0), now: 0 }
     ),
   }
+}
+
+// Adds empty chains at the end, or drops empty ones from it.
+pub fn Chains.set_chain_count(edit self, chain_count: Int) {
+  require chain_count >= 0 and chain_count + @links.size <= no_link
+  proved require every chain in chain_count..@chain_count() { @newest(chain) == nothing }
+
+  // Growing or truncating the list in place would leave it holding more memory than it needs.
+  @heads = List.filled_by(chain_count, chain => @heads.get(chain) else no_link)
 }
 
 // Puts an item that's in no chain at the head of this one.

@@ -8,6 +8,20 @@ test "an item can leave the head, the middle or the end of its chain" {
   expect chains.head(0) is none
 }
 
+test "empty chains can be dropped and added, and the others keep their items" {
+  var chains = Chains(3, 4)
+  for item in 0..3 { chains.push(1, item) }
+
+  chains.set_chain_count(each(2, 3, 9))
+  chains.set_chain_count(4)
+  expect chains.head(2) is none and chains.head(3) is none
+
+  chains.push(3, 3)
+  chains.remove(2)
+  expect chains.items(1) == [1, 0] and chains.headed_by(1) == 1
+  expect chains.items(3) == [3] and chains.headed_by(3) == 3
+}
+
 type ChainNumber = Int where 0 <= it < 3
 type Item = Int where 0 <= it < 6
 
