@@ -10,7 +10,8 @@ pub module
 must not panic
 must terminate
 
-part cleanup, purge, receipt, saving, terms, proofs/lemmas, proofs/snapshots, proofs/steps
+part cleanup, purge, receipt, resizing, saving, terms
+part proofs/lemmas, proofs/snapshots, proofs/steps
 
 import bitset { BitSet }
 

@@ -27,13 +27,17 @@ pub fn drive_with_faults(faults: Int, ordinary: [Int] = []) -> Drive {
 }
 
 // Twelve blocks of four pages, with eight bytes in a page.
-pub fn desk_drive() -> Drive {
-  Drive(Geometry { blocks: 12, pages_per_block: 4, page_size: 8 }, 32, spare_blocks: 0)
+pub fn desk_drive(sectors: Int = 32, spare_blocks: Int = 0) -> Drive {
+  Drive(Geometry { blocks: 12, pages_per_block: 4, page_size: 8 }, sectors, spare_blocks)
 }
 
 // Pages 0 and 2 hold the two drafts of sector 7, and page 1 holds sector 8.
-pub fn drive_with_drafts(first: Str = "draft #1", second: Str = "draft #2") -> Drive {
-  var drive = desk_drive()
+pub fn drive_with_drafts(
+  first: Str = "draft #1",
+  second: Str = "draft #2",
+  sectors: Int = 32,
+) -> Drive {
+  var drive = desk_drive(sectors)
   drive.write(7, first, :sensitive)
   drive.write(8, "expenses", :sensitive)
   drive.write(7, second, :sensitive)
