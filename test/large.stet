@@ -1,6 +1,6 @@
 // Runs the extremes on a chip of a million pages: one sector with the longest possible chain, and a
-// purge that touches every block, with and without room. Each drive is saved and opened first. Any
-// of that would take hours if it were quadratic.
+// purge that touches every block, with and without room. Each drive is saved and opened first.
+// Another grows and shrinks as far as it can. Any of that would take hours if it were quadratic.
 
 import forgetflash { Drive, Geometry }
 
@@ -25,6 +25,7 @@ fn main() {
   purge_longest_chain()
   purge_from_every_block()
   purge_with_no_free_block()
+  grow_and_shrink()
 }
 
 fn purge_longest_chain() {
@@ -77,4 +78,25 @@ fn purge_with_no_free_block() {
   for sector in 6 * 64..68 * 64 by 64 {
     check_that(drive.read(sector)?.le32(0) == u32(sector), "what it moved reads as before")
   }
+}
+
+fn grow_and_shrink() {
+  var drive = Drive(geometry, 1)
+  for _ in 0..geometry.pages() / 2 { drive.write(0, "memo", :sensitive) }
+  saved = drive.save()
+
+  drive.set_sector_count(sectors)
+  drive.set_sector_count(1)
+  check_that(drive.save() == saved, "growing and shrinking back changes nothing")
+
+  // Only the very last sector is in the way.
+  drive.set_sector_count(sectors)
+  drive.write(sectors - 1, "last", :ordinary)
+  drive.delete(sectors - 1)
+  drive.set_sector_count(1) catch :sector_needs_purge(sector) { _ = drive.purge([sector]) }
+  check_that(drive.sector_count == sectors, "the deleted sector stops the shrink")
+
+  drive.set_sector_count(1)
+  check_that(not drive.chip.bytes.contains("last"), "nothing of a dropped sector is left")
+  check_that(drive.stale_pages(0).size == geometry.pages() / 2 - 1, "the chain is kept")
 }

@@ -38,6 +38,16 @@ test "a drive that's opened holds no more memory than a new one" {
   expect memory_held(Drive.open(drive.save())) <= when_new
 }
 
+test "a drive that's grown or shrunk holds just the memory that a new one does" {
+  geometry = geometry_of(22, 64)
+  var drive = Drive(geometry, each(1, 500, 1024))
+  count = each(1, 5, 499, 501, 1024)
+  drive.set_sector_count(count)
+
+  twin = Drive(geometry, count)
+  expect memory_held(drive) == memory_held(twin) and drive.tracking_bytes() == twin.tracking_bytes()
+}
+
 test "a drive allocates at most 12.5 bytes a page" {
   geometry = geometry_of(256, each(64, 256))
   expect 2 * allocated_for_tracking(geometry) <= 25 * geometry.pages()

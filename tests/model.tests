@@ -112,6 +112,31 @@ fn World.set_fault(edit self, block: Int, refuses: Bool) {
   if refuses { @faulty.add(block) } else { _ = @faulty.swap_remove(block) }
 }
 
+fn World.set_sector_count(edit self, count: Int) {
+  geometry = @drive.chip.geometry
+  most = (geometry.blocks - 4 - @drive.spare_blocks) * geometry.pages_per_block
+  in_use = @current.keys().filter(sector => sector >= count).min()
+  on_chip = scan(@drive).map(page => page.sector).filter(sector => sector >= count).min()
+  saved = @drive.save()
+
+  if not 1 <= count <= most {
+    expect @drive.set_sector_count(count) fails :bad_sector_count(said) and said == most
+  } else if in_use is some(lowest) {
+    expect @drive.set_sector_count(count) fails :sector_in_use(said) and said == lowest
+  } else if on_chip is some(lowest) {
+    expect @drive.set_sector_count(count) fails :sector_needs_purge(said) and said == lowest
+  } else {
+    @drive.set_sector_count(count)
+
+    // Of the whole image, only the number at offset 32 and the checksum may change.
+    expect @drive.save()[..saved.size - 4]
+      == concat([saved[..32], u32(count).be_bytes(), saved[36..saved.size - 4]])
+    return
+  }
+
+  expect @drive.save() == saved
+}
+
 fn World.purge(edit self, sectors: [Int]) {
   before = scan(@drive)
   stuck_before = @drive.stuck_blocks()
@@ -178,6 +203,7 @@ fn World.check_purge(self, receipt: Receipt, sectors: [Int], before: [Found], st
 
 fn World.check(self) {
   copies = scan(@drive)
+  expect copies.all(page => page.sector < @drive.sector_count)
   for block in copies.chunks_by(page => page.block) {
     expect block.all(page => page.contents.last() == block[0].contents.last())
   }
@@ -243,6 +269,40 @@ test "a drive agrees with a scan of its chip through a long life" (seed: u32) {
       1 => world.purge(List.filled_by(rng.between(1, 4), _ => rng.below(sectors)))
       2 => world.purge_history(List.filled_by(rng.between(1, 4), _ => rng.below(sectors)))
       3 | 4 => world.set_fault(rng.below(blocks), rng.chance(fault_rate))
+      else => world.write(sector, if rng.chance(0.4) { :sensitive } else { :ordinary })
+    }
+
+    world.check()
+  }
+}
+
+test "a drive that grows and shrinks agrees with a scan of its chip" (seed: u32) {
+  set_time_limit(120s)
+  var rng = random.new(seed)
+  spares = rng.between(0, 2)
+  usable_blocks = rng.between(1, 6)
+  pages_per_block = rng.between(1, 6)
+  blocks = usable_blocks + spares + 4
+  most = usable_blocks * pages_per_block
+  fault_rate = [0.0, 0.15, 0.5][rng.below(3)]
+
+  var world = World(blocks, pages_per_block, rng.between(1, most), spares)
+  for _ in 0..300 {
+    sector = rng.below(world.drive.sector_count)
+    highest = List.filled_by(world.drive.sector_count - sector, n => sector + n)
+    match rng.below(30) {
+      0 | 1 => world.set_sector_count(rng.between(-1, most + 1))
+      2 => {
+        for dropped in highest { world.delete(dropped) }
+        world.set_sector_count(sector)
+      }
+      3 => {
+        world.purge(highest)
+        world.set_sector_count(sector)
+      }
+      4 => world.purge_history([sector])
+      5 => reopen(edit world.drive)
+      6 | 7 => world.set_fault(rng.below(blocks), rng.chance(fault_rate))
       else => world.write(sector, if rng.chance(0.4) { :sensitive } else { :ordinary })
     }
 
