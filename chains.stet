@@ -83,6 +83,11 @@ pub spec fn Chains.only_moved(self, before: Chains, item: Int, chain: Int) -> Bo
     }
 }
 
+// Every item is where it was, in the same chain and the same order.
+pub spec fn Chains.has_same_items(self, before: Chains) -> Bool {
+  identical(@links, before.links) and identical(@members, before.members)
+}
+
 pub fn Chains.new(chain_count: Int, item_count: Int) -> Chains {
   require chain_count >= 0 and item_count >= 0 and chain_count + item_count <= no_link
 
@@ -103,6 +108,9 @@ pub fn Chains.new(chain_count: Int, item_count: Int) -> Chains {
 pub fn Chains.set_chain_count(edit self, chain_count: Int) {
   require chain_count >= 0 and chain_count + @links.size <= no_link
   proved require every chain in chain_count..@chain_count() { @newest(chain) == nothing }
+
+  claim @chain_count() == chain_count and @has_same_items(old self)
+  claim every chain: Int { @newest(chain) == (old self).newest(chain) }
 
   // Growing or truncating the list in place would leave it holding more memory than it needs.
   @heads = List.filled_by(chain_count, chain => @heads.get(chain) else no_link)
