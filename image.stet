@@ -196,6 +196,7 @@ fn read_blocks(bytes: [u8]) -> List<BlockRecord>? {
     found.push(try read_block(bytes[at..at + block_record_size]))
   }
 
+  // Each record lies where the loop read it, so together they account for every byte.
   proof records_are_spaced(found, 11, block_bytes)
   found
 }
