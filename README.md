@@ -30,6 +30,7 @@ fn main() -> u8 {
 | `purge(sectors)` | Deletes the sectors and erases every version of them. Pass a whole document in one call. |
 | `purge_history(sectors)` | Erases the earlier versions, and keeps the current ones. |
 | `stale_pages(sector)` | Lists the pages that still hold a superseded copy. |
+| `set_sector_count(count)` | Adds sectors at the end, or drops the highest ones. **Purge a sector before you drop it.** |
 | `save()` | Returns the drive's image, as bytes for you to store. **A later purge can't reach it.** |
 | `Drive.open(image)` | Returns a drive that carries on just as the saved one would have, or fails with an `OpenError`. |
 | `chip.bytes`, `chip.page(n)` | Reads the raw chip, so that you can audit a purge. |
@@ -42,6 +43,17 @@ fn main() -> u8 {
 Erasing comes before moving little. A purge that would otherwise strand a block first frees another: the one with the fewest live pages, among those that fit in the room that's left. After one of its own blocks refuses, it also cleans up until three blocks are free, if it can. The receipt's `pages_moved` counts all of those moves, but its lists name only blocks that held a copy.
 
 A block that refused is *stuck*. It keeps its data, including old copies of the neighbors that were moved out, so a later purge of one of those names it too. The drive never runs out of room while no more than `spare_blocks` are stuck. After that, a write may fail with `:no_room` and a purge may leave blocks stranded, but no data is lost.
+
+## Changing the number of sectors
+`drive.set_sector_count(count)` takes any number that a new drive would accept with this chip and these spares, however many blocks are stuck. Added sectors read as none, and dropped ones no longer exist. It moves no page and erases no block, and a refusal changes nothing.
+
+| It fails with the `ResizeError` | When |
+|-|-|
+| `:bad_sector_count(most)` | The number is below 1, or above the most that the chip can hold. |
+| `:sector_in_use(sector)` | A sector that it would drop still reads as something. This is the lowest. |
+| `:sector_needs_purge(sector)` | They all read as none, but some still have copies on the chip. This is the lowest of those. |
+
+**Deleting a sector isn't enough to drop it,** since no purge could then reach its copies. Purge all the sectors that you're dropping in one call, and shrink once the receipt reports success. While a stuck block holds a copy of a sector and won't erase, that sector has to stay.
 
 ## Saving a drive
 `image = drive.save()` puts a drive away, however full or worn it is, and `Drive.open(image)` picks it up again, with its stale copies, stuck blocks and erase faults. Neither moves or erases anything.
@@ -100,6 +112,8 @@ An image is damaged unless all of this holds:
 ## Costs
 The chains take 8 bytes and a bit for each page, however long the history, and they also serve as the map from pages back to sectors. With the usual 4-byte map entry for each sector and 24 bytes for each block, that's about 11.5 bytes a page, or 0.3% of a chip with 4 KiB pages. Small blocks cost more: 17 bytes a page with four pages to a block, and 35 with one. Each stuck block also takes an entry in a small set, which `tracking_bytes()` leaves out. A purge never scans the chip's pages.
 
+Changing the number of sectors takes time in proportion to the larger of the two numbers. Tracking then costs what it does on a new drive with that many.
+
 `stet build bench/main.stet -o tmp/bench && tmp/bench` runs a 2 GiB chip that's 80% full. On one core it made 1.26 million writes in 3.5 s, with their cleanup. Purging 263 copies of a 64-sector document then took 7 ms and moved 3,142 pages. With sensitive writes mixed among the others, it moved 7,869.
 
 An image is the raw chip, 9 bytes a page, 11 a block and 52 more. Saving and opening take time and memory in proportion to that, and nothing is allocated for an image whose size isn't the one that it declares. With a million pages of 4 bytes, each took under 0.1 s. With pages of 4 KiB, saving took 3 s and opening 0.5 s.
@@ -123,6 +137,8 @@ Leave some of the chip unused if you rewrite sectors in no order. A drive with a
 - **A saved drive always opens, and is just as it was.** It has the same setup, faults, count of moves and raw chip, and every sector reads the same. Each sector has the same copies in the same order, each block has the same stage, each that's in use has the same kind, and free and closed blocks wait in the same order.
 - **Any bytes give a refusal, or a drive for which all of this list holds.** For an opened drive, "what you wrote" begins with the copies in its image. The refusal gives the right one of the three reasons. If an image opens, it doesn't with any one byte changed, or with bytes cut off or added.
 - **An image holds only the raw chip and the mapping,** in the layout above. If two drives have the same mapping, their images differ only in the raw chip and the checksum, and are identical if their chips are.
+- **Changing the number of sectors loses nothing.** A sector that's kept reads as before and has the same stale pages, and one that's added reads as none and has none. One that's dropped read as none, and has no copy on the chip. The raw chip, the blocks and the count of moves stay the same.
+- That change is refused exactly when the table above says, with the reason and the number that it gives. A refusal changes nothing, and nor does setting the number that the drive has.
 - No call on a `Drive` panics or runs forever, and that includes opening one.
 - On the simulated chip, an erase blanks all of its block and nothing else, and a refused erase changes nothing. Programming or copying a page sets that page's bytes and no others.
 
@@ -130,7 +146,7 @@ The claims are below the type `Drive`, at the top of its methods and in saving.s
 
 **Where the proofs stop:**
 - They're about the simulated chip's bytes, and not about copies in your own buffers. Storing an image safely is up to you. Power cuts, failed programming and bit errors aren't simulated.
-- Running out of memory still ends the program. A purge allocates lists of the pages and blocks that it finds, and saving or opening copies the chip.
+- Running out of memory still ends the program. A purge allocates lists of the pages and blocks that it finds, saving or opening copies the chip, and changing the number of sectors copies the map.
 - They don't say how long a call takes, and they take Stet's standard library and `bitset` as given.
 
 **Checked on every call:** the arguments that you pass directly to a `Chip`. `drive.chip.page(n)` panics if there's no such page. A `Geometry`'s `block_of` and `first_page` don't check that the page or block exists. `Drive.open` ends by checking that the drive it has built gives the image's own records, which is why any image that opens is proved to be saved again as the same bytes.
@@ -138,8 +154,8 @@ The claims are below the type `Drive`, at the top of its methods and in saving.s
 **Only tested:**
 - That a purge that isn't short of room moves each neighbor just once, and that a failed one moves nothing else while a spare is left. That the receipt's `copies_found` and text are right, and that `erased_blocks` has every erased block that held a copy. It leaves out blocks that were only erased to make room. tests/model.tests checks the counts and lists after each step of generated runs with erase faults, against a plain version that scans the raw chip.
 - That a reopened drive gives the same answers, receipts and raw chip on later calls, and that what you write never affects the mapping. An image keeping no trace of a purged version rests on the second. tests/twins.tests gives pairs of drawn drives the same calls, and reopens one or gives it other contents.
-- The cost of tracking. tests/memory.tests measures the heap, and checks that `tracking_bytes()` is exactly what a new drive allocates, that writes on a healthy chip allocate nothing, and that a long history leaves a drive no larger.
+- The cost of tracking. tests/memory.tests measures the heap, and checks that `tracking_bytes()` is exactly what a new drive allocates, that a resized drive holds as much as a new one, that writes on a healthy chip allocate nothing, and that a long history leaves a drive no larger.
 - Which block cleanup picks, including that a purge makes room from the one with the fewest live pages. That a purge cleans up at no other time. tests/model.tests and tests/room.tests compare the moves on drawn drives with a plain count.
 - That a full drive moves no more pages for stuck blocks that it has spares for.
-- That the longest chain, a purge from every block, saving and opening don't take quadratic time. test/large.stet runs them on a healthy chip of a million pages, and all but the first on a worn one too. tests/bad_images.tests checks that a size that's only declared allocates nothing.
+- That the longest chain, resizing, a purge from every block, saving and opening don't take quadratic time. test/large.stet runs them on a healthy chip of a million pages, and the last three on a worn one too. tests/bad_images.tests checks that a size that's only declared allocates nothing.
 - That a program which adds the package can say `must not panic` and `must terminate`. That takes about two minutes, so run slow/importer.sh by hand after you change a proof.

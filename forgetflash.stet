@@ -245,7 +245,7 @@ pub fn Drive.stuck_blocks(self) -> List<Int> {
   @pool.stuck_blocks()
 }
 
-// Returns the size of the mapping's tables. They're allocated once, and don't grow with history.
+// Returns the size of the mapping's tables. It depends on the setup, and not on the history.
 pub fn Drive.tracking_bytes(self) -> Int {
   @copies.size_in_bytes() + 8 * @chip.geometry.pages().ceil_div(64) + @pool.size_in_bytes()
 }

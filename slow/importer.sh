@@ -22,6 +22,7 @@ fn main() -> u8 {
   var drive = Drive(Geometry { blocks: 64, pages_per_block: 16, page_size: 8 }, sector_count: 800)
   drive.write(7, "draft #1", :sensitive)
   drive.delete(7)
+  drive.set_sector_count(8)
   drive = Drive.open(drive.save())
   is_clean = drive.purge_history([7]).is_success() and drive.purge([7]).is_success()
   if is_clean and drive.read(7) is none { 0 } else { 1 }
