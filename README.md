@@ -122,38 +122,51 @@ Leave some of the chip unused if you rewrite sectors in no order. A drive with a
 
 ## What's proved and what's tested
 **Proved,** for every size of chip and every order of calls and faults:
-- **A successful purge leaves nothing behind.** Every page of the raw chip is then blank, or holds exactly what you wrote to a sector that you didn't purge. After `purge_history`, a page may also hold a purged sector's current version. After a failed `purge`, the same is true of every block that the receipt doesn't name.
+
+*Purging and reading*
+- **A successful purge leaves nothing behind.** Every page of the raw chip is then blank, or holds exactly what you wrote to a sector that you didn't purge. After `purge_history`, a page may also hold a purged sector's current version. After a failed `purge`, every block that the receipt doesn't name is just as clean.
 - **Every other sector reads as before.** A sector reads as it was last written, whatever has been moved or has failed since. One that's deleted, or purged by `purge`, reads as none until you write it again. A refused write loses nothing.
-- **A block that holds a copy and won't erase is named, and the receipt reports failure.** Its refused and stranded blocks are exactly those that still hold a copy. Each one that's called refused does refuse, and none that's called erased does.
-- Every programmed page is in its sector's chain until its block has really been erased, so `stale_pages` misses none.
-- All the pages in a block were written with the same sensitivity.
-- If a block was free when it began, a successful purge moves no page out of a block that held no copy.
-- The receipt's `pages_moved` is the number of pages that the chip copied during the purge, whatever they were moved for.
-- A valid write is only refused if more than `spare_blocks` are stuck, and a purge only strands a block if at least two more than that are. A block only gets stuck by refusing, so on a healthy chip every valid write and purge succeeds.
+- **A block that holds a copy and won't erase is named, and the receipt reports failure.** The refused and stranded blocks are exactly those that still hold a copy that had to go. A block that's listed as refused does refuse, and one that's listed as erased doesn't.
+- `stale_pages` lists every superseded copy of a sector, until its block has really been erased.
+- Sensitive and ordinary writes never share a block.
+- If any block was free when a successful purge began, it moved pages only out of blocks that held a copy.
+- The receipt's `pages_moved` counts every page that the chip copied during the purge.
+- A purge gives an error in place of a receipt exactly when it names a sector that doesn't exist, and then changes nothing.
+
+*Having room*
+- A valid write is only refused if more than `spare_blocks` are stuck, and a purge only strands a block if at least `spare_blocks` + 2 are. Both counts include the blocks that get stuck during that call. A block only gets stuck by refusing, so on a healthy chip every valid write and purge succeeds.
 - A write isn't refused, and a block isn't stranded, while some block that holds only old data would erase.
-- **A purge doesn't give up while it could make room.** If it strands a block, then no block that's partly stale would fit in the open block of its kind, and no other block of that kind has more room, stuck ones aside. The cleanup that makes room stops at the first free block.
-- The cleanup after a refusal stops as soon as three blocks are free, and not before, unless no more closed blocks can be cleaned without using the last free one. It runs whenever one of the purge's own blocks is tried in its turn and refuses, even the last.
-- A purge is turned down exactly when it names a sector that doesn't exist, and then changes nothing.
-- **A saved drive always opens, and is just as it was.** It has the same setup, faults, count of moves and raw chip, and every sector reads the same. Each sector has the same copies in the same order, each block has the same stage, each that's in use has the same kind, and free and closed blocks wait in the same order.
-- **Any bytes give a refusal, or a drive for which all of this list holds.** For an opened drive, "what you wrote" begins with the copies in its image. The refusal gives the right one of the three reasons. If an image opens, it doesn't with any one byte changed, or with bytes cut off or added.
-- **An image holds only the raw chip and the mapping,** in the layout above. If two drives have the same mapping, their images differ only in the raw chip and the checksum, and are identical if their chips are.
-- **Changing the number of sectors loses nothing.** A sector that's kept reads as before and has the same stale pages, and one that's added reads as none and has none. One that's dropped read as none, and has no copy on the chip. The raw chip, the blocks and the count of moves stay the same.
-- That change is refused exactly when the table above says, with the reason and the number that it gives. A refusal changes nothing, and nor does setting the number that the drive has.
+- **A purge doesn't give up while it could make room. Only part of this is proved, and the rest can fail.** If a purge strands a block, it has picked a sensitive block with the most blank pages, among those that are in use and not stuck. No other sensitive block could be freed by moving its live pages into that one. The same goes for ordinary blocks. But a purge can give up although another block's blank pages would have been enough. REVIEWS.md has examples.
+- A purge that's making room to go on stops as soon as one block is free.
+- When a purge reaches one of the blocks that it has to erase, and that block refuses, it cleans up until three blocks are free. It only stops sooner if it can't clean another block that's no longer taking pages, or would need the last free block to do so.
+
+*Saving and opening*
+- **A saved drive always opens, and is just as it was.** It has the same setup, faults, count of moves and raw chip. Each sector reads the same, and has the same copies in the same order. The blocks have the same stages and kinds, and wait to be used or cleaned in the same order.
+- **Any bytes give a refusal, or a drive that keeps every rule here.** A refusal gives the right one of the three reasons. For an opened drive, "what you wrote" begins with the copies in its image.
+- An image that opens is refused if any one byte is changed, or if bytes are cut off or added at its end.
+- **An image holds only the raw chip and the mapping,** in the layout above. The mapping is all of the header and the records. If two drives have the same mapping, their images differ only in the raw chip and the checksum, and are identical if their chips are.
+
+*Changing the number of sectors*
+- **It loses nothing.** A sector that's kept reads as before and has the same stale pages. One that's added reads as none and has no stale pages. One that's dropped already read as none, and has no copy on the chip. The raw chip, the blocks and the count of moves stay the same.
+- It's refused exactly when the table above says, with that reason and number. A refusal changes nothing, and nor does setting the number that the drive has.
+
+*Every call*
 - No call on a `Drive` panics or runs forever, and that includes opening one.
 - On the simulated chip, an erase blanks all of its block and nothing else, and a refused erase changes nothing. Programming or copying a page sets that page's bytes and no others.
 
 The claims are below the type `Drive`, at the top of its methods and in saving.stet's public lemmas. terms.stet defines their words, and proofs/layout.stet and proofs/snapshots.stet those about an image.
 
 **Where the proofs stop:**
+- A purge goes by sector, and not by contents. If you wrote the same document to other sectors too, purge those as well.
 - They're about the simulated chip's bytes, and not about copies in your own buffers. Storing an image safely is up to you. Power cuts, failed programming and bit errors aren't simulated.
 - Running out of memory still ends the program. A purge allocates lists of the pages and blocks that it finds, saving or opening copies the chip, and changing the number of sectors copies the map.
 - They don't say how long a call takes, and they take Stet's standard library and `bitset` as given.
 
-**Checked on every call:** the arguments that you pass directly to a `Chip`. `drive.chip.page(n)` panics if there's no such page. A `Geometry`'s `block_of` and `first_page` don't check that the page or block exists. `Drive.open` ends by checking that the drive it has built gives the image's own records, which is why any image that opens is proved to be saved again as the same bytes.
+**Checked on every call:** the arguments that you pass directly to a `Chip`. `drive.chip.page(n)` panics if there's no such page. A `Geometry`'s `block_of` and `first_page` don't check that the page or block exists. Any image that opens is saved again as the same bytes, because `Drive.open` ends by checking the drive that it has built against the image's records.
 
 **Only tested:**
-- That a purge that isn't short of room moves each neighbor just once, and that a failed one moves nothing else while a spare is left. That the receipt's `copies_found` and text are right, and that `erased_blocks` has every erased block that held a copy. It leaves out blocks that were only erased to make room. tests/model.tests checks the counts and lists after each step of generated runs with erase faults, against a plain version that scans the raw chip.
-- That a reopened drive gives the same answers, receipts and raw chip on later calls, and that what you write never affects the mapping. An image keeping no trace of a purged version rests on the second. tests/twins.tests gives pairs of drawn drives the same calls, and reopens one or gives it other contents.
+- That a purge that isn't short of room moves each neighbor just once, and that a failed one moves nothing else while a spare is left. That the receipt's `copies_found` and text are right, and that `erased_blocks` lists exactly the blocks that held a copy and were erased. It leaves out blocks that were only erased to make room. tests/model.tests checks the counts and lists after each step of generated runs with erase faults, against a plain version that scans the raw chip.
+- That a reopened drive gives the same answers, receipts and raw chip on later calls. That the bytes you write never affect the mapping, so that an image's records keep no trace of a purged version. tests/twins.tests gives pairs of drawn drives the same calls, and reopens one or gives it other contents.
 - The cost of tracking. tests/memory.tests measures the heap, and checks that `tracking_bytes()` is exactly what a new drive allocates, that a resized drive holds as much as a new one, that writes on a healthy chip allocate nothing, and that a long history leaves a drive no larger.
 - Which block cleanup picks, including that a purge makes room from the one with the fewest live pages. That a purge cleans up at no other time. tests/model.tests and tests/room.tests compare the moves on drawn drives with a plain count.
 - That a full drive moves no more pages for stuck blocks that it has spares for.
