@@ -39,3 +39,22 @@ I saw each of these, and the README or NOTES.md allows it.
 - Chips of a million pages, with 1 to 4,096 pages in a block and up to half the blocks faulty. Saving, opening and purging 2% of the sectors took under a second on each.
 - An image of 4.5 GB, which opened, and whose size and checksum agreed with the README and Python's `zlib`. I didn't try the limit of 2^31 pages.
 - Empty and repeated lists of sectors, the extreme Ints as sectors, counts and spares, and the errors' messages, also from a program that adds the package.
+
+## 2027-01-07, second review, at 5121b08
+No new bug. The code hasn't changed since the review above, so its bug is still open.
+
+### For the owner to decide
+I saw each of these, and none breaks a rule in SPEC.md, the README or NOTES.md.
+- **The cleanup after a refusal can strand a block that the purge would have erased.** That cleanup is meant for the next purge, but it runs before this one has finished. Take 12 blocks of 4 pages, with 32 sectors and no spares. Write 0 to 31 in order as sensitive, and make blocks 0 to 4 refuse. Purging [0, 4, 8, 12, 28] erases block 7, which held 28. But if the unrelated sector 16 is deleted first, the purge spends room on block 4, and ends with "no room to empty blocks [7]". Sector 28's data stays on a healthy block, and purging it again doesn't help.
+- **More spares can make writes 20 times slower.** Take 1,024 blocks of 128 pages of 4 KiB, with 104,960 sectors (80% full) and 100 stuck blocks, and rewrite sectors in no order. With 10 spares, a write moved 4 pages, and 300,000 writes took 1.5 s. With 100 spares, it moved 88, and they took 35 s. The drive keeps every spare free, as NOTES.md says, so it acts as a full one. Weigh this against the case above of too few spares.
+- **A drive stays slow after its faults have cleared.** On that chip with two spares, I made 198 blocks refuse, one at a time, and cleared each fault once its block was stuck. A write then moved 88 pages, against 1.7 on the healthy drive, even after 300,000 more writes and a reopening. Stuck blocks are only retried when room runs out or a purge needs them, and no call just retries them.
+- **A long receipt loses its refused blocks in a log.** They come last in its text, after every erased block, and `Log.line("{receipt}")` cuts that at 1,000 bytes. With 299 blocks erased and one refusing, the log had "FAILED", but didn't name the block. `Console.print` and `refused_blocks` did.
+- **A forged image can make a purge take quadratic time.** I built one with no free block, in which nearly every block is closed and faulty, and has one current page and one blank page out of four. Purging one sector took 5 s with 65,536 blocks, and 75 s with 262,144, which is an image of 13 MB. The purge does end, with a right receipt. I found no ordinary history that leads there.
+
+### What I tried
+- An auditor in Python that follows the README's rules for an image, and uses none of the package's code. It agreed with `Drive.open` on 30,000 images that were built from nothing and 300,000 edits of them, both on the 76,488 that opened and on the rest.
+- 540,000 calls on 15,000 more such drives, with the auditor checking the image after each. They had blank-looking and repeated contents, pages that were read and written back, and counts of moves about to wrap. Every purge was made twice, and none of the 3,325 that stranded a block got further the second time. I ran all of this in both a build and a release of a program that adds the package.
+- A chip of 2^31 − 2 pages, written for more than its whole size. A purge found and removed the same 21,470 copies as a scan, and the other 99,999 sectors read as before. I didn't save that drive.
+- Purges of 10% to 90% of the sectors on chips of a million pages, with both kinds of write and up to 70% of the blocks faulty. The slowest took 0.3 s.
+- Copying a drive, changing its chip, forging a receipt and ignoring one, from another program. The compiler refuses each.
+- The README's example and its benchmark's counts, the demo and slow/importer.sh. The benchmark's moves are the same as before each of the last three tickets, and its times are within the noise.
