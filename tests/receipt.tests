@@ -1,5 +1,6 @@
 // What a receipt's text says, and how much of that reaches a log.
 
+import random
 import system { FakeLog }
 
 import forgetflash { Drive, Geometry, Receipt }
@@ -27,4 +28,26 @@ test "the log of a long purge names the block that refused" {
   expect "{receipt}"
     == "FAILED to purge 1,200 sectors: blocks [299] refused to erase; found 1,200 copies, "
       + "moved 0 pages, erased blocks {List.filled_by(299, block => block)}"
+}
+
+test "a log names every block that still holds a copy, however many were erased" (seed: u32) {
+  var rng = random.new(seed)
+  blocks = rng.between(8, 600)
+  var drive = drive_of_full_blocks(blocks)
+
+  // The last few blocks keep two neighbors, so they go last, and enough refusals strand some.
+  shared_from = blocks - rng.between(0, 8)
+  sectors = List
+    .filled_by(4 * blocks, sector => sector)
+    .filter(sector => sector < 4 * shared_from or sector % 4 < 2)
+
+  for block in rng.between(shared_from - 8, blocks - 1)..blocks {
+    if block >= 0 { drive.set_erase_fault(block, true) }
+  }
+
+  receipt = drive.purge(sectors)
+  (before_erased, _) = logged(receipt).cut_text("erased blocks")
+  for left in [receipt.refused_blocks, receipt.stranded_blocks] {
+    expect left.is_empty() or before_erased.contains("blocks {left}")
+  }
 }
