@@ -21,6 +21,7 @@
 15. A sector that's added reads as none until I write it.
 16. A change to the number of sectors that's refused leaves the drive just as it was.
 17. Shrinking never drops a sector that reads as something, or one that still has a copy on the chip.
+18. A failed receipt names its refused and stranded blocks before its erased ones.
 
 ## Other rules
 - `purge` removes a sector's current version too, and `purge_history` keeps it.

@@ -40,6 +40,10 @@ fn main() -> u8 {
 ## When a block refuses
 **Check `receipt.is_success()`.** If it's false, copies are still on the chip, in the receipt's `refused_blocks`, or in its `stranded_blocks` if there was no room to move their neighbors. The other affected blocks have been erased, `purge`'s sectors read as none anyway, and purging them again retries what's left.
 
+A failed receipt's text says what went wrong first, since a log may cut a long one short:
+
+`FAILED to purge 2 sectors: blocks [0] refused to erase; no room to empty blocks [7]; found 2 copies, moved 3 pages, erased blocks []`
+
 Erasing comes before moving little. A purge that would otherwise strand a block first frees another: the one with the fewest live pages, among those that fit in the room that's left. After one of its own blocks refuses, it also cleans up until three blocks are free, if it can. The receipt's `pages_moved` counts all of those moves, but its lists name only blocks that held a copy.
 
 A block that refused is *stuck*. It keeps its data, including old copies of the neighbors that were moved out, so a later purge of one of those names it too. The drive never runs out of room while no more than `spare_blocks` are stuck. After that, a write may fail with `:no_room` and a purge may leave blocks stranded, but no data is lost.

@@ -32,10 +32,12 @@ pub Receipt is Shown {
   fn text(self) -> Text {
     var text = if @is_success() { "purged" } else { "FAILED to purge" }
     text.add(" {@sectors.size.with_noun("sector", "sectors")}:")
+
+    // What went wrong comes first, since a log cuts a long line short.
+    if not @refused_blocks.is_empty() { text.add(" blocks {@refused_blocks} refused to erase;") }
+    if not @stranded_blocks.is_empty() { text.add(" no room to empty blocks {@stranded_blocks};") }
     text.add(" found {@copies_found.with_noun("copy", "copies")},")
     text.add(" moved {@pages_moved.with_noun("page", "pages")}, erased blocks {@erased_blocks}")
-    if not @refused_blocks.is_empty() { text.add("; blocks {@refused_blocks} refused to erase") }
-    if not @stranded_blocks.is_empty() { text.add("; no room to empty blocks {@stranded_blocks}") }
     text
   }
 }

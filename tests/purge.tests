@@ -63,8 +63,8 @@ test "a block that refuses is named, the others are erased, and a later purge tr
   receipt = drive.purge([4, 8])
   expect not receipt.is_success()
   expect "{receipt}"
-    == "FAILED to purge 2 sectors: found 2 copies, moved 6 pages, erased blocks [2]; "
-      + "blocks [1] refused to erase"
+    == "FAILED to purge 2 sectors: blocks [1] refused to erase; "
+      + "found 2 copies, moved 6 pages, erased blocks [2]"
 
   expect is_on_chip(drive, "a004") and not is_on_chip(drive, "a008")
   expect text_of(drive, 4) is none and text_of(drive, 5) == "a005"
@@ -113,7 +113,9 @@ test "a purge that runs out of room says so, and loses nothing" {
   receipt = drive.purge([0, 4, 8, 12])
   expect not receipt.is_success()
   expect receipt.refused_blocks == [0, 1, 2, 3] and receipt.stranded_blocks == [4, 5]
-  expect "{receipt}".ends_with("; no room to empty blocks [4, 5]")
+  expect "{receipt}"
+    == "FAILED to purge 4 sectors: blocks [0, 1, 2, 3] refused to erase; "
+      + "no room to empty blocks [4, 5]; found 6 copies, moved 6 pages, erased blocks []"
 
   for sector in receipt.sectors { expected[sector] = none }
   expect contents(drive) == expected

@@ -47,8 +47,8 @@ test "a fault is kept before it's met, and a failed purge can be retried" {
   reopen(edit drive)
   expect drive.stuck_blocks() == []
   expect "{drive.purge([7])}"
-    == "FAILED to purge 1 sector: found 2 copies, moved 1 page, erased blocks []; "
-      + "blocks [0] refused to erase"
+    == "FAILED to purge 1 sector: blocks [0] refused to erase; "
+      + "found 2 copies, moved 1 page, erased blocks []"
 
   reopen(edit drive)
   expect drive.stuck_blocks() == [0] and drive.pages_moved == 1 and drive.read(7) is none

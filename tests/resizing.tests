@@ -85,8 +85,8 @@ test "a drive with a stuck block can grow as far as a new one, and remembers wha
   reopen(edit drive)
   expect drive.sector_count == 32 and drive.stuck_blocks() == [0]
   expect "{drive.purge([0])}"
-    == "FAILED to purge 1 sector: found 1 copy, moved 0 pages, erased blocks []; "
-      + "blocks [0] refused to erase"
+    == "FAILED to purge 1 sector: blocks [0] refused to erase; "
+      + "found 1 copy, moved 0 pages, erased blocks []"
 }
 
 test "a drive that's grown to the most can be rewritten over and over" {

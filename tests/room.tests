@@ -48,8 +48,8 @@ test "a block that refuses to make room is stuck, and the receipt counts its mov
   var drive = worn_drive(deleted: [24, 25, 26])
   drive.set_erase_fault(6, true)
   expect "{drive.purge([28])}"
-    == "FAILED to purge 1 sector: found 1 copy, moved 1 page, erased blocks []; "
-      + "no room to empty blocks [7]"
+    == "FAILED to purge 1 sector: no room to empty blocks [7]; "
+      + "found 1 copy, moved 1 page, erased blocks []"
 
   expect drive.stuck_blocks() == [0, 1, 2, 3, 4, 6] and text_of(drive, 27) == "a027"
 }
@@ -143,8 +143,8 @@ test "after its last block refuses, a purge cleans up until three blocks are fre
   block_5 = bytes_of_block(drive, 5)
 
   expect "{drive.purge([0, 4])}"
-    == "FAILED to purge 2 sectors: found 2 copies, moved 7 pages, erased blocks []; "
-      + "blocks [0, 1] refused to erase"
+    == "FAILED to purge 2 sectors: blocks [0, 1] refused to erase; "
+      + "found 2 copies, moved 7 pages, erased blocks []"
 
   expect blank_blocks(drive) == [6, 10, 11] and bytes_of_block(drive, 5) == block_5
 }
