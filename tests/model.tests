@@ -350,6 +350,25 @@ test "a drive with no blank block agrees with a scan of its chip" (seed: u32) {
   }
 }
 
+test "purging the history finishes any failed purge, and keeps what was written since" (seed: u32) {
+  set_time_limit(120s)
+  var rng = random.new(seed)
+  var world = worn_world(edit rng)
+  sectors = List.filled_by(rng.between(1, 4), _ => rng.below(world.drive.sector_count))
+  if rng.chance(0.5) { world.purge(sectors) } else { world.purge_history(sectors) }
+
+  // The new work comes before or after the faults clear, and a worn drive may refuse it.
+  world.write(sectors[0], :sensitive)
+  for block in 0..world.drive.chip.geometry.blocks { world.set_fault(block, false) }
+  for sector in sectors {
+    if rng.chance(0.5) { world.write(sector, :sensitive) }
+  }
+
+  world.purge_history(sectors)
+  world.check()
+  expect scan(world.drive).all(page => not sectors.has(page.sector) or world.is_current(page))
+}
+
 test "a purge with no room empties the cheapest blocks that fit, until one erases" (seed: u32) {
   set_time_limit(120s)
   var rng = random.new(seed)

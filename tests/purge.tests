@@ -1,6 +1,8 @@
 import forgetflash { Drive, Geometry }
 
-import ./helpers { contents, drive_with_faults, full_drive, is_on_chip, small_drive, text_of }
+import ./helpers {
+  contents, desk_drive, drive_with_faults, full_drive, is_on_chip, small_drive, text_of,
+}
 
 test "a purge erases every version, and moves only the neighbors" {
   var drive = small_drive()
@@ -73,6 +75,25 @@ test "a block that refuses is named, the others are erased, and a later purge tr
   drive.set_erase_fault(1, false)
   expect drive.purge([4]).is_success()
   expect not is_on_chip(drive, "a004") and drive.stuck_blocks().is_empty()
+}
+
+test "purging the history finishes a failed purge and keeps new work, which a full one deletes" {
+  var drive = desk_drive()
+  drive.write(31, "draft #1", :sensitive)
+  drive.set_erase_fault(0, true)
+  expect not drive.purge([31]).is_success()
+
+  drive.write(31, "new work", :sensitive)
+  drive.set_erase_fault(0, false)
+  if each(true, false) {
+    expect "{drive.purge_history([31])}"
+      == "purged 1 sector: found 1 copy, moved 0 pages, erased blocks [0]"
+    expect text_of(drive, 31) == "new work"
+  } else {
+    expect drive.purge([31]).is_success() and text_of(drive, 31) is none
+  }
+
+  expect not is_on_chip(drive, "draft #1")
 }
 
 test "a neighbor's own purge fails too, if it left a copy in a block that refused" {
