@@ -38,7 +38,9 @@ fn main() -> u8 {
 | `stuck_blocks()`, `pages_moved`, `tracking_bytes()` | Report the drive's health and costs. |
 
 ## When a block refuses
-**Check `receipt.is_success()`.** If it's false, copies are still on the chip, in the receipt's `refused_blocks`, or in its `stranded_blocks` if there was no room to move their neighbors. The other affected blocks have been erased, `purge`'s sectors read as none anyway, and purging them again retries what's left.
+**Check `receipt.is_success()`.** If it's false, copies are still on the chip, in the receipt's `refused_blocks`, or in its `stranded_blocks` if there was no room to move their neighbors. The other affected blocks have been erased, and `purge`'s sectors read as none anyway.
+
+**To retry, call `purge_history` on the same sectors.** That finishes a failed purge of either kind, and keeps what you've written to them since. A second `purge` deletes that too.
 
 A failed receipt's text says what went wrong first, since a log may cut a long one short:
 

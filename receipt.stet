@@ -21,7 +21,8 @@ pub type Receipt {
   pub readonly stranded_blocks: List<Int>,
 }
 
-// If this is false, copies are still on the chip. Purging the same sectors again retries them.
+// If this is false, copies are still on the chip. `purge_history` of the same sectors finishes a
+// failed purge of either kind, and keeps what was written since. A second `purge` deletes that too.
 pub fn Receipt.is_success(self) -> Bool {
   claim result == (@refused_blocks.size + @stranded_blocks.size == 0)
 

@@ -23,9 +23,10 @@ fn main() {
   Console.print("  {drive.purge([sources])}")
   print_chip(drive)
 
+  // This keeps anything that was written to the sector since. A second `purge` would delete it too.
   drive.set_erase_fault(2, false)
-  Console.print("\nOnce the fault has cleared, another purge finishes the job:")
-  Console.print("  {drive.purge([sources])}")
+  Console.print("\nOnce the fault has cleared, purging only the history finishes the job:")
+  Console.print("  {drive.purge_history([sources])}")
   print_chip(drive)
 }
 
