@@ -1,7 +1,7 @@
 # Notes
 
 ## Open questions
-- **Should shrinking drop a sector that reads as none, but still has copies on the chip?** That's one that was deleted, or whose purge failed. The ticket says that a sector that reads as none is no obstacle, but this one is refused until it has been purged. Forgetting its copies would break rules 1 and 3: after growing again, a purge of it would report success with the document still on the chip. The ticket rules out erasing them, and today's image can't hold a page whose sector doesn't exist (rule 11). The price is that a copy in a block that never erases keeps the drive from ever shrinking past its sector. Allowing that would take a change to the image's rules, and the copy could only be purged by growing again.
+None.
 
 ## Rules that must always hold
 1. When a receipt reports success, nobody who reads the raw chip can find an earlier version of those sectors, not even a copy that cleanup made.
