@@ -78,6 +78,42 @@ test "a drive whose data leaves room keeps its spares free, despite stuck blocks
   expect drive.stuck_blocks() == [0, 1] and blank_blocks.size == 2 + drive.spare_blocks
 }
 
+// Every sector has been written, and the first few blocks are stuck.
+fn drive_with_stuck_blocks(geometry: Geometry, sectors: Int, spares: Int, stuck: Int) -> Drive {
+  var drive = Drive(geometry, sectors, spares)
+  for sector in 0..sectors { drive.write(sector, "text", :sensitive) }
+  for block in 0..stuck { drive.set_erase_fault(block, true) }
+
+  purged = List.filled_by(stuck * geometry.pages_per_block, sector => sector)
+  expect drive.purge(purged).refused_blocks.size == stuck
+  for sector in purged { drive.write(sector, "text", :sensitive) }
+  drive
+}
+
+test "spares that stuck blocks have used up never make writes far slower" (seed: u32) {
+  set_time_limit(120s)
+  var rng = random.new(seed)
+  data_blocks = rng.between(30, 50)
+  unused_blocks = rng.between(4, 24)
+  stuck = rng.between(3, 30)
+  geometry = Geometry {
+    blocks: data_blocks + unused_blocks + stuck + 4,
+    pages_per_block: rng.between(8, 24),
+    page_size: 4,
+  }
+
+  sectors = data_blocks * geometry.pages_per_block
+  var many = drive_with_stuck_blocks(geometry, sectors, rng.between(3, stuck), stuck)
+  var two = drive_with_stuck_blocks(geometry, sectors, 2, stuck)
+  for _ in 0..3 * sectors {
+    sector = rng.below(sectors)
+    many.write(sector, "text", :sensitive)
+    two.write(sector, "text", :sensitive)
+  }
+
+  expect many.pages_moved <= 3 * two.pages_moved
+}
+
 test "a worn-out drive refuses writes, loses nothing, and recovers if its blocks do" {
   var drive = full_drive()
   for block in 0..8 { drive.set_erase_fault(block, true) }
