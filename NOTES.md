@@ -34,7 +34,6 @@ None.
 - Neither a write nor its cleanup takes the last free block, so a worn drive stops taking writes before it stops purging.
 - Sensitivity belongs to each write. A page that's moved keeps it, and a sector may have versions of both kinds.
 - After one of its own blocks refuses, a purge cleans up until three blocks are free, if it can, even with nothing left to erase. The next purge needs that room. The receipt's `pages_moved` counts those moves too.
-- Cleanup keeps two blocks and the spares free, however many blocks are stuck, until the live data needs the room. Then a spare stands in for a stuck block.
 - A stuck block takes no pages, even if it has blank ones. If it later erases, it goes back into use.
 - A drive's `pages_moved` wraps around after 2^63 moves. A receipt's count stays right.
 - An image that ends inside the mark is not an image, and one that ends inside the format number is damaged. The mark and then the format number are judged before the checksum, so a changed byte in either gives that reason, and not "damaged".

@@ -50,6 +50,8 @@ Erasing comes before moving little. A purge that would otherwise strand a block 
 
 A block that refused is *stuck*. It keeps its data, including old copies of the neighbors that were moved out, so a later purge of one of those names it too. The drive never runs out of room while no more than `spare_blocks` are stuck. After that, a write may fail with `:no_room` and a purge may leave blocks stranded, but no data is lost.
 
+Cleanup keeps two blocks and the spares free. **Once blocks are stuck, the spares get half of the blocks that are left over,** rounded down, so that many spares don't make a worn drive as slow as a full one. What's left over is the chip, less the stuck blocks, the blocks that the live data would fill, and four more. Two spares may take more than half, and so may `spare_blocks` less the number that are stuck.
+
 ## Changing the number of sectors
 `drive.set_sector_count(count)` takes any number that a new drive would accept with this chip and these spares, however many blocks are stuck. Added sectors read as none, and dropped ones no longer exist. It moves no page and erases no block, and a refusal changes nothing.
 

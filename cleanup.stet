@@ -34,8 +34,9 @@ fn Drive.clean_up_to_write(edit self, sensitivity: Sensitivity) {
   proof if @has_only_full_closed_blocks() { full_blocks_are_few(self) }
 }
 
-// A spare stands in for a stuck block once the data needs the room. Trying to keep it free then
-// would have cleanup empty a whole block for every page that goes stale.
+// A spare stands in for a stuck block once the data needs the room. If the spares took every block
+// that's left over, cleanup would empty a whole block for each page that goes stale. So beyond the
+// first two, they only get half.
 fn Drive.unused_spares(self) -> Int {
   claim result >= @spare_blocks - @stuck_count()
 
@@ -44,7 +45,8 @@ fn Drive.unused_spares(self) -> Int {
 
   data_blocks = Int(@pool.total_live_pages).ceil_div(@pool.pages_per_block)
   left_over = @chip.geometry.blocks - working_blocks - open_blocks - data_blocks - stuck
-  left_over.clamp(max(@spare_blocks - stuck, 0), @spare_blocks)
+  share = max(left_over / 2, min(left_over, 2))
+  share.clamp(max(@spare_blocks - stuck, 0), @spare_blocks)
 }
 
 // Returns false if there's nothing to reclaim. It never moves pages into the last free block, since

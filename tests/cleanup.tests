@@ -114,6 +114,26 @@ test "spares that stuck blocks have used up never make writes far slower" (seed:
   expect many.pages_moved <= 3 * two.pages_moved
 }
 
+test "a worn drive's spares get half of the blocks that are left over" {
+  (spares, stuck, left_over, kept) = each(
+    (12, 12, 12, 6),
+    (12, 12, 13, 6),
+    (12, 12, 30, 12),  // There are no more spares than that.
+    (12, 2, 12, 10),   // No stuck block needs these ten.
+    (12, 0, 12, 12),
+    (12, 12, 3, 2),  // The first two may take more than half.
+    (2, 2, 2, 2),
+    (2, 2, 1, 1),
+  )
+
+  geometry = Geometry { blocks: 20 + left_over + stuck + 4, pages_per_block: 4, page_size: 4 }
+  var drive = drive_with_stuck_blocks(geometry, 80, spares, stuck)
+  for n in 0..5 * 80 { drive.write(n % 80, "text", :sensitive) }
+
+  blank_blocks = drive.chip.bytes.chunks(4 * 4).filter(block => block.all(byte => byte == 0xff))
+  expect blank_blocks.size == 2 + kept
+}
+
 test "a worn-out drive refuses writes, loses nothing, and recovers if its blocks do" {
   var drive = full_drive()
   for block in 0..8 { drive.set_erase_fault(block, true) }
