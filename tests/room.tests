@@ -131,6 +131,73 @@ test "a history purge fails if making room leaves one of its sectors in a block 
   expect text_of(drive, 27) == "a027"
 }
 
+fn numbers(first: Int, last: Int) -> List<Int> { List.filled_by(last + 1 - first, n => first + n) }
+
+// No block is free. Block 10 has sectors 20 to 23 and three blank pages, and block 11 has 29 to 31,
+// 37 to 39 and two blank pages. Block 5 has 40 to 47, and block 6 has 48 to 55.
+fn drive_with_room_in_two_blocks() -> Drive {
+  var drive = Drive(Geometry { blocks: 12, pages_per_block: 8, page_size: 4 }, 64, spare_blocks: 0)
+  for sector in 0..64 { drive.write(sector, "a{sector.zero_pad(3)}", :sensitive) }
+  for block in 0..5 { drive.set_erase_fault(block, true) }
+  _ = drive.purge([0, 8, 16])
+  _ = drive.purge([19] + numbers(24, 28) + numbers(32, 36))
+  drive
+}
+
+// Returns the receipt's text, having checked what every sector reads as. The purge is of either
+// kind, and they do the same once its sectors have been deleted.
+fn delete_and_purge(edit drive: Drive, deleted: [Int], purged: [Int]) -> Text {
+  var expected = contents(drive)
+  for sector in deleted + purged { expected[sector] = none }
+
+  keeps_current = each(false, true)
+  for sector in deleted + purged.filter(_ => keeps_current) { drive.delete(sector) }
+  receipt = if keeps_current { drive.purge_history(purged) } else { drive.purge(purged) }
+  expect contents(drive) == expected
+  "{receipt}"
+}
+
+test "a purge frees the open block, if its pages fit in a closed one" {
+  var drive = drive_with_room_in_two_blocks()
+  drive.set_erase_fault(5, true)
+  _ = drive.purge(numbers(40, 45))
+  expect delete_and_purge(edit drive, [29, 30, 31, 37, 38], [48])
+    == "purged 1 sector: found 1 copy, moved 8 pages, erased blocks [6]"
+  expect not is_on_chip(drive, "a048")
+}
+
+test "a purge frees the block with the most room, if its pages fit in another" {
+  var drive = drive_with_room_in_two_blocks()
+  expect delete_and_purge(edit drive, [20, 21, 22], [40])
+    == "purged 1 sector: found 1 copy, moved 8 pages, erased blocks [5]"
+}
+
+test "a purge empties its own block, though that has the most room" {
+  var drive = drive_with_room_in_two_blocks()
+  expect delete_and_purge(edit drive, [], numbers(19, 22))
+    == "FAILED to purge 4 sectors: blocks [2] refused to erase; "
+      + "found 8 copies, moved 1 page, erased blocks [10]"
+}
+
+test "a purge frees a block whose pages only fit across two others" {
+  var drive = drive_with_room_in_two_blocks()
+  expect delete_and_purge(edit drive, [40, 41, 42], [48])
+    == "purged 1 sector: found 1 copy, moved 12 pages, erased blocks [6]"
+}
+
+test "a block is stranded if all the blank pages together are one too few" {
+  var drive = drive_with_room_in_two_blocks()
+  expect delete_and_purge(edit drive, [40, 41], [48])
+    == "FAILED to purge 1 sector: no room to empty blocks [6]; "
+      + "found 1 copy, moved 0 pages, erased blocks []"
+}
+
+test "a purge whose own block fits frees no other, even an emptier one" {
+  var drive = drive_with_room_in_two_blocks()
+  expect delete_and_purge(edit drive, [20, 21, 22, 40, 41], [42])
+    == "purged 1 sector: found 1 copy, moved 5 pages, erased blocks [5]"
+}
+
 fn blank_blocks(drive: Drive) -> List<Int> {
   List
     .filled_by(drive.chip.geometry.blocks, block => block)
