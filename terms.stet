@@ -190,11 +190,33 @@ spec fn Drive.hides_room(self, block: Int) -> Bool {
     and @pool.pages_per_block - @chip.used(block) > @room_for(@pool.state(block).sensitivity)
 }
 
-// Cleanup can't gain any room without a free block, whichever block it were to move pages into.
-pub spec fn Drive.has_nothing_to_empty(self) -> Bool {
-  every block in 0..@chip.geometry.blocks {
-    not @fits_in_open_block(block) and not @hides_room(block)
+// The block is in use, and isn't stuck.
+spec fn Drive.is_working(self, block: Int) -> Bool { @stage(block) is not :free | :stuck }
+
+// Returns how many pages of this kind the block could take.
+spec fn Drive.blank_pages_in(self, block: Int, sensitivity: Sensitivity) -> Int {
+  if @is_working(block) and @pool.state(block).sensitivity == sensitivity {
+    @pool.pages_per_block - @chip.used(block)
+  } else {
+    0
   }
+}
+
+spec fn Drive.blank_pages(self, sensitivity: Sensitivity) -> Int {
+  opaque
+  range_list(0, @chip.geometry.blocks).sum(block => @blank_pages_in(block, sensitivity))
+}
+
+// The block's live pages are no more than the blank pages of all the other blocks of its kind.
+spec fn Drive.fits(self, block: Int) -> Bool {
+  sensitivity = @pool.state(block).sensitivity
+  @is_working(block)
+    and @live_count(block) <= @blank_pages(sensitivity) - @blank_pages_in(block, sensitivity)
+}
+
+// No block can be emptied without a free one, however its pages were shared out.
+pub spec fn Drive.has_nothing_to_empty(self) -> Bool {
+  every block in 0..@chip.geometry.blocks { not @fits(block) }
 }
 
 // A purge only strands a block once the stuck ones outnumber the spares by two, and only if it

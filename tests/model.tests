@@ -5,6 +5,7 @@ import random
 
 import forgetflash { Drive, Geometry, Receipt, Sensitivity }
 
+import ../test/forge
 import ./helpers { reopen }
 
 const stamp_size = 5
@@ -79,13 +80,17 @@ fn World.usages(self, copies: [Found], stuck: [Int]) -> List<Usage> {
   usages
 }
 
-fn most_room(usages: [Usage], kind: u8) -> Int {
-  usages.filter(usage => usage.kind == kind).map(usage => usage.room).max() else 0
+fn total_room(usages: [Usage], kind: u8) -> Int {
+  usages.filter(usage => usage.kind == kind).sum(usage => usage.room)
 }
 
-// Returns the blocks whose live pages fit in the block of their kind that has the most room.
+// Returns the blank pages, added up, of those of these blocks that could take the block's pages.
+fn room_beside(usage: Usage, usages: [Usage]) -> Int {
+  total_room(usages.filter(other => other.block != usage.block), usage.kind)
+}
+
 fn blocks_that_fit(usages: [Usage]) -> List<Usage> {
-  usages.filter(usage => max(usage.live, usage.room + 1) <= most_room(usages, usage.kind))
+  usages.filter(usage => usage.live <= room_beside(usage, usages))
 }
 
 fn World.write(edit self, sector: Int, sensitivity: Sensitivity) {
@@ -398,7 +403,7 @@ test "a purge with no room empties the cheapest blocks that fit, until one erase
     .filter(usage => usage.room == 0 and usage.block != target.block)
     .sorted_by(usage => (usage.live, not stuck.has(usage.block), not changed.has(usage.block)))
 
-  var room = [most_room(usages, 0), most_room(usages, 1)]
+  var room = [total_room(usages, 0), total_room(usages, 1)]
   var has_room = target.live - 1 <= room[target.kind], moves = 0
   var erased = List<Int>(), refused = List<Int>()
   for other in others {
@@ -416,4 +421,100 @@ test "a purge with no room empties the cheapest blocks that fit, until one erase
 
   expect changed == erased.sorted() and stuck == (stuck_before + refused).sorted()
   expect world.drive.pages_moved - moved_before == moves
+}
+
+// Returns a drive with no blank block, whose blank pages are scattered. Every block that isn't
+// stuck has a live page.
+fn forged_world(edit rng: random.Rng, fault_rate: F64) -> World {
+  size = rng.between(2, 8)
+  geometry = Geometry { blocks: rng.between(7, 16), pages_per_block: size, page_size: stamp_size }
+  sectors = (geometry.blocks - 4) * size
+  ordinary_rate = [0.0, 0.5][rng.below(2)]
+  room_rate = [0.2, 0.4, 0.8][rng.below(3)]
+
+  var blocks = List<forge.Block>(), current = Map<Int, List<u8>>(), serial = 0
+  for number in 0..geometry.blocks {
+    sensitivity: Sensitivity = if rng.chance(ordinary_rate) { :ordinary } else { :sensitive }
+    room = if rng.chance(room_rate) { rng.between(1, size / 2) } else { 0 }
+    live = if number < 4 { 0 } else { rng.between(1, size - room) }
+    pages = List.filled_by(size - room, n => {
+      sector = if n < live { current.size } else { rng.below(sectors) }
+      serial += 1
+      contents = stamp(sector, serial, sensitivity)
+      if n < live { current[sector] = contents }
+      forge.Page { sector, is_current: n < live, contents }
+    })
+
+    may_open = room > 0 and not blocks.any(b => b.stage is :open and b.sensitivity == sensitivity)
+    stage: forge.Stage = if live == 0 {
+      :stuck
+    } else if may_open and rng.chance(0.5) {
+      :open
+    } else {
+      :closed
+    }
+
+    refuses = live == 0 or rng.chance(fault_rate)
+    blocks.push(forge.Block { stage, sensitivity, refuses, pages })
+  }
+
+  faulty = Set.of(List.filled_by(blocks.size, block => block).filter(at => blocks[at].refuses))
+  World { drive: Drive.open(forge.image_of(geometry, sectors, blocks)), current, faulty, serial }
+}
+
+test "a drive whose blank pages are scattered agrees with a scan of its chip" (seed: u32) {
+  set_time_limit(120s)
+  var rng = random.new(seed)
+  var world = forged_world(edit rng, fault_rate: [0.2, 0.6, 0.9][rng.below(3)])
+  for _ in 0..6 {
+    sectors = List.filled_by(rng.between(1, 6), _ => rng.below(world.drive.sector_count))
+    if rng.chance(0.5) { world.purge(sectors) } else { world.purge_history(sectors) }
+    world.check()
+    if rng.chance(0.3) { world.write(sectors[0], :sensitive) }
+    if rng.chance(0.3) {
+      world.set_fault(rng.below(world.drive.chip.geometry.blocks), false)
+    }
+
+    if rng.chance(0.5) { reopen(edit world.drive) }
+  }
+}
+
+test "a purge starts from its own block if one fits, and else from the emptiest" (seed: u32) {
+  set_time_limit(120s)
+  var rng = random.new(seed)
+  var world = forged_world(edit rng, fault_rate: 0.0)
+  copies = scan(world.drive)
+  stuck = world.drive.stuck_blocks()
+  sectors = List.filled_by(rng.between(1, 3), _ => rng.below(world.drive.sector_count))
+
+  // Nothing refuses but the stuck blocks, so one freed block is all that the purge needs.
+  affected = blocks_of(world.unwanted(copies, sectors, stuck))
+  if affected.any(block => stuck.has(block)) { return }
+
+  usages = world.usages(copies, stuck)
+  own = usages.filter(usage => affected.has(usage.block))
+  others = usages.filter(usage => not affected.has(usage.block))
+  fitting = blocks_that_fit(usages).filter(_ => not own.is_empty())
+  own_fitting = fitting.filter(usage => affected.has(usage.block))
+
+  // The pages that don't fit in a block that stays have to move twice.
+  own_moving_once = own_fitting.filter(usage => usage.live <= room_beside(usage, others))
+  allowed = [own_moving_once, own_fitting].first_where(list => not list.is_empty()) else fitting
+  starts = allowed.filter(usage => allowed.all(other => usage.live <= other.live))
+  moves = starts.map(start => {
+    twice = max(start.live - room_beside(start, others), 0)
+    own.sum(usage => usage.live) + twice + if own_fitting.is_empty() { start.live } else { 0 }
+  })
+
+  world.purge_history(sectors)
+  world.check()
+  expect if starts.is_empty() {
+    world.drive.pages_moved == 0
+  } else {
+    moves.has(world.drive.pages_moved)
+  }
+
+  changed = blocks_of(copies.filter(page => world.drive.chip.page(page.number) != page.contents))
+  freed = changed.filter(block => not affected.has(block))
+  expect freed.size <= 1 and freed.all(block => starts.any(start => start.block == block))
 }
