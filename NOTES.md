@@ -22,13 +22,15 @@ None.
 16. A change to the number of sectors that's refused leaves the drive just as it was.
 17. Shrinking never drops a sector that reads as something, or one that still has a copy on the chip.
 18. A failed receipt names its refused and stranded blocks before its erased ones.
+19. A purge strands a block only when no block could be emptied into the blank pages of the others of its kind.
 
 ## Other rules
 - `purge` removes a sector's current version too, and `purge_history` keeps it.
 - A drive needn't survive a power cut in the middle of a call.
 - A block that refuses, but holds no copy of the purged sectors, doesn't fail the purge. It shows only in `stuck_blocks()`.
-- A purge that would otherwise strand a block first frees another, whose live pages fit in the open block of their kind. It takes the one with the fewest live pages, and either on a tie. If that one refuses, it's stuck, and the purge tries the next that fits. It frees no more than it needs to go on.
-- For that, the open block of a kind is the one with the most blank pages that isn't stuck, even if the purge has to erase it or an earlier one stranded it. Pages that move into a block that's then erased move twice, and count twice.
+- Of its own blocks that fit, a purge with no free block takes one whose pages needn't move into another of its own, if there is one, and then the one with the fewest live pages. A tie may go either way.
+- If another block that it tries to free refuses, that one is stuck, and the purge tries the next that fits. A block whose pages are all live can fit too.
+- A purge only moves pages into a block that it has to erase once no other block of their kind has a blank page. Those pages move twice, and count twice.
 - If `purge_history` moves one of its sectors' current versions out of a block that then refuses, that block holds a copy, so the receipt names it and reports failure.
 - A write that has no room, or a purge that has no free block, tries to erase every block that holds nothing live, including the stuck ones.
 - Neither a write nor its cleanup takes the last free block, so a worn drive stops taking writes before it stops purging.

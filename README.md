@@ -46,7 +46,7 @@ A failed receipt's text says what went wrong first, since a log may cut a long o
 
 `FAILED to purge 2 sectors: blocks [0] refused to erase; no room to empty blocks [7]; found 2 copies, moved 3 pages, erased blocks []`
 
-Erasing comes before moving little. A purge that would otherwise strand a block first frees another: the one with the fewest live pages, among those that fit in the room that's left. After one of its own blocks refuses, it also cleans up until three blocks are free, if it can. The receipt's `pages_moved` counts all of those moves, but its lists name only blocks that held a copy.
+Erasing comes before moving little. A block *fits* if its live pages are no more than the blank pages, added up, of all the other blocks of its kind that are in use and not stuck. With no block free, a purge empties one of its own blocks that fits. If none does, it frees another that fits: the one with the fewest live pages, and no more than it needs. It only strands a block when no block fits. After one of its own blocks refuses, it also cleans up until three blocks are free, if it can. The receipt's `pages_moved` counts all of those moves, but its lists name only blocks that held a copy.
 
 A block that refused is *stuck*. It keeps its data, including old copies of the neighbors that were moved out, so a later purge of one of those names it too. The drive never runs out of room while no more than `spare_blocks` are stuck. After that, a write may fail with `:no_room` and a purge may leave blocks stranded, but no data is lost.
 

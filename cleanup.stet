@@ -136,7 +136,7 @@ fn Drive.reclaim(edit self, block: Int) -> Bool {
     if (old self).stage(other) is :stuck { @stage(other) is :stuck }
   }
 
-  @empty(block)
+  @move_out_of(block)
   proof live_count_is_zero(@live, @chip.geometry.start(block), @pool.pages_per_block)
   if @erase_emptied(block) { return true }
 
@@ -186,22 +186,23 @@ fn Drive.erase_emptied(edit self, block: Int) -> Bool {
   true
 }
 
-// Moves the live pages out of a withdrawn block.
-fn Drive.empty(edit self, block: Int) {
+// Moves the live pages out of a withdrawn block, until no open or free block can take any more.
+fn Drive.move_out_of(edit self, block: Int) {
   proved require @pool.has_block(block) and @stage(block) is :withdrawn
-  proved require @has_room_to_empty(block)
 
   claim @only_moved_from(old self, block) and @only_moved_out_of(old self, [block])
-  claim @live_count(block) == 0
+  claim if (old self).has_room_to_empty(block) { @live_count(block) == 0 }
 
   first = @chip.geometry.first_page(block)
   end = first + @chip.geometry.pages_per_block - @chip.room(block)
   for page in first..end {
     invariant @only_moved_from(old self, block) and @only_moved_out_of(old self, [block])
-    invariant @has_room_to_empty(block)
+    invariant if (old self).has_room_to_empty(block) { @has_room_to_empty(block) }
     invariant every passed in first..page { not @live.has(passed) }
 
-    if @live.has(page) { @move_page(page, @pool.sensitivity(block)) }
+    if not @live.has(page) { continue }
+    if @pool.free_count() == 0 and @open_room(@pool.sensitivity(block)) == 0 { return }
+    @move_page(page, @pool.sensitivity(block))
   }
 
   proof live_count_is_zero(@live, first, @pool.pages_per_block)
@@ -214,7 +215,7 @@ fn Drive.move_page(edit self, page: Int, sensitivity: Sensitivity) {
   require @live.has(page)
   proved require @stage(block) is :withdrawn
   proved require sensitivity == @pool.state(block).sensitivity
-  proved require @has_room_to_empty(block)
+  proved require @has_free_block() or @room_for(sensitivity) > 0
 
   claim @only_moved_from(old self, block)
   claim @only_moved_out_of(old self, [block])
@@ -224,7 +225,7 @@ fn Drive.move_page(edit self, page: Int, sensitivity: Sensitivity) {
     }
   }
 
-  claim @has_room_to_empty(block)
+  claim if (old self).has_room_to_empty(block) { @has_room_to_empty(block) }
 
   sector = @copies.headed_by(page)
   @supersede(sector)

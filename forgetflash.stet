@@ -10,7 +10,7 @@ pub module
 must not panic
 must terminate
 
-part cleanup, purge, receipt, resizing, saving, terms
+part cleanup, purge, receipt, resizing, room, saving, terms
 part proofs/lemmas, proofs/snapshots, proofs/steps
 
 import bitset { BitSet }

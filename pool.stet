@@ -391,14 +391,15 @@ pub fn Pool.close(edit self, block: Int) {
   @closed.push(@blocks[block].rank(), block)
 }
 
-// Makes a closed block take the new pages of its kind, and closes the one that did.
+// Makes a closed or withdrawn block take the new pages of its kind, and closes the one that did.
 pub fn Pool.reopen(edit self, block: Int) {
   spec kind = (old self).state(block).sensitivity
 
-  require @blocks[block].stage is :closed
+  require @blocks[block].stage is :closed | :withdrawn
 
   claim @block_count() == (old self).block_count() and @pages_per_block == old @pages_per_block
-  claim @free_blocks() == (old self).free_blocks() and @busy_count() == (old self).busy_count()
+  claim @free_blocks() == (old self).free_blocks()
+  claim if (old self).state(block).is_busy() { @busy_count() == (old self).busy_count() }
   claim every other in 0..@block_count() {
     before = (old self).state(other)
     stage = if (old self).open_for(kind) == other { Stage.closed } else { before.stage }

@@ -224,101 +224,21 @@ fn Drive.erase_making_room(edit self, blocks: [Int]) {
     }
   }
 
-  var waiting = @erase_blocks(blocks)
-  while not waiting.is_empty() {
-    invariant @has_erased_all_but(old self, blocks, waiting) and @are_waiting(waiting)
-    invariant if @will_all_erase(blocks) and (old self).has_free_block() {
-      waiting.size == 0 and @only_moved_out_of(old self, blocks)
-    }
-
-    decreases waiting.size
-
-    has_room = @free_one_block()
-    prove @has_erased_all_but(old self, blocks, waiting)
-    prove every page in 0..@page_count() {
-      if @is_stale(page) { @stage(@block_at(page)) is not :free }
-    }
-
-    prove has_room or @is_out_of_room()
-    prove every block in waiting {
-      if @stage(block) is :stuck { @has_refused(block) }
-    }
-
-    if not has_room { return }
-
-    // The block that was freed may be one of these.
-    unerased = waiting.filter(block => @pool.stage(block) is not :free)
-    prove every block in waiting { unerased.has(block) or @stage(block) is :free }
-    prove unerased.size <= waiting.size
-    prove @has_erased_all_but(old self, blocks, unerased)
-    waiting = @erase_blocks(unerased)
-  }
-}
-
-// Erases the blocks that there's room to empty, and returns the others.
-fn Drive.erase_blocks(edit self, blocks: [Int]) -> List<Int> {
-  proved require @are_in_use(blocks)
-
-  claim @has_erased_all_but(old self, blocks, result)
-  claim every block in 0..@chip.geometry.blocks {
-    if (old self).has_refused(block) { @has_refused(block) or blocks.has(block) }
-  }
-
-  claim if @will_all_erase(blocks) { @only_moved_out_of(old self, blocks) }
-  claim @are_waiting(result) and result.size <= blocks.size
-  claim if (old self).has_free_block() {
-    result.size == 0 or (result.size < blocks.size and not @will_all_erase(blocks))
-  }
+  if blocks.is_empty() { return }
 
   // All are withdrawn before any is emptied, so that no page moves into a block that has to go.
   @withdraw_all(blocks)
 
   // The emptiest go first, since they make room for the others and lose least by refusing.
-  var waiting = blocks.sorted_by(block => @pool.live_pages(block))
-  while not waiting.is_empty() {
-    invariant @has_same_data(old self) and @tracks_copies_since(old self)
-    invariant @are_withdrawn(waiting)
-    invariant every block in waiting { blocks.has(block) }
-    invariant if @will_all_erase(blocks) { @only_moved_out_of(old self, blocks) }
-    invariant @pool.busy_count() <= (old @pool).busy_count() and @blames_fairly(old self)
-    invariant every block in 0..@chip.geometry.blocks {
-      if @stage(block) is :withdrawn { waiting.has(block) or (old self).stage(block) is :withdrawn }
-    }
+  skipped = @erase_those_that_fit(blocks.sorted_by(block => @pool.live_pages(block)))
+  if skipped.is_empty() { return }
 
-    invariant every block in blocks {
-      waiting.has(block) or @has_refused(block) or not @holds_stale_page(block)
-    }
+  @erase_withdrawn_blocks()
+  stranded = skipped.filter(block => @pool.stage(block) is :withdrawn)
+  if stranded.is_empty() { return }
 
-    invariant every block in 0..@chip.geometry.blocks {
-      if (old self).has_refused(block) { @has_refused(block) or blocks.has(block) }
-    }
-
-    invariant waiting.size <= blocks.size
-    invariant if (old self).has_free_block() {
-      waiting.size == 0
-        or (waiting.size == blocks.size and @has_free_block())
-        or (waiting.size < blocks.size and not @will_all_erase(blocks))
-    }
-
-    decreases waiting.size
-
-    spec before = self
-    skipped = @erase_those_that_fit(waiting)
-
-    // An importer has to find this proof again, and this step keeps its search short.
-    prove every block in 0..@chip.geometry.blocks {
-      if @holds_stale_page(block) and not @has_refused(block) {
-        before.holds_stale_page(block) and not before.has_refused(block)
-      }
-    }
-
-    is_stalled = skipped.size >= waiting.size
-    waiting = skipped
-    if is_stalled { break }
-  }
-
-  @close_all(waiting)
-  waiting
+  @close_all(stranded)
+  @open_roomiest_blocks()
 }
 
 // Tries each block whose live pages have somewhere to go, and returns the others. If no block is
@@ -414,27 +334,8 @@ fn Drive.regain_room(edit self) {
   }
 }
 
-// Empties the cheapest blocks that fit in an open one, until one erases. Returns false if none did.
-fn Drive.free_one_block(edit self) -> Bool {
-  claim @only_cleaned(old self, nothing)
-  claim before Drive.clean_one_block(drive) { not drive.has_free_block() }
-  claim result == @has_free_block()
-  claim result or @has_nothing_to_empty()
-  claim if (old self).has_none_erasable() { @has_none_erasable() }
-
-  while @pool.free_count() == 0 {
-    invariant @only_cleaned(old self, nothing)
-    decreases @pool.busy_count()
-
-    @open_roomiest_blocks()
-    if not @clean_one_block() { return false }
-  }
-
-  true
-}
-
-// A purge closes the blocks that it has no room to empty, and one of those may have been open. Its
-// blank pages are still worth having, even though whatever moves there has to move again.
+// A purge closes the blocks that it has no room to empty, and one of those may have been open.
+// Cleanup only moves pages into an open block, so this leaves it the most room that it can have.
 fn Drive.open_roomiest_blocks(edit self) {
   claim @only_reopened(old self)
   claim every block in 0..@chip.geometry.blocks { not @hides_room(block) }

@@ -55,22 +55,6 @@ spec fn Drive.has_tried(self, before: Drive, blocks: [Int], skipped: [Int]) -> B
     }
 }
 
-// Each of these blocks has been erased or has refused, unless it's still waiting. No other block
-// has gained a stale copy without refusing.
-spec fn Drive.has_erased_all_but(self, before: Drive, blocks: [Int], waiting: [Int]) -> Bool {
-  @has_same_data(before)
-    and @pool.busy_count() <= before.pool.busy_count()
-    and @blames_fairly(before)
-    and @keeps_unerasable_copies(before)
-    and (if before.has_none_withdrawn() { @has_none_withdrawn() })
-    and every page in 0..@page_count() {
-      block = @block_at(page)
-      if @is_stale(page) and not @has_refused(block) and not waiting.has(block) {
-        @is_still_stale(before, page) and not blocks.has(block)
-      }
-    }
-}
-
 // Other blocks may now be the open ones, and nothing else has changed.
 spec fn Drive.only_reopened(self, before: Drive) -> Bool {
   identical(self, Drive { ..before, pool: @pool })
@@ -114,13 +98,6 @@ spec fn Drive.are_withdrawn(self, blocks: [Int]) -> Bool {
 spec fn Drive.are_in_use(self, blocks: [Int]) -> Bool {
   blocks.all_distinct(block => block)
     and every block in blocks { @pool.has_block(block) and @stage(block) is not :free }
-}
-
-// These blocks have been put back, since there was no room to empty them.
-spec fn Drive.are_waiting(self, blocks: [Int]) -> Bool {
-  blocks.all_distinct(block => block) and every block in blocks {
-    @pool.has_block(block) and @stage(block) is :closed and @is_out_of_room()
-  }
 }
 
 // These blocks have live pages, and no block can take them.

@@ -88,6 +88,12 @@ test "a purge that has a free block moves only neighbors, however worn the drive
   expect receipt.is_success() and receipt.pages_moved == 3 and bytes_of_block(drive, 6) == block_6
 }
 
+test "a purge with nothing to erase makes no room" {
+  var drive = worn_drive(deleted: [24, 25, 26, 27])
+  saved = drive.save()
+  expect drive.purge_history([28]).is_success() and drive.save() == saved
+}
+
 // No block is free. The open ordinary block is 8, which has sectors 30 and 31 and two blank pages.
 fn drive_whose_room_is_beside_the_memo() -> Drive {
   var drive = drive_with_faults(4, ordinary: [24, 25, 26, 27])
