@@ -223,6 +223,15 @@ pub fn Chains.items(self, chain: Int) -> List<Int> {
   items
 }
 
+// Returns the newest item of a chain that passes the test.
+pub fn Chains.newest_where(self, chain: Int, passes: fn(Int) -> Bool) -> Int? {
+  require 0 <= chain < @heads.size
+
+  var next = @head(chain)
+  while next is some(item) and not passes(item) { next = item_at(@links[item].older) }
+  next
+}
+
 // Where an item is: its chain, and how many items of that chain are older.
 pub data Place { chain: u32, position: u32 }
 

@@ -39,6 +39,8 @@ test "chains agree with plain lists" (steps: List<(ChainNumber, Item)>) {
 
     for chain, items in model {
       expect chains.items(chain) == items
+      expect chains.newest_where(chain, other => other < item)
+        == items.first_where(other => other < item)
       if items.first() is some(head) { expect chains.headed_by(head) == chain }
     }
   }

@@ -23,7 +23,7 @@ pub type Pool {
   open: [Int?; 2] = [none, none],
 
   // The closed blocks, in a chain for each rank, so that cleanup needn't search through them.
-  closed: Chains,
+  pub readonly closed: Chains,
 
   stuck: Set<Int> = Set(),
   pub readonly pages_per_block: Int,
@@ -278,6 +278,14 @@ pub fn Pool.sensitivity(self, block: Int) -> Sensitivity {
   require 0 <= block < @blocks.size
 
   @blocks[block].sensitivity
+}
+
+pub fn Pool.rank_count(self) -> Int { 2 * (@pages_per_block + 1) }
+
+pub fn Pool.rank(self, block: Int) -> Int {
+  require 0 <= block < @blocks.size
+
+  @blocks[block].rank()
 }
 
 pub fn Pool.open_block(self, sensitivity: Sensitivity) -> Int? { @open[Int(sensitivity)] }
