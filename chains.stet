@@ -223,13 +223,23 @@ pub fn Chains.items(self, chain: Int) -> List<Int> {
   items
 }
 
-// Returns the newest item of a chain that passes the test.
-pub fn Chains.newest_where(self, chain: Int, passes: fn(Int) -> Bool) -> Int? {
-  require 0 <= chain < @heads.size
+// Returns the next item of this one's chain, going from the newest to the oldest.
+pub fn Chains.next_older(self, item: Int) -> Int? {
+  require 0 <= item < @links.size
+  proved require @chain_of(item) != nothing
 
-  var next = @head(chain)
-  while next is some(item) and not passes(item) { next = item_at(@links[item].older) }
-  next
+  claim if result is some(older) {
+    0 <= older < @item_count() and @is_older(older, item) and @position(older) < @position(item)
+  }
+
+  claim every other in 0..@item_count() {
+    if @is_older(other, item) {
+      result is some(older) and (other == older or @is_older(other, older))
+    }
+  }
+
+  proof position_follows_link(self, item)
+  item_at(@links[item].older)
 }
 
 // Where an item is: its chain, and how many items of that chain are older.

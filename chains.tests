@@ -39,8 +39,7 @@ test "chains agree with plain lists" (steps: List<(ChainNumber, Item)>) {
 
     for chain, items in model {
       expect chains.items(chain) == items
-      expect chains.newest_where(chain, other => other < item)
-        == items.first_where(other => other < item)
+      for at, member in items { expect chains.next_older(member) == items.get(at + 1) }
       if items.first() is some(head) { expect chains.headed_by(head) == chain }
     }
   }

@@ -55,6 +55,7 @@ fn Drive.clean_one_block(edit self) -> Bool {
   spec blocks = old @chip.geometry.blocks
 
   claim @only_cleaned(old self, nothing) and @has_no_new_waste(old self)
+  claim @keeps_idle_blocks(old self, nothing)
   claim if result {
     @wasteful_blocks(blocks) < (old self).wasteful_blocks(blocks)
   }
@@ -101,11 +102,12 @@ fn Drive.open_room(self, sensitivity: Sensitivity) -> Int {
 // includes the stuck ones, since they may have recovered.
 fn Drive.erase_dead_blocks(edit self) {
   claim @only_cleaned(old self, nothing) and @only_moved_out_of(old self, [])
-  claim @has_none_erasable()
+  claim @has_none_erasable() and @keeps_idle_blocks(old self, nothing)
 
   for block in 0..@chip.geometry.blocks {
     invariant @only_cleaned(old self, nothing) and @only_moved_out_of(old self, [])
     invariant every passed in 0..block { not @is_erasable(passed) }
+    invariant @keeps_idle_blocks(old self, nothing)
 
     if not @pool.is_dead(block) { continue }
     proof live_count_is_zero(@live, @chip.geometry.start(block), @pool.pages_per_block)
@@ -127,7 +129,7 @@ fn Drive.reclaim(edit self, block: Int) -> Bool {
   proved require @has_room_to_empty(block)
 
   claim @only_cleaned(old self, block) and @only_moved_out_of(old self, [block])
-  claim result == not @chip.refuses(block)
+  claim result == not @chip.refuses(block) and @keeps_idle_blocks(old self, nothing)
   claim @has_no_new_waste(old self) and @pool.busy_count() <= (old self).busy_once_emptied(block)
   claim if result { not @holds_stale_page(block) }
   claim @stage(block) == if result { :free } else { :stuck }
@@ -188,16 +190,23 @@ fn Drive.erase_emptied(edit self, block: Int) -> Bool {
 
 // Moves the live pages out of a withdrawn block, until no open or free block can take any more.
 fn Drive.move_out_of(edit self, block: Int) {
+  spec sensitivity = (old @pool).state(block).sensitivity
+
   proved require @pool.has_block(block) and @stage(block) is :withdrawn
 
   claim @only_moved_from(old self, block) and @only_moved_out_of(old self, [block])
   claim if (old self).has_room_to_empty(block) { @live_count(block) == 0 }
+  claim @live_count(block) == 0 or not (@has_free_block() or @room_for(sensitivity) > 0)
+  claim @keeps_idle_blocks(old self, block)
+  claim if not (old self).has_free_block() { @only_filled_open_block(old self, block) }
 
   first = @chip.geometry.first_page(block)
   end = first + @chip.geometry.pages_per_block - @chip.room(block)
   for page in first..end {
     invariant @only_moved_from(old self, block) and @only_moved_out_of(old self, [block])
     invariant if (old self).has_room_to_empty(block) { @has_room_to_empty(block) }
+    invariant @keeps_idle_blocks(old self, block)
+    invariant if not (old self).has_free_block() { @only_filled_open_block(old self, block) }
     invariant every passed in first..page { not @live.has(passed) }
 
     if not @live.has(page) { continue }
@@ -226,6 +235,8 @@ fn Drive.move_page(edit self, page: Int, sensitivity: Sensitivity) {
   }
 
   claim if (old self).has_room_to_empty(block) { @has_room_to_empty(block) }
+  claim @keeps_idle_blocks(old self, block)
+  claim if not (old self).has_free_block() { @only_filled_open_block(old self, block) }
 
   sector = @copies.headed_by(page)
   @supersede(sector)

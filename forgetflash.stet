@@ -11,7 +11,7 @@ must not panic
 must terminate
 
 part cleanup, purge, receipt, resizing, room, saving, terms
-part proofs/lemmas, proofs/snapshots, proofs/steps
+part proofs/donors, proofs/lemmas, proofs/snapshots, proofs/steps
 
 import bitset { BitSet }
 
@@ -305,6 +305,8 @@ inline fn Drive.append(edit self, sector: Int, source: Source, sensitivity: Sens
 
   claim (old self).stage(@block_at(result)) is :free | :open
   claim @stage(@block_at(result)) is :open | :closed
+  claim @pool.state(@block_at(result)).sensitivity == sensitivity
+  claim if (old @pool).open_for(sensitivity) is some(open) { @block_at(result) == open }
   claim @pool.busy_count() == (old @pool).busy_count() + Int((old self).room_for(sensitivity) == 0)
   claim @pool.only_set(old @pool, @block_at(result), @pool.state(@block_at(result)))
   claim @chip.took_page(old @chip, @block_at(result), result, (old self).contents_of(source))

@@ -231,14 +231,16 @@ fn Drive.erase_making_room(edit self, blocks: [Int]) {
 
   // The emptiest go first, since they make room for the others and lose least by refusing.
   skipped = @erase_those_that_fit(blocks.sorted_by(block => @pool.live_pages(block)))
+  prove @has_erased_all_but(old self, blocks, skipped)
   if skipped.is_empty() { return }
 
   @erase_withdrawn_blocks()
-  stranded = skipped.filter(block => @pool.stage(block) is :withdrawn)
+  stranded = @still_withdrawn(skipped)
+  prove @has_erased_all_but(old self, blocks, stranded)
   if stranded.is_empty() { return }
 
-  @close_all(stranded)
-  @open_roomiest_blocks()
+  prove @pool.has_block(stranded[0]) and @stage(stranded[0]) is :withdrawn
+  @strand(stranded)
 }
 
 // Tries each block whose live pages have somewhere to go, and returns the others. If no block is
@@ -308,34 +310,59 @@ fn Drive.withdraw_all(edit self, blocks: [Int]) {
   }
 }
 
-fn Drive.close_all(edit self, blocks: [Int]) {
-  proved require @are_withdrawn(blocks) and @are_stranded(blocks)
+fn Drive.still_withdrawn(self, blocks: [Int]) -> List<Int> {
+  proved require blocks.all_distinct(block => block)
+    and every block in blocks { @pool.has_block(block) }
 
-  claim @only_staged(old self, blocks, :closed) and @are_stranded(blocks)
+  claim @are_withdrawn(result)
+  claim every block in blocks { result.has(block) or @stage(block) is not :withdrawn }
+
+  blocks.filter(block => @pool.stage(block) is :withdrawn)
+}
+
+// Gives up on these blocks, and leaves them for cleanup.
+fn Drive.strand(edit self, blocks: [Int]) {
+  proved require @are_withdrawn(blocks) and @are_stranded(blocks) and @has_nothing_to_empty()
+
+  claim identical(self, Drive { ..old self, pool: @pool })
+  claim @pool.busy_count() <= (old @pool).busy_count()
+  claim @are_stranded(blocks) and @has_nothing_to_empty()
+  claim every block in 0..@chip.geometry.blocks {
+    if blocks.has(block) or (old self).stage(block) is :open | :closed {
+      @stage(block) is :open | :closed
+    } else {
+      @stage(block) == (old self).stage(block)
+    }
+  }
 
   for done, block in blocks {
     invariant @only_staged(old self, blocks[..done], :closed)
 
     @pool.close(block)
   }
+
+  @open_roomiest_blocks()
+  proof staging_makes_no_room(old self, self)
 }
 
 // A block that refuses has used up room and given none back. This keeps a free block beyond the
 // working ones, so that the purge can carry on after the next refusal too.
 fn Drive.regain_room(edit self) {
   claim @only_cleaned(old self, nothing) and @has_regained_room()
+  claim @has_no_new_waste(old self) and @keeps_idle_blocks(old self, nothing)
   claim before Drive.clean_one_block(drive) { drive.pool.free_blocks() < 3 }
 
   while @pool.free_count() <= working_blocks {
     invariant @only_cleaned(old self, nothing)
+    invariant @has_no_new_waste(old self) and @keeps_idle_blocks(old self, nothing)
     decreases @wasteful_blocks(@chip.geometry.blocks)
 
     if not @clean_one_block() { return }
   }
 }
 
-// A purge closes the blocks that it has no room to empty, and one of those may have been open.
-// Cleanup only moves pages into an open block, so this leaves it the most room that it can have.
+// A stranded block may have been the open one. Cleanup only moves pages into an open block, so this
+// leaves it the most room that it can have.
 fn Drive.open_roomiest_blocks(edit self) {
   claim @only_reopened(old self)
   claim every block in 0..@chip.geometry.blocks { not @hides_room(block) }

@@ -1,5 +1,5 @@
 // Lets a purge go on with no free block, by sharing a block's live pages among the blank pages of
-// the others. The blocks that the purge still has to erase are the withdrawn ones.
+// the others. The blocks that the purge still has to erase are withdrawn, and said to be waiting.
 //
 // A worn drive can need a choice for nearly every block. So the blocks are only scanned at the
 // start, and a choice then takes time in proportion to the pages of one block.
@@ -9,34 +9,92 @@ part of forgetflash
 // Tries the withdrawn blocks, and frees another whenever that's the only way to go on. It stops
 // early only if no block fits.
 fn Drive.erase_withdrawn_blocks(edit self) {
+  claim @only_tried_withdrawn(old self)
+  claim every block in 0..@chip.geometry.blocks {
+    if @stage(block) is :withdrawn {
+      @live_count(block) > 0 and @is_out_of_room() and @has_nothing_to_empty()
+    }
+  }
+
   var waiting = @rank_withdrawn_blocks()
   var donors = [@find_donors(:ordinary), @find_donors(:sensitive)]
   var has_erased_dead_blocks = false
 
-  whole_block = [@pool.pages_per_block; 2]
-  while @emptiest_that_fits(waiting, whole_block, whole_block) is some(emptiest) {
+  while @emptiest(waiting) is some(emptiest) {
+    invariant @only_tried_withdrawn(old self) and @ranks(waiting)
+    invariant @lists(donors[0], :ordinary) and @lists(donors[1], :sensitive)
+    invariant if has_erased_dead_blocks { @has_none_erasable() }
+    decreases (@withdrawn_count(), @pool.busy_count())
+
+    spec at_top = self
+
     // Once is enough, since every block that's emptied afterward is tried there and then.
     if @pool.free_count() == 0 and not has_erased_dead_blocks {
       @erase_dead_blocks()
       has_erased_dead_blocks = true
+      proof reclaiming_adds_up(old self, at_top, self, nothing)
     }
 
+    proof withdrawn_count_follows(at_top, self, nothing)
+    prove @ranks(waiting)
+    prove @lists(donors[0], :ordinary) and @lists(donors[1], :sensitive)
+    prove @pool.has_block(emptiest) and @stage(emptiest) is :withdrawn
+    prove every block in 0..@chip.geometry.blocks {
+      if @stage(block) is :withdrawn { @live_count(emptiest) <= @live_count(block) }
+    }
+
+    spec before = self
     if @blocks_to_empty(emptiest) <= @pool.free_count() {
       @erase_waiting_block(emptiest, edit waiting)
+      proof withdrawn_count_follows(before, self, emptiest)
+      proof reclaiming_adds_up(old self, before, self, emptiest)
       continue
     }
 
+    prove @are_all_withdrawn_live()
     @gather(edit donors[0], :ordinary)
     @gather(edit donors[1], :sensitive)
     block = @choose_block(waiting, donors) else return
     @erase_by_sharing(block, donors[Int(@pool.sensitivity(block))].ready, edit waiting)
+    proof withdrawn_count_follows(before, self, block)
+    proof reclaiming_adds_up(old self, before, self, block)
   }
+}
+
+// Returns the waiting block with the fewest live pages.
+fn Drive.emptiest(self, waiting: Chains) -> Int? {
+  proved require @ranks(waiting)
+
+  claim if result is some(block) { @pool.has_block(block) and @stage(block) is :withdrawn }
+  claim every other in 0..@chip.geometry.blocks {
+    if @stage(other) is :withdrawn {
+      result is some(block) and @live_count(block) <= @live_count(other)
+    }
+  }
+
+  for rank in 0..@pool.rank_count() {
+    invariant every other in 0..@chip.geometry.blocks {
+      if @stage(other) is :withdrawn { waiting.chain_of(other) >= rank }
+    }
+
+    if waiting.head(rank) is some(block) { return block }
+  }
+
+  none
 }
 
 // Returns the withdrawn blocks in a chain for each rank, as the pool keeps the closed ones.
 fn Drive.rank_withdrawn_blocks(self) -> Chains {
+  claim @ranks(result)
+
   var ranked = Chains(@pool.rank_count(), @chip.geometry.blocks)
   for block in reverse 0..@chip.geometry.blocks {
+    invariant ranked.chain_count() == @pool.rank_count()
+      and ranked.item_count() == @chip.geometry.blocks
+    invariant every other in 0..@chip.geometry.blocks {
+      ranked.chain_of(other) == if other >= block { @waiting_rank(other) } else { nothing }
+    }
+
     if @pool.stage(block) is :withdrawn { ranked.push(@pool.rank(block), block) }
   }
 
@@ -44,21 +102,63 @@ fn Drive.rank_withdrawn_blocks(self) -> Chains {
 }
 
 fn Drive.erase_waiting_block(edit self, block: Int, edit waiting: Chains) {
+  proved require @pool.has_block(block) and @stage(block) is :withdrawn
+  proved require @has_room_to_empty(block) and @ranks(waiting)
+
+  claim @has_reclaimed(old self, block) and @ranks(waiting)
+  claim if @chip.refuses(block) { @has_regained_room() }
+
   waiting.remove(block)
   if not @reclaim(block) { @regain_room() }
 }
 
+// Empties a block that fits, and tries to erase it.
 fn Drive.erase_by_sharing(edit self, block: Int, donors: [Int], edit waiting: Chains) {
+  // A purge that's making room to go on stops as soon as one block is free.
+  proved require not @has_free_block()
+  proved require @pool.has_block(block) and @is_working(block) and @fits_with(block, donors)
+  proved require @are_donors(donors, @pool.state(block).sensitivity)
+  proved require @ranks(waiting) and @are_all_withdrawn_live()
+
+  claim @has_reclaimed(old self, block) and @ranks(waiting)
+  claim if (old self).stage(block) is :withdrawn {
+    if @chip.refuses(block) { @has_regained_room() }
+  } else {
+    @pool.busy_count() < (old @pool).busy_count()
+  }
+
   is_waiting = @pool.stage(block) is :withdrawn
+  if is_waiting { waiting.remove(block) }
+  proof own_blank_pages_count_once(@chip, block, donors)
   @pool.withdraw(block)
   @share_out(block, donors)
-  if is_waiting { @erase_waiting_block(block, edit waiting) } else { _ = @reclaim(block) }
+  prove if not is_waiting { @pool.busy_count() < (old @pool).busy_count() }
+  prove @keeps_unerasable_copies(old self) and @blames_fairly(old self)
+  erased = @reclaim(block)
+  prove @has_same_data(old self) and @blames_fairly(old self)
+  prove @keeps_unerasable_copies(old self)
+  prove @tracks_copies_since(old self)
+  prove @only_cleaned(old self, block)
+  prove @has_no_new_donors(old self)
+  prove if (old self).has_none_erasable() { @has_none_erasable() }
+  prove @has_reclaimed(old self, block)
+  @rank_again(donors, edit waiting)
+  if is_waiting and not erased { @regain_room() }
+}
 
-  // The waiting blocks that took pages have a new rank.
-  for donor in donors {
-    if @pool.stage(donor) is not :withdrawn { continue }
-    waiting.remove(donor)
-    waiting.push(@pool.rank(donor), donor)
+// A waiting block that has taken pages has a new rank.
+fn Drive.rank_again(self, blocks: [Int], edit waiting: Chains) {
+  proved require every block in blocks { @pool.has_block(block) }
+  proved require @ranks_all_but(waiting, blocks)
+
+  claim @ranks(waiting)
+
+  for done, block in blocks {
+    invariant @ranks_all_but(waiting, blocks[done..])
+
+    if @pool.stage(block) is not :withdrawn { continue }
+    waiting.remove(block)
+    waiting.push(@pool.rank(block), block)
   }
 }
 
@@ -68,6 +168,10 @@ type Donors { ready: List<Int>, reserve: List<Int> }
 
 // A donor has blank pages, though it isn't the open block of its kind.
 fn Drive.is_donor(self, block: Int, sensitivity: Sensitivity) -> Bool {
+  require 0 <= block < @chip.geometry.blocks
+
+  claim result == @can_donate(block, sensitivity)
+
   @pool.stage(block) is :closed | :withdrawn
     and @pool.sensitivity(block) == sensitivity
     and @chip.room(block) > 0
@@ -75,18 +179,34 @@ fn Drive.is_donor(self, block: Int, sensitivity: Sensitivity) -> Bool {
 
 // The withdrawn ones are used last, since whatever moves into them has to move again.
 fn Drive.find_donors(self, sensitivity: Sensitivity) -> Donors {
-  reserve = List
-    .filled_by(@chip.geometry.blocks, block => block)
-    .filter(block => @is_donor(block, sensitivity))
-    .sorted_by(block => @pool.stage(block) is :closed)
+  claim @lists(result, sensitivity)
 
-  Donors { ready: [], reserve }
+  var blocks = List<Int>()
+  for block in 0..@chip.geometry.blocks {
+    invariant blocks.all_distinct(other => other) and every other in blocks { 0 <= other < block }
+    invariant every other in 0..block { blocks.has(other) == @can_donate(other, sensitivity) }
+
+    if @is_donor(block, sensitivity) { blocks.push(block) }
+  }
+
+  Donors { ready: [], reserve: blocks.sorted_by(block => @pool.stage(block) is :closed) }
 }
 
 // Makes every donor ready, or else one for each page of a block, which is room for any to fit.
 fn Drive.gather(self, edit donors: Donors, sensitivity: Sensitivity) {
-  donors.ready.retain(block => @is_donor(block, sensitivity))
+  proved require @lists(donors, sensitivity)
+
+  claim @lists(donors, sensitivity) and @are_enough(donors.ready, sensitivity)
+
+  ready = donors.ready.filter(block => @is_donor(block, sensitivity))
+  prove every block in donors.ready { ready.has(block) == @can_donate(block, sensitivity) }
+  prove every block in ready { donors.ready.has(block) and @can_donate(block, sensitivity) }
+  prove ready.size <= donors.ready.size and ready.all_distinct(block => block)
+  donors.ready = ready
   while donors.ready.size < @pool.pages_per_block {
+    invariant @lists(donors, sensitivity) and @are_donors(donors.ready, sensitivity)
+    decreases donors.reserve.size
+
     block = donors.reserve.pop() else return
     if @is_donor(block, sensitivity) { donors.ready.push(block) }
   }
@@ -94,11 +214,38 @@ fn Drive.gather(self, edit donors: Donors, sensitivity: Sensitivity) {
 
 // Adds up the blank pages of these donors and of the open block.
 fn Drive.room_with(self, donors: [Int], sensitivity: Sensitivity) -> Int {
+  proved require donors.size <= @pool.pages_per_block
+  proved require every block in donors { @pool.has_block(block) }
+
+  claim result == @room_for(sensitivity) + blank_pages_of(@chip, donors)
+
   @open_room(sensitivity) + donors.sum(block => @chip.room(block))
 }
 
 // Returns the emptiest of the waiting blocks that fit, or else of the others.
 fn Drive.choose_block(self, waiting: Chains, donors: [Donors; 2]) -> Int? {
+  proved require @ranks(waiting)
+  proved require @are_enough(donors[0].ready, :ordinary)
+    and @are_enough(donors[1].ready, :sensitive)
+
+  claim if result is none { @has_nothing_to_empty() }
+  claim if result is some(block) {
+    @pool.has_block(block)
+      and @is_working(block)
+      and @fits_with(block, donors[Int(@pool.state(block).sensitivity)].ready)
+  }
+
+  // Another block is only freed if none of the purge's own fits, and no emptier one does.
+  claim if result is some(block) and @stage(block) is not :withdrawn {
+    every other in 0..@chip.geometry.blocks {
+      if @fits(other) {
+        @stage(other) is not :withdrawn and @live_count(block) <= @live_count(other)
+      }
+    }
+  }
+
+  proof donors_have_the_room(self, donors[0].ready, :ordinary)
+  proof donors_have_the_room(self, donors[1].ready, :sensitive)
   room = [@room_with(donors[0].ready, :ordinary), @room_with(donors[1].ready, :sensitive)]
 
   // It's best if no page has to move into another waiting block, and so move twice.
@@ -123,17 +270,47 @@ fn Drive.choose_block(self, waiting: Chains, donors: [Donors; 2]) -> Int? {
 
 // The room of each kind includes the block's own blank pages, which are no use to it.
 fn Drive.fits_in(self, block: Int, room: [Int; 2]) -> Bool {
+  require 0 <= block < @chip.geometry.blocks
+
   @pool.live_pages(block) + @chip.room(block) <= room[Int(@pool.sensitivity(block))]
 }
 
 // Of the ranked blocks that fit, and have at most `most_live` pages, returns the one with fewest.
 fn Drive.emptiest_that_fits(self, ranked: Chains, room: [Int; 2], most_live: [Int; 2]) -> Int? {
-  for rank in 0..@pool.rank_count() {
-    head = ranked.head(rank) else continue
-    if @pool.live_pages(head) > most_live[Int(@pool.sensitivity(head))] { continue }
+  proved require @is_ranking(ranked)
 
-    // Only a donor can be passed over here, and only if there are fewer than a block has pages.
-    if ranked.newest_where(rank, block => @fits_in(block, room)) is some(block) { return block }
+  claim if result is some(block) {
+    @pool.has_block(block) and @is_candidate(block, ranked, room, most_live)
+  }
+
+  claim every other in 0..@chip.geometry.blocks {
+    if @is_candidate(other, ranked, room, most_live) {
+      result is some(block) and @live_count(block) <= @live_count(other)
+    }
+  }
+
+  for rank in 0..@pool.rank_count() {
+    invariant every other in 0..@chip.geometry.blocks {
+      if @is_candidate(other, ranked, room, most_live) { ranked.chain_of(other) >= rank }
+    }
+
+    var next = ranked.head(rank)
+    while next is some(block) {
+      invariant if next is some(rest) { @pool.has_block(rest) and ranked.chain_of(rest) == rank }
+      invariant every other in 0..@chip.geometry.blocks {
+        if @is_candidate(other, ranked, room, most_live) and ranked.chain_of(other) == rank {
+          next is some(rest) and (other == rest or ranked.is_older(other, rest))
+        }
+      }
+
+      decreases if next is some(rest) { ranked.position(rest) + 1 } else { 0 }
+
+      if @pool.live_pages(block) > most_live[Int(@pool.sensitivity(block))] { break }
+      if @fits_in(block, room) { return block }
+
+      // This one has blank pages. Few do, or there would be room for any block.
+      next = ranked.next_older(block)
+    }
   }
 
   none
@@ -141,13 +318,54 @@ fn Drive.emptiest_that_fits(self, ranked: Chains, room: [Int; 2], most_live: [In
 
 // Moves a withdrawn block's live pages into the open block, and then into each donor in turn.
 fn Drive.share_out(edit self, block: Int, donors: [Int]) {
-  @move_out_of(block)
-  for donor in donors {
-    if donor == block or @pool.live_pages(block) == 0 { continue }
+  spec sensitivity = (old @pool).state(block).sensitivity
 
-    is_own = @pool.stage(donor) is :withdrawn
-    @pool.reopen(donor)
-    @move_out_of(block)
-    if is_own { @pool.withdraw(donor) }
+  proved require @pool.has_block(block) and @stage(block) is :withdrawn and not @has_free_block()
+  proved require donors.all_distinct(donor => donor)
+  proved require every donor in donors {
+    donor == block
+      or (@pool.has_block(donor)
+        and @can_donate(donor, sensitivity)
+        and @pool.state(donor).is_busy())
   }
+
+  proved require @live_count(block)
+    <= @room_for(sensitivity) + blank_pages_beside(@chip, block, donors)
+
+  claim @only_shared(old self, block, donors) and @live_count(block) == 0
+
+  @move_out_of(block)
+  for done, donor in donors {
+    invariant @only_shared(old self, block, donors[..done])
+    invariant @live_count(block) == 0
+      or (@room_for(sensitivity) == 0
+        and @live_count(block) <= blank_pages_beside(old @chip, block, donors[done..]))
+
+    prove not donors[..done].has(donor)
+    if donor != block and @pool.live_pages(block) > 0 { @move_into(donor, block) }
+  }
+}
+
+// Moves as many of a withdrawn block's live pages as the donor can take.
+fn Drive.move_into(edit self, donor: Int, block: Int) {
+  spec sensitivity = (old @pool).state(block).sensitivity
+
+  proved require @pool.has_block(block) and @stage(block) is :withdrawn and donor != block
+  proved require @pool.has_block(donor)
+    and @can_donate(donor, sensitivity)
+    and @pool.state(donor).is_busy()
+  proved require not @has_free_block() and @room_for(sensitivity) == 0
+
+  claim @only_shared(old self, block, [donor])
+  claim @live_count(block) == 0
+    or (@room_for(sensitivity) == 0
+      and @live_count(block)
+        == (old self).live_count(block) - (old self).blank_pages_in(donor, sensitivity))
+
+  is_waiting = @pool.stage(donor) is :withdrawn
+  @pool.reopen(donor)
+  @move_out_of(block)
+
+  // Otherwise cleanup could move more pages into it, or pick it.
+  if is_waiting { @pool.withdraw(donor) }
 }

@@ -177,19 +177,6 @@ pub spec fn Drive.has_nothing_to_erase(self) -> Bool {
   }
 }
 
-// Emptying the block would gain room, and its live pages fit in the open block of their kind.
-spec fn Drive.fits_in_open_block(self, block: Int) -> Bool {
-  @stage(block) is :closed
-    and @live_count(block) < @pool.pages_per_block
-    and @live_count(block) <= @room_for(@pool.state(block).sensitivity)
-}
-
-// The block takes no pages, though it has more room than the open block of its kind.
-spec fn Drive.hides_room(self, block: Int) -> Bool {
-  @stage(block) is :closed
-    and @pool.pages_per_block - @chip.used(block) > @room_for(@pool.state(block).sensitivity)
-}
-
 // The block is in use, and isn't stuck.
 spec fn Drive.is_working(self, block: Int) -> Bool { @stage(block) is not :free | :stuck }
 

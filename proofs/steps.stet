@@ -16,13 +16,7 @@ spec fn Drive.only_moved_from(self, before: Drive, block: Int) -> Bool {
         @stage(other) == before.stage(other)
       }
     })
-    and every page in 0..@page_count() {
-      if @block_at(page) == block {
-        @owner(page) == before.owner(page) and (not @live.has(page) or before.live.has(page))
-      } else {
-        @is_still_stale(before, page) or not (@is_stale(page) or before.is_stale(page))
-      }
-    }
+    and @only_made_stale_in(before, block)
 }
 
 // Cleanup has run. Of the withdrawn blocks, it has only reclaimed this one, which may be `nothing`.
@@ -55,6 +49,111 @@ spec fn Drive.has_tried(self, before: Drive, blocks: [Int], skipped: [Int]) -> B
     }
 }
 
+// Each of these blocks has been erased or has refused, unless it's still waiting. No other block
+// has gained a stale copy without refusing.
+spec fn Drive.has_erased_all_but(self, before: Drive, blocks: [Int], waiting: [Int]) -> Bool {
+  @has_same_data(before)
+    and @pool.busy_count() <= before.pool.busy_count()
+    and @blames_fairly(before)
+    and @keeps_unerasable_copies(before)
+    and (every block in 0..@chip.geometry.blocks {
+      if @stage(block) is :withdrawn { waiting.has(block) or before.stage(block) is :withdrawn }
+    })
+    and every page in 0..@page_count() {
+      block = @block_at(page)
+      if @is_stale(page) and not @has_refused(block) and not waiting.has(block) {
+        @is_still_stale(before, page) and not blocks.has(block)
+      }
+    }
+}
+
+// Cleanup has run, and each block that's no longer withdrawn has been erased or has refused.
+spec fn Drive.only_tried_withdrawn(self, before: Drive) -> Bool {
+  @has_same_data(before)
+    and @pool.busy_count() <= before.pool.busy_count()
+    and @blames_fairly(before)
+    and @tracks_copies_since(before)
+    and (every block in 0..@chip.geometry.blocks {
+      (if @stage(block) is :withdrawn { before.stage(block) is :withdrawn })
+        and (if before.has_refused(block) { @has_refused(block) })
+    })
+    and every page in 0..@page_count() {
+      block = @block_at(page)
+      if @is_stale(page) and before.stage(block) is :withdrawn {
+        @stage(block) is :withdrawn or @has_refused(block)
+      }
+    }
+}
+
+// Apart from this one, each block that's closed or withdrawn is as it was, unless it has filled up.
+spec fn Drive.keeps_idle_blocks(self, before: Drive, emptied: Int) -> Bool {
+  every block in 0..@chip.geometry.blocks {
+    if block != emptied and @stage(block) is :closed | :withdrawn {
+      (@pool.state(block) == before.pool.state(block)
+          and @chip.used(block) == before.chip.used(block))
+        or (@stage(block) is :closed and @chip.used(block) == @pool.pages_per_block)
+    }
+  }
+}
+
+// No block is free, and the pages that left this one went to the open block of its kind.
+spec fn Drive.only_filled_open_block(self, before: Drive, block: Int) -> Bool {
+  sensitivity = before.pool.state(block).sensitivity
+  not @has_free_block()
+    and @live_count(block) <= before.live_count(block)
+    and @pool.busy_count() - Int(@live_count(block) > 0)
+      == before.pool.busy_count() - Int(before.live_count(block) > 0)
+    and @live_count(block) - @room_for(sensitivity)
+      == before.live_count(block) - before.room_for(sensitivity)
+    and every other in 0..@chip.geometry.blocks {
+      if before.stage(other) is :open and before.pool.state(other).sensitivity == sensitivity {
+        @stage(other) is :open | :closed
+          and @pool.state(other).sensitivity == sensitivity
+          and @live_count(other) >= before.live_count(other)
+      } else if other != block {
+        @pool.state(other) == before.pool.state(other)
+          and @chip.used(other) == before.chip.used(other)
+      }
+    }
+}
+
+// Live pages have been moved out of this withdrawn block, into the open one and these donors.
+spec fn Drive.only_shared(self, before: Drive, block: Int, donors: [Int]) -> Bool {
+  @has_same_data(before)
+    and not @has_free_block()
+    and @pool.busy_count() - Int(@live_count(block) > 0)
+      <= before.pool.busy_count() - Int(before.live_count(block) > 0)
+    and @live_count(block) <= before.live_count(block)
+    and @has_no_new_donors(before)
+    and (every other in 0..@chip.geometry.blocks {
+      @pool.state(other).sensitivity == before.pool.state(other).sensitivity
+        and (other == block or @live_count(other) >= before.live_count(other))
+        and if before.stage(other) is :open | :closed {
+          @stage(other) is :open | :closed
+        } else {
+          @stage(other) == before.stage(other)
+        }
+    })
+    and (every other in 0..@chip.geometry.blocks {
+      if other != block and not donors.has(other) and before.stage(other) is :closed | :withdrawn {
+        @pool.state(other) == before.pool.state(other)
+          and @chip.used(other) == before.chip.used(other)
+      }
+    })
+    and @only_made_stale_in(before, block)
+}
+
+// No stale copy has gone, and the only new ones are in this block.
+spec fn Drive.only_made_stale_in(self, before: Drive, block: Int) -> Bool {
+  every page in 0..@page_count() {
+    if @block_at(page) == block {
+      @owner(page) == before.owner(page) and (not @live.has(page) or before.live.has(page))
+    } else {
+      @is_still_stale(before, page) or not (@is_stale(page) or before.is_stale(page))
+    }
+  }
+}
+
 // Other blocks may now be the open ones, and nothing else has changed.
 spec fn Drive.only_reopened(self, before: Drive) -> Bool {
   identical(self, Drive { ..before, pool: @pool })
@@ -62,6 +161,7 @@ spec fn Drive.only_reopened(self, before: Drive) -> Bool {
     and @pool.busy_count() == before.pool.busy_count()
     and every block in 0..@chip.geometry.blocks {
       @live_count(block) == before.live_count(block)
+        and @pool.state(block).sensitivity == before.pool.state(block).sensitivity
         and if before.stage(block) is :open | :closed {
           @stage(block) is :open | :closed
         } else {
@@ -216,4 +316,17 @@ spec fn Drive.wasteful_blocks(self, blocks: Int) -> Int {
   claim result >= 0
 
   if blocks <= 0 { 0 } else { @wasteful_blocks(blocks - 1) + Int(@has_waste(blocks - 1)) }
+}
+
+// Emptying the block would gain room, and its live pages fit in the open block of their kind.
+spec fn Drive.fits_in_open_block(self, block: Int) -> Bool {
+  @stage(block) is :closed
+    and @live_count(block) < @pool.pages_per_block
+    and @live_count(block) <= @room_for(@pool.state(block).sensitivity)
+}
+
+// The block takes no pages, though it has more room than the open block of its kind.
+spec fn Drive.hides_room(self, block: Int) -> Bool {
+  @stage(block) is :closed
+    and @pool.pages_per_block - @chip.used(block) > @room_for(@pool.state(block).sensitivity)
 }

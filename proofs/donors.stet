@@ -1,0 +1,243 @@
+// Why a purge that's short of room can choose a block without looking at all of them.
+
+part of forgetflash
+
+// Each block in these chains is in the one for its rank.
+spec fn Drive.is_ranking(self, ranked: Chains) -> Bool {
+  ranked.chain_count() == @pool.rank_count()
+    and ranked.item_count() == @chip.geometry.blocks
+    and every block in 0..@chip.geometry.blocks {
+      ranked.chain_of(block) == nothing or ranked.chain_of(block) == @rank_at(block)
+    }
+}
+
+spec fn Drive.rank_at(self, block: Int) -> Int {
+  2 * @live_count(block) + Int(@pool.state(block).sensitivity)
+}
+
+spec fn Drive.waiting_rank(self, block: Int) -> Int {
+  if @stage(block) is :withdrawn { @rank_at(block) } else { nothing }
+}
+
+// The chains have just the withdrawn blocks, by rank.
+spec fn Drive.ranks(self, ranked: Chains) -> Bool {
+  ranked.chain_count() == @pool.rank_count()
+    and ranked.item_count() == @chip.geometry.blocks
+    and every block in 0..@chip.geometry.blocks { ranked.chain_of(block) == @waiting_rank(block) }
+}
+
+// The chains have just the withdrawn blocks, and only these may be in the wrong one.
+spec fn Drive.ranks_all_but(self, ranked: Chains, blocks: [Int]) -> Bool {
+  ranked.chain_count() == @pool.rank_count()
+    and ranked.item_count() == @chip.geometry.blocks
+    and every block in 0..@chip.geometry.blocks {
+      ranked.chain_of(block) == @waiting_rank(block)
+        or (blocks.has(block) and @stage(block) is :withdrawn and ranked.chain_of(block) != nothing)
+    }
+}
+
+spec fn Drive.is_candidate(
+  self,
+  block: Int,
+  ranked: Chains,
+  room: [Int; 2],
+  most_live: [Int; 2],
+) -> Bool {
+  kind = Int(@pool.state(block).sensitivity)
+  ranked.chain_of(block) != nothing
+    and @live_count(block) <= most_live[kind]
+    and @live_count(block) + @room_at(block) <= room[kind]
+}
+
+spec fn Drive.room_at(self, block: Int) -> Int { @pool.pages_per_block - @chip.used(block) }
+
+spec fn Drive.can_donate(self, block: Int, sensitivity: Sensitivity) -> Bool {
+  @stage(block) is :closed | :withdrawn and @blank_pages_in(block, sensitivity) > 0
+}
+
+spec fn Drive.has_no_new_donors(self, before: Drive) -> Bool {
+  every block in 0..@chip.geometry.blocks {
+    sensitivity = @pool.state(block).sensitivity
+    if @can_donate(block, sensitivity) { before.can_donate(block, sensitivity) }
+  }
+}
+
+// Every donor of this kind is listed, and no block is listed twice.
+spec fn Drive.lists(self, donors: Donors, sensitivity: Sensitivity) -> Bool {
+  donors.ready.size <= @pool.pages_per_block
+    and donors.ready.all_distinct(block => block)
+    and donors.reserve.all_distinct(block => block)
+    and (every block in donors.ready { @pool.has_block(block) and not donors.reserve.has(block) })
+    and (every block in donors.reserve { @pool.has_block(block) })
+    and every block in 0..@chip.geometry.blocks {
+      if @can_donate(block, sensitivity) { donors.ready.has(block) or donors.reserve.has(block) }
+    }
+}
+
+spec fn Drive.are_donors(self, blocks: [Int], sensitivity: Sensitivity) -> Bool {
+  blocks.all_distinct(block => block)
+    and every block in blocks { @pool.has_block(block) and @can_donate(block, sensitivity) }
+}
+
+// These are all the donors of this kind, or as many as a block has pages.
+spec fn Drive.are_enough(self, blocks: [Int], sensitivity: Sensitivity) -> Bool {
+  @are_donors(blocks, sensitivity)
+    and blocks.size <= @pool.pages_per_block
+    and (blocks.size == @pool.pages_per_block or every block in 0..@chip.geometry.blocks {
+      if @can_donate(block, sensitivity) { blocks.has(block) }
+    })
+}
+
+spec fn blank_pages_of(flash: Chip, blocks: [Int]) -> Int {
+  blocks.sum(block => flash.geometry.pages_per_block - flash.used(block))
+}
+
+spec fn blank_pages_beside(flash: Chip, block: Int, donors: [Int]) -> Int {
+  donors.sum(donor => if donor == block {
+    0
+  } else {
+    flash.geometry.pages_per_block - flash.used(donor)
+  })
+}
+
+proof fn own_blank_pages_count_once(flash: Chip, block: Int, donors: [Int]) {
+  require donors.all_distinct(donor => donor)
+  claim blank_pages_of(flash, donors) - blank_pages_beside(flash, block, donors)
+    == if donors.has(block) { flash.geometry.pages_per_block - flash.used(block) } else { 0 }
+
+  if donors.size > 0 {
+    own_blank_pages_count_once(flash, block, donors[..donors.size - 1])
+  }
+}
+
+// The block's live pages fit in the open block and these donors, without its own blank pages.
+spec fn Drive.fits_with(self, block: Int, donors: [Int]) -> Bool {
+  @live_count(block) + @room_at(block)
+    <= @room_for(@pool.state(block).sensitivity) + blank_pages_of(@chip, donors)
+}
+
+spec fn Drive.are_all_withdrawn_live(self) -> Bool {
+  every block in 0..@chip.geometry.blocks {
+    if @stage(block) is :withdrawn { @live_count(block) > 0 }
+  }
+}
+
+// This block has been erased or has refused, and cleanup may have followed.
+spec fn Drive.has_reclaimed(self, before: Drive, block: Int) -> Bool {
+  @only_cleaned(before, block)
+    and @has_no_new_donors(before)
+    and (if before.has_none_erasable() { @has_none_erasable() })
+    and (@has_refused(block) or not @holds_stale_page(block))
+}
+
+spec fn Drive.withdrawn_count(self) -> Int {
+  opaque
+
+  claim result >= 0
+
+  range_list(0, @chip.geometry.blocks).count(block => @stage(block) is :withdrawn)
+}
+
+proof fn reclaiming_adds_up(start: Drive, before: Drive, after: Drive, block: Int) {
+  require before.only_tried_withdrawn(start) and after.only_cleaned(before, block)
+  require block == nothing or after.has_refused(block) or not after.holds_stale_page(block)
+  claim after.only_tried_withdrawn(start)
+}
+
+proof fn withdrawn_count_follows(before: Drive, after: Drive, tried: Int) {
+  require after.chip.geometry == before.chip.geometry
+  require every block in 0..after.chip.geometry.blocks {
+    (after.stage(block) is :withdrawn) == (block != tried and before.stage(block) is :withdrawn)
+  }
+
+  claim after.withdrawn_count() == before.withdrawn_count() - Int(before.stage(tried) is :withdrawn)
+
+  blocks = range_list(0, after.chip.geometry.blocks)
+  count_differs_at(
+    blocks,
+    if before.pool.has_block(tried) { tried } else { 0 },
+    block => before.stage(block) is :withdrawn,
+    block => after.stage(block) is :withdrawn,
+  )
+}
+
+// A block that fits among all the blocks of its kind fits among just these.
+proof fn donors_have_the_room(drive: Drive, donors: [Int], sensitivity: Sensitivity) {
+  require drive.are_enough(donors, sensitivity)
+  claim every block in 0..drive.chip.geometry.blocks {
+    if drive.pool.state(block).sensitivity == sensitivity and drive.fits(block) {
+      drive.fits_with(block, donors)
+    }
+  }
+
+  if donors.size == drive.pool.pages_per_block {
+    prove blank_pages_of(drive.chip, donors) >= donors.size
+    prove every block in 0..drive.chip.geometry.blocks {
+      drive.live_count(block) <= drive.chip.used(block)
+    } by {
+      live_pages_are_programmed(drive, block)
+    }
+  } else {
+    donors_hold_the_blank_pages(drive, donors, sensitivity, drive.chip.geometry.blocks)
+  }
+}
+
+proof fn donors_hold_the_blank_pages(
+  drive: Drive,
+  donors: [Int],
+  sensitivity: Sensitivity,
+  blocks: Int,
+) {
+  spec open = drive.pool.open_for(sensitivity) else blocks
+
+  require 0 <= blocks <= drive.chip.geometry.blocks and drive.are_donors(donors, sensitivity)
+  require every block in 0..blocks {
+    if drive.can_donate(block, sensitivity) { donors.has(block) }
+  }
+
+  claim range_list(0, blocks).sum(block => drive.blank_pages_in(block, sensitivity))
+    <= blank_pages_of(drive.chip, donors)
+      + if open < blocks { drive.room_for(sensitivity) } else { 0 }
+
+  if blocks > 0 {
+    if donors.find(blocks - 1) is some(at) {
+      donors_hold_the_blank_pages(drive, donors.without(at), sensitivity, blocks - 1)
+    } else {
+      donors_hold_the_blank_pages(drive, donors, sensitivity, blocks - 1)
+    }
+  }
+}
+
+proof fn live_pages_are_programmed(drive: Drive, block: Int) {
+  require drive.pool.has_block(block)
+  claim drive.live_count(block) <= drive.chip.used(block)
+
+  live_count_is_bounded(
+    drive.live,
+    drive.chip.geometry.start(block),
+    drive.pool.pages_per_block,
+    drive.chip.used(block),
+  )
+}
+
+proof fn live_count_is_bounded(live: BitSet, from: Int, size: Int, used: Int) {
+  require 0 <= from <= from + size <= Int.max_value() and 0 <= used
+  require every page in from + used..from + size { not live.has(page) }
+  claim count_live(live, from, size) <= used
+}
+
+// Opening, closing or withdrawing blocks doesn't change which of them fit.
+proof fn staging_makes_no_room(before: Drive, after: Drive) {
+  require identical(after, Drive { ..before, pool: after.pool }) and before.has_nothing_to_empty()
+  require every block in 0..after.chip.geometry.blocks {
+    after.is_working(block) == before.is_working(block)
+      and after.live_count(block) == before.live_count(block)
+      and after.pool.state(block).sensitivity == before.pool.state(block).sensitivity
+  }
+
+  claim after.has_nothing_to_empty()
+
+  prove every sensitivity: Sensitivity {
+    after.blank_pages(sensitivity) == before.blank_pages(sensitivity)
+  }
+}
