@@ -354,7 +354,6 @@ fn Drive.regain_room(edit self) {
 
   while @pool.free_count() <= working_blocks {
     invariant @only_cleaned(old self, nothing)
-    invariant @has_no_new_waste(old self) and @keeps_idle_blocks(old self, nothing)
     decreases @wasteful_blocks(@chip.geometry.blocks)
 
     if not @clean_one_block() { return }

@@ -36,8 +36,6 @@ fn Drive.erase_withdrawn_blocks(edit self) {
     }
 
     proof withdrawn_count_follows(at_top, self, nothing)
-    prove @ranks(waiting)
-    prove @lists(donors[0], :ordinary) and @lists(donors[1], :sensitive)
     prove @pool.has_block(emptiest) and @stage(emptiest) is :withdrawn
     prove every block in 0..@chip.geometry.blocks {
       if @stage(block) is :withdrawn { @live_count(emptiest) <= @live_count(block) }
@@ -47,7 +45,6 @@ fn Drive.erase_withdrawn_blocks(edit self) {
     if @blocks_to_empty(emptiest) <= @pool.free_count() {
       @erase_waiting_block(emptiest, edit waiting)
       proof withdrawn_count_follows(before, self, emptiest)
-      proof reclaiming_adds_up(old self, before, self, emptiest)
       continue
     }
 
@@ -57,7 +54,6 @@ fn Drive.erase_withdrawn_blocks(edit self) {
     block = @choose_block(waiting, donors) else return
     @erase_by_sharing(block, donors[Int(@pool.sensitivity(block))].ready, edit waiting)
     proof withdrawn_count_follows(before, self, block)
-    proof reclaiming_adds_up(old self, before, self, block)
   }
 }
 
@@ -89,8 +85,6 @@ fn Drive.rank_withdrawn_blocks(self) -> Chains {
 
   var ranked = Chains(@pool.rank_count(), @chip.geometry.blocks)
   for block in reverse 0..@chip.geometry.blocks {
-    invariant ranked.chain_count() == @pool.rank_count()
-      and ranked.item_count() == @chip.geometry.blocks
     invariant every other in 0..@chip.geometry.blocks {
       ranked.chain_of(other) == if other >= block { @waiting_rank(other) } else { nothing }
     }
@@ -141,7 +135,6 @@ fn Drive.erase_by_sharing(edit self, block: Int, donors: [Int], edit waiting: Ch
   prove @only_cleaned(old self, block)
   prove @has_no_new_donors(old self)
   prove if (old self).has_none_erasable() { @has_none_erasable() }
-  prove @has_reclaimed(old self, block)
   @rank_again(donors, edit waiting)
   if is_waiting and not erased { @regain_room() }
 }
@@ -200,7 +193,6 @@ fn Drive.gather(self, edit donors: Donors, sensitivity: Sensitivity) {
 
   ready = donors.ready.filter(block => @is_donor(block, sensitivity))
   prove every block in donors.ready { ready.has(block) == @can_donate(block, sensitivity) }
-  prove every block in ready { donors.ready.has(block) and @can_donate(block, sensitivity) }
   prove ready.size <= donors.ready.size and ready.all_distinct(block => block)
   donors.ready = ready
   while donors.ready.size < @pool.pages_per_block {

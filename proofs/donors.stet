@@ -2,13 +2,18 @@
 
 part of forgetflash
 
+// This doesn't call `Pool.rank_count`, since an importer can't rule out a panic by a claim that
+// runs code.
+spec fn Drive.has_chain_for_each_rank(self, ranked: Chains) -> Bool {
+  ranked.chain_count() == 2 * (@pool.pages_per_block + 1)
+    and ranked.item_count() == @chip.geometry.blocks
+}
+
 // Each block in these chains is in the one for its rank.
 spec fn Drive.is_ranking(self, ranked: Chains) -> Bool {
-  ranked.chain_count() == @pool.rank_count()
-    and ranked.item_count() == @chip.geometry.blocks
-    and every block in 0..@chip.geometry.blocks {
-      ranked.chain_of(block) == nothing or ranked.chain_of(block) == @rank_at(block)
-    }
+  @has_chain_for_each_rank(ranked) and every block in 0..@chip.geometry.blocks {
+    ranked.chain_of(block) == nothing or ranked.chain_of(block) == @rank_at(block)
+  }
 }
 
 spec fn Drive.rank_at(self, block: Int) -> Int {
@@ -21,19 +26,16 @@ spec fn Drive.waiting_rank(self, block: Int) -> Int {
 
 // The chains have just the withdrawn blocks, by rank.
 spec fn Drive.ranks(self, ranked: Chains) -> Bool {
-  ranked.chain_count() == @pool.rank_count()
-    and ranked.item_count() == @chip.geometry.blocks
+  @has_chain_for_each_rank(ranked)
     and every block in 0..@chip.geometry.blocks { ranked.chain_of(block) == @waiting_rank(block) }
 }
 
 // The chains have just the withdrawn blocks, and only these may be in the wrong one.
 spec fn Drive.ranks_all_but(self, ranked: Chains, blocks: [Int]) -> Bool {
-  ranked.chain_count() == @pool.rank_count()
-    and ranked.item_count() == @chip.geometry.blocks
-    and every block in 0..@chip.geometry.blocks {
-      ranked.chain_of(block) == @waiting_rank(block)
-        or (blocks.has(block) and @stage(block) is :withdrawn and ranked.chain_of(block) != nothing)
-    }
+  @has_chain_for_each_rank(ranked) and every block in 0..@chip.geometry.blocks {
+    ranked.chain_of(block) == @waiting_rank(block)
+      or (blocks.has(block) and @stage(block) is :withdrawn and ranked.chain_of(block) != nothing)
+  }
 }
 
 spec fn Drive.is_candidate(
