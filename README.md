@@ -46,11 +46,13 @@ A failed receipt's text says what went wrong first, since a log may cut a long o
 
 `FAILED to purge 2 sectors: blocks [0] refused to erase; no room to empty blocks [7]; found 2 copies, moved 3 pages, erased blocks []`
 
-Erasing comes before moving little. A block *fits* if its live pages are no more than the blank pages, added up, of all the other blocks of its kind that are in use and not stuck. With no block free, a purge empties one of its own blocks that fits. If none does, it frees another that fits: the one with the fewest live pages, and no more than it needs. It only strands a block when no block fits. After one of its own blocks refuses, it also cleans up until three blocks are free, if it can. The receipt's `pages_moved` counts all of those moves, but its lists name only blocks that held a copy.
+Erasing comes before moving little. A block *fits* if its live pages are no more than the blank pages, added up, of all the other blocks of its kind that are in use and not stuck. With no block free, a purge empties one of its own blocks that fits. If none does, it frees another that fits: the one with the fewest live pages, and no more than it needs. It only strands a block when no block fits.
+
+Straight after one of its own blocks refuses, a purge also cleans up until three blocks are free, if it can. The receipt's `pages_moved` counts all of those moves, but its lists name only blocks that held a copy.
 
 A block that refused is *stuck*. It keeps its data, including old copies of the neighbors that were moved out, so a later purge of one of those names it too. The drive never runs out of room while no more than `spare_blocks` are stuck. After that, a write may fail with `:no_room` and a purge may leave blocks stranded, but no data is lost.
 
-Cleanup keeps two blocks and the spares free. **Once blocks are stuck, the spares get half of the blocks that are left over,** rounded down, so that many spares don't make a worn drive as slow as a full one. What's left over is the chip, less the stuck blocks, the blocks that the live data would fill, and four more. Two spares may take more than half, and so may `spare_blocks` less the number that are stuck.
+Cleanup keeps two blocks and the spares free. **Once blocks are stuck, it keeps no more spares free than half of the blocks that are left over,** rounded down, so that many spares don't make a worn drive as slow as a full one. What's left over is the chip, less the stuck blocks, the blocks that the live data would fill, and four more. It still keeps two spares if two blocks are left over, or one if one is, and never fewer than `spare_blocks` less the number that are stuck.
 
 ## Changing the number of sectors
 `drive.set_sector_count(count)` takes any number that a new drive would accept with this chip and these spares, however many blocks are stuck. Added sectors read as none, and dropped ones no longer exist. It moves no page and erases no block, and a refusal changes nothing.
@@ -120,6 +122,8 @@ An image is damaged unless all of this holds:
 ## Costs
 The chains take 8 bytes and a bit for each page, however long the history, and they also serve as the map from pages back to sectors. With the usual 4-byte map entry for each sector and 24 bytes for each block, that's about 11.5 bytes a page, or 0.3% of a chip with 4 KiB pages. Small blocks cost more: 17 bytes a page with four pages to a block, and 35 with one. Each stuck block also takes an entry in a small set, which `tracking_bytes()` leaves out. A purge never scans the chip's pages.
 
+However worn the drive, and wherever its image came from, a purge takes time about in proportion to the chip at worst. One that's short of room looks through the blocks a few times, and holds a table of them until it ends. On drawn worn drives of a million pages, the slowest took 0.4 s.
+
 Changing the number of sectors takes time in proportion to the larger of the two numbers. Tracking then costs what it does on a new drive with that many.
 
 `stet build bench/main.stet -o tmp/bench && tmp/bench` runs a 2 GiB chip that's 80% full. On one core it made 1.26 million writes in 3.5 s, with their cleanup. Purging 263 copies of a 64-sector document then took 7 ms and moved 3,142 pages. With sensitive writes mixed among the others, it moved 7,869.
@@ -144,9 +148,9 @@ Leave some of the chip unused if you rewrite sectors in no order. A drive with a
 *Having room*
 - A valid write is only refused if more than `spare_blocks` are stuck, and a purge only strands a block if at least `spare_blocks` + 2 are. Both counts include the blocks that get stuck during that call. A block only gets stuck by refusing, so on a healthy chip every valid write and purge succeeds.
 - A write isn't refused, and a block isn't stranded, while some block that holds only old data would erase.
-- **A purge doesn't give up while it could make room. Only part of this is proved, and the rest can fail.** If a purge strands a block, it has picked a sensitive block with the most blank pages, among those that are in use and not stuck. No other sensitive block could be freed by moving its live pages into that one. The same goes for ordinary blocks. But a purge can give up although another block's blank pages would have been enough. REVIEWS.md has examples.
-- A purge that's making room to go on stops as soon as one block is free.
-- When a purge reaches one of the blocks that it has to erase, and that block refuses, it cleans up until three blocks are free. It only stops sooner if it can't clean another block that's no longer taking pages, or would need the last free block to do so.
+- **A purge doesn't give up while it could make room.** If it strands a block, no block is free, and none fits in the blank pages of all the others of its kind.
+- A purge that's making room to go on stops as soon as one block is free. It only moves the pages of another block for that if none of its own fits, and then no block with fewer live pages does.
+- When a purge reaches one of the blocks that it has to erase, and that block refuses, it cleans up until three blocks are free. It only stops sooner if it can't clean another block that's no longer taking pages, or would need the last free block to do so. That cleanup only moves pages into open and free blocks.
 
 *Saving and opening*
 - **A saved drive always opens, and is just as it was.** It has the same setup, faults, count of moves and raw chip. Each sector reads the same, and has the same copies in the same order. The blocks have the same stages and kinds, and wait to be used or cleaned in the same order.
@@ -173,10 +177,10 @@ The claims are below the type `Drive`, at the top of its methods and in saving.s
 **Checked on every call:** the arguments that you pass directly to a `Chip`. `drive.chip.page(n)` panics if there's no such page. A `Geometry`'s `block_of` and `first_page` don't check that the page or block exists. Any image that opens is saved again as the same bytes, because `Drive.open` ends by checking the drive that it has built against the image's records.
 
 **Only tested:**
-- That a purge that isn't short of room moves each neighbor just once, and that a failed one moves nothing else while a spare is left. That the receipt's `copies_found` and text are right, and that `erased_blocks` lists exactly the blocks that held a copy and were erased. It leaves out blocks that were only erased to make room. tests/model.tests checks the counts and lists after each step of generated runs with erase faults, against a plain version that scans the raw chip.
+- That a purge that isn't short of room moves each neighbor just once, and that a failed one moves nothing else while a spare is left. That the receipt's `copies_found` and text are right, including the order of the text, and that `erased_blocks` lists exactly the blocks that held a copy and were erased. It leaves out blocks that were only erased to make room. tests/model.tests checks the counts and lists after each step of generated runs with erase faults, against a plain version that scans the raw chip.
 - That a reopened drive gives the same answers, receipts and raw chip on later calls. That the bytes you write never affect the mapping, so that an image's records keep no trace of a purged version. tests/twins.tests gives pairs of drawn drives the same calls, and reopens one or gives it other contents.
 - The cost of tracking. tests/memory.tests measures the heap, and checks that `tracking_bytes()` is exactly what a new drive allocates, that a resized drive holds as much as a new one, that writes on a healthy chip allocate nothing, and that a long history leaves a drive no larger.
-- Which block cleanup picks, including that a purge makes room from the one with the fewest live pages. That a purge cleans up at no other time. tests/model.tests and tests/room.tests compare the moves on drawn drives with a plain count.
-- That a full drive moves no more pages for stuck blocks that it has spares for.
-- That the longest chain, resizing, a purge from every block, saving and opening don't take quadratic time. test/large.stet runs them on a healthy chip of a million pages, and the last three on a worn one too. tests/bad_images.tests checks that a size that's only declared allocates nothing.
+- Which block cleanup picks, which of its own blocks a purge empties first, and where their pages go. That a purge cleans up at no other time. tests/model.tests and tests/room.tests compare the moves on drawn drives with a plain count.
+- That a full drive moves no more pages for stuck blocks that it has spares for. How many spares a worn drive keeps free, and what its writes then cost, which tests/cleanup.tests and test/spares.stet measure.
+- That the longest chain, resizing, a purge from every block, saving and opening don't take quadratic time. test/large.stet runs them on a healthy chip of a million pages, and the last three on a worn one too. test/worn.stet times purges on a hundred drawn images of large worn drives. tests/bad_images.tests checks that a size that's only declared allocates nothing.
 - That a program which adds the package can say `must not panic` and `must terminate`. That takes about two minutes, so run slow/importer.sh by hand after you change a proof.

@@ -1,4 +1,5 @@
-// Why a purge that's short of room can choose a block without looking at all of them.
+// The terms and lemmas of room.stet. They show why a purge that's short of room can choose a block
+// without looking at all of them.
 
 part of forgetflash
 
