@@ -6,7 +6,7 @@ import sim
 
 import forgetflash { Drive, Sensitivity }
 
-import ./helpers { desk_drive, drive_with_drafts, text_of }
+import ./helpers { desk_drive, drive_with_drafts, is_on_chip, text_of }
 
 // Where the README's layout puts things, for 12 blocks of 4 pages of 8 bytes.
 const blocks_at = 16
@@ -107,6 +107,18 @@ test "a current version with a newer copy is damaged" {
   saved = forged(drive_with_drafts().save(), page_record(2), [1])
   expect Drive.open(saved).read(7) is none
   expect Drive.open(forged(saved, page_record(0), [2])) fails :damaged
+}
+
+test "an image that swaps two versions of a sector opens, and a purge goes by its records" {
+  saved = drive_with_drafts().save()
+  first = saved[page_record(0)..page_record(1)]
+  third = saved[page_record(2)..page_record(3)]
+  var drive = Drive.open(forged(forged(saved, page_record(0), third), page_record(2), first))
+  expect text_of(drive, 7) == "draft #1" and drive.stale_pages(7) == [2]
+
+  expect "{drive.purge_history([7])}"
+    == "purged 1 sector: found 1 copy, moved 2 pages, erased blocks [0]"
+  expect not is_on_chip(drive, "draft #2")
 }
 
 test "a field that the drive doesn't need can't hide anything" {

@@ -2,7 +2,9 @@ import random
 
 import forgetflash { Drive, Geometry, Sensitivity }
 
-import ./helpers { contents, full_drive, is_on_chip, text_of }
+import ./helpers {
+  bytes_of_block, contents, desk_drive, full_desk_drive, full_drive, is_on_chip, text_of,
+}
 
 test "a full drive can be rewritten many times over" {
   var drive = full_drive(), expected = contents(drive)
@@ -33,6 +35,31 @@ test "a copy that cleanup leaves in a stuck block stays in its chain" {
   for sector in [0, 4, 5, 6, 8, 9, 12, 13, 15] { drive.write(sector, "next", :sensitive) }
   expect drive.stuck_blocks() == [1]
   expect text_of(drive, 7) == "a007" and drive.stale_pages(7) == [7]
+}
+
+test "a block stays stuck after its fault clears, until a purge needs it" {
+  var drive = full_desk_drive()
+  drive.set_erase_fault(0, true)
+  expect not drive.purge([0]).is_success()
+  drive.set_erase_fault(0, false)
+
+  for n in 0..200 { drive.write(4 + n % 28, "new work", :sensitive) }
+  expect drive.stuck_blocks() == [0] and is_on_chip(drive, "sector00")
+
+  expect "{drive.purge_history([0])}"
+    == "purged 1 sector: found 1 copy, moved 0 pages, erased blocks [0]"
+  expect drive.stuck_blocks() == [] and not is_on_chip(drive, "sector00")
+}
+
+test "a stuck block takes no pages, though it has blank ones" {
+  var drive = desk_drive()
+  drive.write(7, "draft #1", :sensitive)
+  drive.set_erase_fault(0, true)
+  expect not drive.purge([7]).is_success()
+
+  drive.write(8, "expenses", :sensitive)
+  expect drive.chip.page(4) == "expenses".bytes
+  expect bytes_of_block(drive, 0) == concat(["draft #1", [0xff; 24]])
 }
 
 test "rewriting a full drive in order moves nothing, even once its spares are in use" {

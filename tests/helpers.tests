@@ -31,6 +31,16 @@ pub fn desk_drive(sectors: Int = 32, spare_blocks: Int = 0) -> Drive {
   Drive(Geometry { blocks: 12, pages_per_block: 4, page_size: 8 }, sectors, spare_blocks)
 }
 
+// Block 0 has sectors 0 to 3, and so on up to block 7.
+pub fn full_desk_drive() -> Drive {
+  var drive = desk_drive()
+  for sector in 0..32 {
+    drive.write(sector, "sector{sector.zero_pad(2)}", :sensitive)
+  }
+
+  drive
+}
+
 // Pages 0 and 2 hold the two drafts of sector 7, and page 1 holds sector 8.
 pub fn drive_with_drafts(
   first: Str = "draft #1",

@@ -1,6 +1,6 @@
 import forgetflash { Drive, DriveError, Geometry, SetupError }
 
-import ./helpers { is_on_chip, small, small_drive, text_of }
+import ./helpers { desk_drive, is_on_chip, small, small_drive, text_of }
 
 test "a sector reads as it was last written, and its old versions linger" {
   var drive = small_drive()
@@ -74,4 +74,10 @@ test "a refusal says what the limit is" {
     == "a drive needs a sector, and with this spare_blocks the chip can hold 16 at most"
 
   expect "{DriveError.wrong_size(4096)}" == "a sector takes exactly 4096 bytes"
+}
+
+test "a refusal names the sector or the block that doesn't exist" {
+  var drive = desk_drive()
+  expect drive.read(32) fails error and "{error}" == "the drive has no sector 32"
+  expect drive.set_erase_fault(12, true) fails error and "{error}" == "the chip has no block 12"
 }

@@ -49,6 +49,17 @@ test "a purge finds a copy that cleanup made" {
   expect not is_on_chip(drive, "a007")
 }
 
+test "a purge doesn't reach the same bytes in another sector, or in an earlier image" {
+  var drive = desk_drive()
+  drive.write(7, "draft #1", :sensitive)
+  drive.write(9, "draft #1", :ordinary)
+  earlier = drive.save()
+
+  expect "{drive.purge([7])}" == "purged 1 sector: found 1 copy, moved 0 pages, erased blocks [0]"
+  expect text_of(drive, 9) == "draft #1"
+  expect text_of(Drive.open(earlier), 7) == "draft #1"
+}
+
 test "a full drive can purge from every block at once, and moves each neighbor once" {
   var drive = full_drive(), expected = contents(drive)
   receipt = drive.purge([12, 0, 8, 4, 0])

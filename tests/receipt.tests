@@ -5,6 +5,8 @@ import system { FakeLog }
 
 import forgetflash { Drive, Geometry, Receipt }
 
+import ./helpers { desk_drive }
+
 // Block 0 has sectors 0 to 3, and so on. Four more blocks are free.
 fn drive_of_full_blocks(blocks: Int) -> Drive {
   geometry = Geometry { blocks: blocks + 4, pages_per_block: 4, page_size: 4 }
@@ -17,6 +19,13 @@ fn logged(receipt: Receipt) -> Text {
   var log = FakeLog.new()
   with Log = edit log { Log.line("{receipt}") }
   log.lines.join("\n")
+}
+
+test "a receipt counts each sector once, and there may be none" {
+  var drive = desk_drive()
+  expect "{drive.purge([])}" == "purged 0 sectors: found 0 copies, moved 0 pages, erased blocks []"
+  expect "{drive.purge([5, 5])}"
+    == "purged 1 sector: found 0 copies, moved 0 pages, erased blocks []"
 }
 
 test "the log of a long purge names the block that refused" {

@@ -2,17 +2,7 @@
 
 import forgetflash { Drive }
 
-import ./helpers { desk_drive, drive_with_drafts, reopen, text_of }
-
-// Block 0 has sectors 0 to 3, and so on up to block 7.
-fn full_desk_drive() -> Drive {
-  var drive = desk_drive()
-  for sector in 0..32 {
-    drive.write(sector, "sector{sector.zero_pad(2)}", :sensitive)
-  }
-
-  drive
-}
+import ./helpers { desk_drive, drive_with_drafts, full_desk_drive, reopen, text_of }
 
 test "stale copies are still tracked, and can be purged" {
   var drive = drive_with_drafts()

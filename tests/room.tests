@@ -4,7 +4,9 @@ import random
 
 import forgetflash { Drive, Geometry }
 
-import ./helpers { bytes_of_block, contents, drive_with_faults, is_on_chip, text_of }
+import ./helpers {
+  bytes_of_block, contents, drive_with_faults, full_desk_drive, is_on_chip, text_of,
+}
 
 // Blocks 0 to 4 are stuck, none is free, and block 11 has room for one sensitive page.
 fn worn_drive(deleted: [Int], ordinary: [Int] = []) -> Drive {
@@ -202,6 +204,32 @@ test "a purge whose own block fits frees no other, even an emptier one" {
   var drive = drive_with_room_in_two_blocks()
   expect delete_and_purge(edit drive, [20, 21, 22, 40, 41], [42])
     == "purged 1 sector: found 1 copy, moved 5 pages, erased blocks [5]"
+}
+
+test "a purge can spend its last room on a block that refuses, and strand a healthy one" {
+  var drive = drive_with_room_in_two_blocks()
+  drive.set_erase_fault(5, true)
+  expect delete_and_purge(edit drive, [20, 21, 22, 40, 41], [42, 48])
+    == "FAILED to purge 2 sectors: blocks [5] refused to erase; no room to empty blocks [6]; "
+      + "found 2 copies, moved 5 pages, erased blocks []"
+}
+
+test "the cleanup after a refusal can spend the last room on a block that refuses too" {
+  var drive = full_desk_drive()
+  for block in 0..=4 { drive.set_erase_fault(block, true) }
+  var twin = Drive.open(drive.save())
+
+  expect "{drive.purge([0, 4, 8, 12, 28])}"
+    == "FAILED to purge 5 sectors: blocks [0, 1, 2, 3] refused to erase; "
+      + "found 5 copies, moved 15 pages, erased blocks [7]"
+  expect drive.stuck_blocks() == [0, 1, 2, 3]
+
+  // This makes block 4 worth cleaning.
+  twin.delete(16)
+  expect "{twin.purge([0, 4, 8, 12, 28])}"
+    == "FAILED to purge 5 sectors: blocks [0, 1, 2, 3] refused to erase; "
+      + "no room to empty blocks [7]; found 5 copies, moved 15 pages, erased blocks []"
+  expect twin.stuck_blocks() == [0, 1, 2, 3, 4]
 }
 
 fn blank_blocks(drive: Drive) -> List<Int> {
