@@ -66,7 +66,7 @@ fn Drive.clean_one_block(edit self) -> Bool {
 
   claim if not result and @pool.free_blocks() > 1 { @has_only_full_closed_blocks() }
   claim if not result {
-    identical(self, old self) and every block in 0..blocks { not @fits_in_open_block(block) }
+    identical(self, old self) and every block in 0..blocks { not @can_clean_into_open_block(block) }
   }
 
   block = @pool.cheapest(
@@ -83,13 +83,13 @@ fn Drive.free_blocks_after_write(self, sensitivity: Sensitivity) -> Int {
   @pool.free_count() - Int(@open_room(sensitivity) == 0)
 }
 
-// Returns how many free blocks it would take to move this one's live pages, which is 0 or 1.
-fn Drive.blocks_to_empty(self, block: Int) -> Int {
+// A block is free, or else the open one can take all of this one's live pages.
+fn Drive.can_empty(self, block: Int) -> Bool {
   proved require @pool.has_block(block)
 
-  claim result == Int(@needs_free_block(block))
+  claim result == @has_room_to_empty(block)
 
-  Int(@pool.live_pages(block) > @open_room(@pool.sensitivity(block)))
+  @pool.free_count() > 0 or @pool.live_pages(block) <= @open_room(@pool.sensitivity(block))
 }
 
 fn Drive.open_room(self, sensitivity: Sensitivity) -> Int {

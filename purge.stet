@@ -1,4 +1,7 @@
 // Erases every block that holds a stale copy of the chosen sectors.
+//
+// Each of those blocks is withdrawn until the purge has tried it, and is then free or stuck. If the
+// purge gives up for lack of room, the ones that are still withdrawn are stranded.
 
 part of forgetflash
 
@@ -148,7 +151,7 @@ fn Drive.erase_stale_copies(edit self, take sectors: List<Int>) -> Receipt {
 
   moved_before = @pages_moved
   found = @find_stale_copies(sectors)
-  @erase_making_room(found.blocks)
+  @erase_blocks(found.blocks)
 
   // Success depends on what the chains say is left, and not on what the steps above set out to do.
   left = @find_blocks_left(sectors)
@@ -176,203 +179,6 @@ fn Drive.erase_stale_copies(edit self, take sectors: List<Int>) -> Receipt {
     erased_blocks,
     refused_blocks: left.refused,
     stranded_blocks: left.stranded,
-  }
-}
-
-type BlocksLeft { refused: List<Int>, stranded: List<Int> }
-
-spec fn BlocksLeft.has(self, block: Int) -> Bool { @refused.has(block) or @stranded.has(block) }
-
-// Returns the blocks that still hold stale copies of these sectors.
-fn Drive.find_blocks_left(self, sectors: [Int]) -> BlocksLeft {
-  proved require @are_targets(sectors)
-
-  claim every page in 0..@page_count() {
-    if @is_stale_copy(page, sectors) { result.has(@block_at(page)) }
-  }
-
-  claim every block in result.refused {
-    @holds_stale_copy(block, sectors) and @stage(block) is :stuck
-  }
-
-  claim every block in result.stranded {
-    @holds_stale_copy(block, sectors) and @stage(block) is not :stuck
-  }
-
-  blocks = @find_stale_copies(sectors).blocks
-  BlocksLeft {
-    refused: blocks.filter(block => @pool.is_stuck(block)),
-    stranded: blocks.filter(block => not @pool.is_stuck(block)),
-  }
-}
-
-// Erases as many of the blocks as it can, and frees another whenever that's the only way to go on.
-fn Drive.erase_making_room(edit self, blocks: [Int]) {
-  proved require @are_in_use(blocks)
-
-  claim @has_same_data(old self) and @keeps_unerasable_copies(old self)
-  claim @blames_fairly(old self) and if (old self).is_at_rest() { @is_at_rest() }
-  claim if @will_all_erase(blocks) and (old self).has_free_block() {
-    @only_moved_out_of(old self, blocks)
-  }
-
-  claim every page in 0..@page_count() {
-    block = @block_at(page)
-    if @is_stale(page) and not @has_refused(block) {
-      (@is_still_stale(old self, page) and not blocks.has(block))
-        or (@stage(block) is not :stuck and @is_out_of_room() and @has_nothing_to_empty())
-    }
-  }
-
-  if blocks.is_empty() { return }
-
-  // All are withdrawn before any is emptied, so that no page moves into a block that has to go.
-  @withdraw_all(blocks)
-
-  // The emptiest go first, since they make room for the others and lose least by refusing.
-  skipped = @erase_those_that_fit(blocks.sorted_by(block => @pool.live_pages(block)))
-  prove @has_erased_all_but(old self, blocks, skipped)
-  if skipped.is_empty() { return }
-
-  @erase_withdrawn_blocks()
-  stranded = @still_withdrawn(skipped)
-  prove @has_erased_all_but(old self, blocks, stranded)
-  if stranded.is_empty() { return }
-
-  prove @pool.has_block(stranded[0]) and @stage(stranded[0]) is :withdrawn
-  @strand(stranded)
-}
-
-// Tries each block whose live pages have somewhere to go, and returns the others. If no block is
-// free, it first makes what room it can without moving a page.
-fn Drive.erase_those_that_fit(edit self, blocks: [Int]) -> List<Int> {
-  proved require @are_withdrawn(blocks)
-
-  claim @has_tried(old self, blocks, result)
-  claim if @will_all_erase(blocks) { @only_moved_out_of(old self, blocks) }
-  claim result.size <= blocks.size
-  claim if result.size == blocks.size { @are_stranded(result) }
-  claim if (old self).has_free_block() {
-    (blocks.size == 0 or result.size < blocks.size)
-      and if @will_all_erase(blocks) { result.size == 0 }
-  }
-
-  // Cleanup follows a refusal even if nothing is left to erase, since the next purge needs the
-  // room.
-  claim if @ends_in_refusal(blocks, result) { @has_regained_room() }
-
-  if @pool.free_count() == 0 { @erase_dead_blocks() }
-
-  var skipped = List<Int>()
-  for done, block in blocks {
-    invariant @has_tried(old self, blocks[..done], skipped)
-
-    // An importer has to find this proof again, and these two keep its search short.
-    invariant every at in done..blocks.size { @stage(blocks[at]) is :withdrawn }
-    invariant if @will_all_erase(blocks) { @only_moved_out_of(old self, blocks) }
-
-    invariant if skipped.size == done { @are_stranded(skipped) }
-    invariant if skipped.size == done and @pool.free_blocks() == 0 { @is_out_of_room() }
-    invariant if (old self).has_free_block() and (done == 0 or @will_all_erase(blocks)) {
-      @has_free_block() and skipped.size == 0
-    }
-
-    // Every refusal is followed by cleanup, and not only the last.
-    invariant if @ends_in_refusal(blocks[..done], skipped) { @has_regained_room() }
-    invariant if (old self).has_free_block() and done > 0 { skipped.size < done }
-
-    prove not blocks[..done].has(block)
-    if @blocks_to_empty(block) > @pool.free_count() {
-      skipped.push(block)
-    } else if not @reclaim(block) {
-      @regain_room()
-    }
-
-    // So do these.
-    prove every other in skipped { @pool.has_block(other) and @stage(other) is :withdrawn }
-    prove @are_withdrawn(skipped)
-    prove @has_same_data(old self) and @blames_fairly(old self)
-    prove @tracks_copies_since(old self)
-  }
-
-  skipped
-}
-
-fn Drive.withdraw_all(edit self, blocks: [Int]) {
-  proved require every block in blocks { @pool.has_block(block) and @stage(block) is not :free }
-
-  claim @only_staged(old self, blocks, :withdrawn)
-
-  for done, block in blocks {
-    invariant @only_staged(old self, blocks[..done], :withdrawn)
-
-    @pool.withdraw(block)
-  }
-}
-
-fn Drive.still_withdrawn(self, blocks: [Int]) -> List<Int> {
-  proved require blocks.all_distinct(block => block)
-    and every block in blocks { @pool.has_block(block) }
-
-  claim @are_withdrawn(result)
-  claim every block in blocks { result.has(block) or @stage(block) is not :withdrawn }
-
-  blocks.filter(block => @pool.stage(block) is :withdrawn)
-}
-
-// Gives up on these blocks, and leaves them for cleanup.
-fn Drive.strand(edit self, blocks: [Int]) {
-  proved require @are_withdrawn(blocks) and @are_stranded(blocks) and @has_nothing_to_empty()
-
-  claim identical(self, Drive { ..old self, pool: @pool })
-  claim @pool.busy_count() <= (old @pool).busy_count()
-  claim @are_stranded(blocks) and @has_nothing_to_empty()
-  claim every block in 0..@chip.geometry.blocks {
-    if blocks.has(block) or (old self).stage(block) is :open | :closed {
-      @stage(block) is :open | :closed
-    } else {
-      @stage(block) == (old self).stage(block)
-    }
-  }
-
-  for done, block in blocks {
-    invariant @only_staged(old self, blocks[..done], :closed)
-
-    @pool.close(block)
-  }
-
-  @open_roomiest_blocks()
-  proof staging_makes_no_room(old self, self)
-}
-
-// A block that refuses has used up room and given none back. This keeps a free block beyond the
-// working ones, so that the purge can carry on after the next refusal too.
-fn Drive.regain_room(edit self) {
-  claim @only_cleaned(old self, nothing) and @has_regained_room()
-  claim @has_no_new_waste(old self) and @keeps_idle_blocks(old self, nothing)
-  claim before Drive.clean_one_block(drive) { drive.pool.free_blocks() < 3 }
-
-  while @pool.free_count() <= working_blocks {
-    invariant @only_cleaned(old self, nothing)
-    decreases @wasteful_blocks(@chip.geometry.blocks)
-
-    if not @clean_one_block() { return }
-  }
-}
-
-// A stranded block may have been the open one. Cleanup only moves pages into an open block, so this
-// leaves it the most room that it can have.
-fn Drive.open_roomiest_blocks(edit self) {
-  claim @only_reopened(old self)
-  claim every block in 0..@chip.geometry.blocks { not @hides_room(block) }
-
-  for block in 0..@chip.geometry.blocks {
-    invariant @only_reopened(old self)
-    invariant every passed in 0..block { not @hides_room(passed) }
-
-    if @pool.stage(block) is :closed and @chip.room(block) > @open_room(@pool.sensitivity(block)) {
-      @pool.reopen(block)
-    }
   }
 }
 
@@ -414,4 +220,288 @@ fn Drive.find_stale_copies(self, sectors: [Int]) -> StaleCopies {
   }
 
   StaleCopies { count, blocks: blocks.keys().sorted() }
+}
+
+// Erases as many of the blocks as it can, in two passes. The first just goes through them, which is
+// all that a drive needs until it's badly worn. The second can make room for any that are left, but
+// it has to build tables of all the chip's blocks, so only a purge that needs it pays for that.
+fn Drive.erase_blocks(edit self, blocks: [Int]) {
+  proved require @are_in_use(blocks)
+
+  claim @has_same_data(old self) and @keeps_unerasable_copies(old self)
+  claim @blames_fairly(old self) and if (old self).is_at_rest() { @is_at_rest() }
+  claim if @will_all_erase(blocks) and (old self).has_free_block() {
+    @only_moved_out_of(old self, blocks)
+  }
+
+  claim every page in 0..@page_count() {
+    block = @block_at(page)
+    if @is_stale(page) and not @has_refused(block) {
+      (@is_still_stale(old self, page) and not blocks.has(block))
+        or (@stage(block) is not :stuck and @is_out_of_room() and @has_nothing_to_empty())
+    }
+  }
+
+  if blocks.is_empty() { return }
+
+  // All are withdrawn before any is emptied, so that no page moves into a block that has to go.
+  @withdraw_all(blocks)
+
+  var has_erased_dead_blocks = false
+  @erase_dead_blocks_once(edit has_erased_dead_blocks)
+  prove @only_purged(old self, blocks)
+
+  // The emptiest go first, since they make room for the others and lose least by refusing.
+  order = blocks.sorted_by(block => @pool.live_pages(block))
+  prove every block: Int { order.has(block) == blocks.has(block) }
+  spec before_first = self
+  @erase_in_order(order)
+  proof passes_add_up(old self, before_first, self, blocks)
+  prove if @will_all_erase(blocks) { @only_moved_out_of(old self, blocks) }
+  withdrawn = @still_withdrawn(order)
+  prove every block in 0..@chip.geometry.blocks {
+    if blocks.has(block) and @stage(block) is :withdrawn { withdrawn.has(block) }
+  }
+
+  if withdrawn.is_empty() { return }
+
+  prove order.has(withdrawn[0]) and @stage(withdrawn[0]) is :withdrawn
+  prove not (@will_all_erase(blocks) and (old self).has_free_block())
+  spec before_second = self
+  @erase_making_room(edit has_erased_dead_blocks)
+  proof passes_add_up(old self, before_second, self, blocks)
+  stranded = @still_withdrawn(withdrawn)
+  prove every block in 0..@chip.geometry.blocks {
+    if blocks.has(block) and @stage(block) is :withdrawn { stranded.has(block) }
+  }
+
+  if stranded.is_empty() { return }
+
+  prove @pool.has_block(stranded[0]) and @stage(stranded[0]) is :withdrawn
+  @strand(stranded)
+}
+
+fn Drive.withdraw_all(edit self, blocks: [Int]) {
+  proved require every block in blocks { @pool.has_block(block) and @stage(block) is not :free }
+
+  claim @only_staged(old self, blocks, :withdrawn)
+
+  for done, block in blocks {
+    invariant @only_staged(old self, blocks[..done], :withdrawn)
+
+    @pool.withdraw(block)
+  }
+}
+
+// Erases the dead blocks if no block is free. Once in a purge is enough, since every block that's
+// emptied afterward is tried there and then.
+fn Drive.erase_dead_blocks_once(edit self, edit is_done: Bool) {
+  proved require if is_done { @has_none_erasable() }
+
+  claim @only_cleaned(old self, nothing) and @only_moved_out_of(old self, [])
+  claim @keeps_idle_blocks(old self, nothing)
+  claim if (old self).has_free_block() { identical(self, old self) } else { is_done }
+  claim if is_done { @has_none_erasable() }
+
+  if is_done or @pool.free_count() > 0 { return }
+  @erase_dead_blocks()
+  is_done = true
+}
+
+// The first pass tries each block in turn, unless there's no room to empty it.
+fn Drive.erase_in_order(edit self, blocks: [Int]) {
+  proved require @are_withdrawn(blocks)
+
+  claim @only_tried_withdrawn(old self) and @keeps_withdrawn_except(old self, blocks)
+  claim if (old self).has_none_erasable() { @has_none_erasable() }
+  claim if @will_all_erase(blocks) { @only_moved_out_of(old self, blocks) }
+  claim if @are_withdrawn(blocks) {
+    identical(self, old self) and every block in blocks { not @has_room_to_empty(block) }
+  }
+
+  claim if (old self).has_free_block() and @will_all_erase(blocks) {
+    every block in blocks { @stage(block) is not :withdrawn }
+  }
+
+  // Cleanup follows a refusal even if nothing is left to erase, since the next purge needs the
+  // room.
+  claim if @ends_in_refusal(blocks) { @has_regained_room() }
+
+  for done, block in blocks {
+    invariant @only_tried_withdrawn(old self) and @keeps_withdrawn_except(old self, blocks[..done])
+    invariant if (old self).has_none_erasable() { @has_none_erasable() }
+    invariant every at in done..blocks.size { @stage(blocks[at]) is :withdrawn }
+    invariant if @will_all_erase(blocks) { @only_moved_out_of(old self, blocks) }
+    invariant if @are_withdrawn(blocks) {
+      identical(self, old self)
+        and every passed in blocks[..done] { not @has_room_to_empty(passed) }
+    }
+
+    invariant if (old self).has_free_block() and @will_all_erase(blocks) {
+      @has_free_block() and every passed in blocks[..done] { @stage(passed) is not :withdrawn }
+    }
+
+    // Every refusal is followed by cleanup, and not only the last.
+    invariant if @ends_in_refusal(blocks[..done]) { @has_regained_room() }
+
+    if not @can_empty(block) { continue }
+    spec before = self
+    @purge_block(block)
+    proof reclaiming_adds_up(old self, before, self, block)
+  }
+}
+
+// The second pass tries the blocks that are still withdrawn, the emptiest first. Whenever there's
+// no room to empty that one, it makes some as room.stet says. It only stops early if no block fits.
+fn Drive.erase_making_room(edit self, edit has_erased_dead_blocks: Bool) {
+  proved require if has_erased_dead_blocks { @has_none_erasable() }
+
+  claim @only_tried_withdrawn(old self)
+  claim every block in 0..@chip.geometry.blocks {
+    if @stage(block) is :withdrawn {
+      @live_count(block) > 0 and @is_out_of_room() and @has_nothing_to_empty()
+    }
+  }
+
+  var withdrawn = @rank_withdrawn_blocks()
+  var donors = [@find_donors(:ordinary), @find_donors(:sensitive)]
+
+  while @emptiest(withdrawn) is some(emptiest) {
+    invariant @only_tried_withdrawn(old self) and @ranks(withdrawn)
+    invariant @lists(donors[0], :ordinary) and @lists(donors[1], :sensitive)
+    invariant if has_erased_dead_blocks { @has_none_erasable() }
+    decreases (@withdrawn_count(), @pool.busy_count())
+
+    spec at_top = self
+    @erase_dead_blocks_once(edit has_erased_dead_blocks)
+    proof reclaiming_adds_up(old self, at_top, self, nothing)
+    proof withdrawn_count_follows(at_top, self, nothing)
+    prove @pool.has_block(emptiest) and @stage(emptiest) is :withdrawn
+    prove every block in 0..@chip.geometry.blocks {
+      if @stage(block) is :withdrawn { @live_count(emptiest) <= @live_count(block) }
+    }
+
+    spec before = self
+    if @can_empty(emptiest) {
+      withdrawn.remove(emptiest)
+      @purge_block(emptiest)
+      proof withdrawn_count_follows(before, self, emptiest)
+      continue
+    }
+
+    prove @are_all_withdrawn_live()
+    @gather(edit donors[0], :ordinary)
+    @gather(edit donors[1], :sensitive)
+    block = @choose_block(withdrawn, donors) else return
+    @erase_by_sharing(block, donors[Int(@pool.sensitivity(block))].ready, edit withdrawn)
+    proof withdrawn_count_follows(before, self, block)
+  }
+}
+
+// Tries one of the purge's own blocks, and cleans up if it refuses.
+fn Drive.purge_block(edit self, block: Int) {
+  proved require @pool.has_block(block) and @stage(block) is :withdrawn
+  proved require @has_room_to_empty(block)
+
+  claim @has_reclaimed(old self, block) and @keeps_idle_blocks(old self, nothing)
+  claim if @chip.refuses(block) {
+    @has_regained_room()
+  } else {
+    @has_free_block() and @only_moved_out_of(old self, [block])
+  }
+
+  if not @reclaim(block) { @regain_room() }
+}
+
+// A block that refuses has used up room and given none back. This keeps a free block beyond the
+// working ones, so that the purge can carry on after the next refusal too.
+fn Drive.regain_room(edit self) {
+  claim @only_cleaned(old self, nothing) and @has_regained_room()
+  claim @has_no_new_waste(old self) and @keeps_idle_blocks(old self, nothing)
+  claim before Drive.clean_one_block(drive) { drive.pool.free_blocks() < 3 }
+
+  while @pool.free_count() <= working_blocks {
+    invariant @only_cleaned(old self, nothing)
+    decreases @wasteful_blocks(@chip.geometry.blocks)
+
+    if not @clean_one_block() { return }
+  }
+}
+
+fn Drive.still_withdrawn(self, blocks: [Int]) -> List<Int> {
+  proved require blocks.all_distinct(block => block)
+    and every block in blocks { @pool.has_block(block) }
+
+  claim @are_withdrawn(result) and every block in result { blocks.has(block) }
+  claim every block in blocks { result.has(block) or @stage(block) is not :withdrawn }
+
+  blocks.filter(block => @pool.stage(block) is :withdrawn)
+}
+
+// Gives up on these blocks, and leaves them for cleanup.
+fn Drive.strand(edit self, blocks: [Int]) {
+  proved require @are_withdrawn(blocks) and @are_stranded(blocks) and @has_nothing_to_empty()
+
+  claim identical(self, Drive { ..old self, pool: @pool })
+  claim @pool.busy_count() <= (old @pool).busy_count()
+  claim @are_stranded(blocks) and @has_nothing_to_empty()
+  claim every block in 0..@chip.geometry.blocks {
+    if blocks.has(block) or (old self).stage(block) is :open | :closed {
+      @stage(block) is :open | :closed
+    } else {
+      @stage(block) == (old self).stage(block)
+    }
+  }
+
+  for done, block in blocks {
+    invariant @only_staged(old self, blocks[..done], :closed)
+
+    @pool.close(block)
+  }
+
+  @open_roomiest_blocks()
+  proof staging_makes_no_room(old self, self)
+}
+
+// A stranded block may have been the open one. Cleanup only moves pages into an open block, so this
+// leaves it the most room that it can have.
+fn Drive.open_roomiest_blocks(edit self) {
+  claim @only_reopened(old self)
+  claim every block in 0..@chip.geometry.blocks { not @hides_room(block) }
+
+  for block in 0..@chip.geometry.blocks {
+    invariant @only_reopened(old self)
+    invariant every passed in 0..block { not @hides_room(passed) }
+
+    if @pool.stage(block) is :closed and @chip.room(block) > @open_room(@pool.sensitivity(block)) {
+      @pool.reopen(block)
+    }
+  }
+}
+
+type BlocksLeft { refused: List<Int>, stranded: List<Int> }
+
+spec fn BlocksLeft.has(self, block: Int) -> Bool { @refused.has(block) or @stranded.has(block) }
+
+// Returns the blocks that still hold stale copies of these sectors.
+fn Drive.find_blocks_left(self, sectors: [Int]) -> BlocksLeft {
+  proved require @are_targets(sectors)
+
+  claim every page in 0..@page_count() {
+    if @is_stale_copy(page, sectors) { result.has(@block_at(page)) }
+  }
+
+  claim every block in result.refused {
+    @holds_stale_copy(block, sectors) and @stage(block) is :stuck
+  }
+
+  claim every block in result.stranded {
+    @holds_stale_copy(block, sectors) and @stage(block) is not :stuck
+  }
+
+  blocks = @find_stale_copies(sectors).blocks
+  BlocksLeft {
+    refused: blocks.filter(block => @pool.is_stuck(block)),
+    stranded: blocks.filter(block => not @pool.is_stuck(block)),
+  }
 }

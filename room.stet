@@ -1,65 +1,14 @@
 // Lets a purge go on with no free block, by sharing a block's live pages among the blank pages of
-// the others. The blocks that the purge still has to erase are withdrawn, and said to be waiting.
+// the others of its kind. A block fits if those are enough, all added up.
 //
 // A worn drive can need a choice for nearly every block. So the blocks are only scanned at the
 // start, and a choice then takes time in proportion to the pages of one block.
 
 part of forgetflash
 
-// Tries the withdrawn blocks, and frees another whenever that's the only way to go on. It stops
-// early only if no block fits.
-fn Drive.erase_withdrawn_blocks(edit self) {
-  claim @only_tried_withdrawn(old self)
-  claim every block in 0..@chip.geometry.blocks {
-    if @stage(block) is :withdrawn {
-      @live_count(block) > 0 and @is_out_of_room() and @has_nothing_to_empty()
-    }
-  }
-
-  var waiting = @rank_withdrawn_blocks()
-  var donors = [@find_donors(:ordinary), @find_donors(:sensitive)]
-  var has_erased_dead_blocks = false
-
-  while @emptiest(waiting) is some(emptiest) {
-    invariant @only_tried_withdrawn(old self) and @ranks(waiting)
-    invariant @lists(donors[0], :ordinary) and @lists(donors[1], :sensitive)
-    invariant if has_erased_dead_blocks { @has_none_erasable() }
-    decreases (@withdrawn_count(), @pool.busy_count())
-
-    spec at_top = self
-
-    // Once is enough, since every block that's emptied afterward is tried there and then.
-    if @pool.free_count() == 0 and not has_erased_dead_blocks {
-      @erase_dead_blocks()
-      has_erased_dead_blocks = true
-      proof reclaiming_adds_up(old self, at_top, self, nothing)
-    }
-
-    proof withdrawn_count_follows(at_top, self, nothing)
-    prove @pool.has_block(emptiest) and @stage(emptiest) is :withdrawn
-    prove every block in 0..@chip.geometry.blocks {
-      if @stage(block) is :withdrawn { @live_count(emptiest) <= @live_count(block) }
-    }
-
-    spec before = self
-    if @blocks_to_empty(emptiest) <= @pool.free_count() {
-      @erase_waiting_block(emptiest, edit waiting)
-      proof withdrawn_count_follows(before, self, emptiest)
-      continue
-    }
-
-    prove @are_all_withdrawn_live()
-    @gather(edit donors[0], :ordinary)
-    @gather(edit donors[1], :sensitive)
-    block = @choose_block(waiting, donors) else return
-    @erase_by_sharing(block, donors[Int(@pool.sensitivity(block))].ready, edit waiting)
-    proof withdrawn_count_follows(before, self, block)
-  }
-}
-
-// Returns the waiting block with the fewest live pages.
-fn Drive.emptiest(self, waiting: Chains) -> Int? {
-  proved require @ranks(waiting)
+// Returns the withdrawn block with the fewest live pages.
+fn Drive.emptiest(self, withdrawn: Chains) -> Int? {
+  proved require @ranks(withdrawn)
 
   claim if result is some(block) { @pool.has_block(block) and @stage(block) is :withdrawn }
   claim every other in 0..@chip.geometry.blocks {
@@ -70,10 +19,10 @@ fn Drive.emptiest(self, waiting: Chains) -> Int? {
 
   for rank in 0..@pool.rank_count() {
     invariant every other in 0..@chip.geometry.blocks {
-      if @stage(other) is :withdrawn { waiting.chain_of(other) >= rank }
+      if @stage(other) is :withdrawn { withdrawn.chain_of(other) >= rank }
     }
 
-    if waiting.head(rank) is some(block) { return block }
+    if withdrawn.head(rank) is some(block) { return block }
   }
 
   none
@@ -86,7 +35,7 @@ fn Drive.rank_withdrawn_blocks(self) -> Chains {
   var ranked = Chains(@pool.rank_count(), @chip.geometry.blocks)
   for block in reverse 0..@chip.geometry.blocks {
     invariant every other in 0..@chip.geometry.blocks {
-      ranked.chain_of(other) == if other >= block { @waiting_rank(other) } else { nothing }
+      ranked.chain_of(other) == if other >= block { @withdrawn_rank(other) } else { nothing }
     }
 
     if @pool.stage(block) is :withdrawn { ranked.push(@pool.rank(block), block) }
@@ -95,63 +44,51 @@ fn Drive.rank_withdrawn_blocks(self) -> Chains {
   ranked
 }
 
-fn Drive.erase_waiting_block(edit self, block: Int, edit waiting: Chains) {
-  proved require @pool.has_block(block) and @stage(block) is :withdrawn
-  proved require @has_room_to_empty(block) and @ranks(waiting)
-
-  claim @has_reclaimed(old self, block) and @ranks(waiting)
-  claim if @chip.refuses(block) { @has_regained_room() }
-
-  waiting.remove(block)
-  if not @reclaim(block) { @regain_room() }
-}
-
 // Empties a block that fits, and tries to erase it.
-fn Drive.erase_by_sharing(edit self, block: Int, donors: [Int], edit waiting: Chains) {
+fn Drive.erase_by_sharing(edit self, block: Int, donors: [Int], edit withdrawn: Chains) {
   // A purge that's making room to go on stops as soon as one block is free.
   proved require not @has_free_block()
   proved require @pool.has_block(block) and @is_working(block) and @fits_with(block, donors)
   proved require @are_donors(donors, @pool.state(block).sensitivity)
-  proved require @ranks(waiting) and @are_all_withdrawn_live()
+  proved require @ranks(withdrawn) and @are_all_withdrawn_live()
 
-  claim @has_reclaimed(old self, block) and @ranks(waiting)
+  claim @has_reclaimed(old self, block) and @ranks(withdrawn)
   claim if (old self).stage(block) is :withdrawn {
     if @chip.refuses(block) { @has_regained_room() }
   } else {
     @pool.busy_count() < (old @pool).busy_count()
   }
 
-  is_waiting = @pool.stage(block) is :withdrawn
-  if is_waiting { waiting.remove(block) }
+  was_withdrawn = @pool.stage(block) is :withdrawn
+  if was_withdrawn { withdrawn.remove(block) }
   proof own_blank_pages_count_once(@chip, block, donors)
   @pool.withdraw(block)
   @share_out(block, donors)
-  prove if not is_waiting { @pool.busy_count() < (old @pool).busy_count() }
+  prove if not was_withdrawn { @pool.busy_count() < (old @pool).busy_count() }
   prove @keeps_unerasable_copies(old self) and @blames_fairly(old self)
-  erased = @reclaim(block)
+  if was_withdrawn { @purge_block(block) } else { _ = @reclaim(block) }
   prove @has_same_data(old self) and @blames_fairly(old self)
   prove @keeps_unerasable_copies(old self)
   prove @tracks_copies_since(old self)
   prove @only_cleaned(old self, block)
   prove @has_no_new_donors(old self)
   prove if (old self).has_none_erasable() { @has_none_erasable() }
-  @rank_again(donors, edit waiting)
-  if is_waiting and not erased { @regain_room() }
+  @rank_again(donors, edit withdrawn)
 }
 
-// A waiting block that has taken pages has a new rank.
-fn Drive.rank_again(self, blocks: [Int], edit waiting: Chains) {
+// A withdrawn block that has taken pages has a new rank.
+fn Drive.rank_again(self, blocks: [Int], edit withdrawn: Chains) {
   proved require every block in blocks { @pool.has_block(block) }
-  proved require @ranks_all_but(waiting, blocks)
+  proved require @ranks_all_but(withdrawn, blocks)
 
-  claim @ranks(waiting)
+  claim @ranks(withdrawn)
 
   for done, block in blocks {
-    invariant @ranks_all_but(waiting, blocks[done..])
+    invariant @ranks_all_but(withdrawn, blocks[done..])
 
     if @pool.stage(block) is not :withdrawn { continue }
-    waiting.remove(block)
-    waiting.push(@pool.rank(block), block)
+    withdrawn.remove(block)
+    withdrawn.push(@pool.rank(block), block)
   }
 }
 
@@ -214,9 +151,9 @@ fn Drive.room_with(self, donors: [Int], sensitivity: Sensitivity) -> Int {
   @open_room(sensitivity) + donors.sum(block => @chip.room(block))
 }
 
-// Returns the emptiest of the waiting blocks that fit, or else of the others.
-fn Drive.choose_block(self, waiting: Chains, donors: [Donors; 2]) -> Int? {
-  proved require @ranks(waiting)
+// Returns the emptiest of the withdrawn blocks that fit, or else of the others.
+fn Drive.choose_block(self, withdrawn: Chains, donors: [Donors; 2]) -> Int? {
+  proved require @ranks(withdrawn)
   proved require @are_enough(donors[0].ready, :ordinary)
     and @are_enough(donors[1].ready, :sensitive)
 
@@ -240,14 +177,14 @@ fn Drive.choose_block(self, waiting: Chains, donors: [Donors; 2]) -> Int? {
   proof donors_have_the_room(self, donors[1].ready, :sensitive)
   room = [@room_with(donors[0].ready, :ordinary), @room_with(donors[1].ready, :sensitive)]
 
-  // It's best if no page has to move into another waiting block, and so move twice.
+  // It's best if no page has to move into another withdrawn block, and so move twice.
   lasting_room = [
     @room_with(donors[0].ready.filter(block => @pool.stage(block) is :closed), :ordinary),
     @room_with(donors[1].ready.filter(block => @pool.stage(block) is :closed), :sensitive),
   ]
 
-  if @emptiest_that_fits(waiting, room, lasting_room) is some(block) { return block }
-  if @emptiest_that_fits(waiting, room, room) is some(block) { return block }
+  if @emptiest_that_fits(withdrawn, room, lasting_room) is some(block) { return block }
+  if @emptiest_that_fits(withdrawn, room, room) is some(block) { return block }
 
   var best = @emptiest_that_fits(@pool.closed, room, room)
   for sensitivity in Sensitivity.all {
@@ -354,10 +291,10 @@ fn Drive.move_into(edit self, donor: Int, block: Int) {
       and @live_count(block)
         == (old self).live_count(block) - (old self).blank_pages_in(donor, sensitivity))
 
-  is_waiting = @pool.stage(donor) is :withdrawn
+  was_withdrawn = @pool.stage(donor) is :withdrawn
   @pool.reopen(donor)
   @move_out_of(block)
 
   // Otherwise cleanup could move more pages into it, or pick it.
-  if is_waiting { @pool.withdraw(donor) }
+  if was_withdrawn { @pool.withdraw(donor) }
 }

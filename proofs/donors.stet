@@ -21,20 +21,20 @@ spec fn Drive.rank_at(self, block: Int) -> Int {
   2 * @live_count(block) + Int(@pool.state(block).sensitivity)
 }
 
-spec fn Drive.waiting_rank(self, block: Int) -> Int {
+spec fn Drive.withdrawn_rank(self, block: Int) -> Int {
   if @stage(block) is :withdrawn { @rank_at(block) } else { nothing }
 }
 
 // The chains have just the withdrawn blocks, by rank.
 spec fn Drive.ranks(self, ranked: Chains) -> Bool {
   @has_chain_for_each_rank(ranked)
-    and every block in 0..@chip.geometry.blocks { ranked.chain_of(block) == @waiting_rank(block) }
+    and every block in 0..@chip.geometry.blocks { ranked.chain_of(block) == @withdrawn_rank(block) }
 }
 
 // The chains have just the withdrawn blocks, and only these may be in the wrong one.
 spec fn Drive.ranks_all_but(self, ranked: Chains, blocks: [Int]) -> Bool {
   @has_chain_for_each_rank(ranked) and every block in 0..@chip.geometry.blocks {
-    ranked.chain_of(block) == @waiting_rank(block)
+    ranked.chain_of(block) == @withdrawn_rank(block)
       or (blocks.has(block) and @stage(block) is :withdrawn and ranked.chain_of(block) != nothing)
   }
 }
@@ -145,6 +145,11 @@ proof fn reclaiming_adds_up(start: Drive, before: Drive, after: Drive, block: In
   require before.only_tried_withdrawn(start) and after.only_cleaned(before, block)
   require block == nothing or after.has_refused(block) or not after.holds_stale_page(block)
   claim after.only_tried_withdrawn(start)
+}
+
+proof fn passes_add_up(start: Drive, before: Drive, after: Drive, blocks: [Int]) {
+  require before.only_purged(start, blocks) and after.only_tried_withdrawn(before)
+  claim after.only_purged(start, blocks)
 }
 
 proof fn withdrawn_count_follows(before: Drive, after: Drive, tried: Int) {

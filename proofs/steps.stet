@@ -31,38 +31,20 @@ spec fn Drive.only_cleaned(self, before: Drive, reclaimed: Int) -> Bool {
     }
 }
 
-// Each of these withdrawn blocks has been erased, has refused, or was skipped and is still waiting.
-spec fn Drive.has_tried(self, before: Drive, blocks: [Int], skipped: [Int]) -> Bool {
+// Each of these blocks has been erased or has refused, unless it's still withdrawn. No other block
+// has gained a stale copy without refusing.
+spec fn Drive.only_purged(self, before: Drive, blocks: [Int]) -> Bool {
   @has_same_data(before)
     and @pool.busy_count() <= before.pool.busy_count()
     and @blames_fairly(before)
     and @tracks_copies_since(before)
-    and @are_withdrawn(skipped)
-    and (every block in skipped { blocks.has(block) })
-    and (every block in blocks {
-      skipped.has(block) or @has_refused(block) or not @holds_stale_page(block)
-    })
-    and every block in 0..@chip.geometry.blocks {
-      (@stage(block) is :withdrawn)
-          == (before.stage(block) is :withdrawn and (skipped.has(block) or not blocks.has(block)))
-        and (if before.has_refused(block) { @has_refused(block) })
-    }
-}
-
-// Each of these blocks has been erased or has refused, unless it's still waiting. No other block
-// has gained a stale copy without refusing.
-spec fn Drive.has_erased_all_but(self, before: Drive, blocks: [Int], waiting: [Int]) -> Bool {
-  @has_same_data(before)
-    and @pool.busy_count() <= before.pool.busy_count()
-    and @blames_fairly(before)
-    and @keeps_unerasable_copies(before)
     and (every block in 0..@chip.geometry.blocks {
-      if @stage(block) is :withdrawn { waiting.has(block) or before.stage(block) is :withdrawn }
+      if @stage(block) is :withdrawn { blocks.has(block) or before.stage(block) is :withdrawn }
     })
     and every page in 0..@page_count() {
       block = @block_at(page)
-      if @is_stale(page) and not @has_refused(block) and not waiting.has(block) {
-        @is_still_stale(before, page) and not blocks.has(block)
+      if @is_stale(page) and blocks.has(block) {
+        @stage(block) is :withdrawn or @has_refused(block)
       }
     }
 }
@@ -83,6 +65,12 @@ spec fn Drive.only_tried_withdrawn(self, before: Drive) -> Bool {
         @stage(block) is :withdrawn or @has_refused(block)
       }
     }
+}
+
+spec fn Drive.keeps_withdrawn_except(self, before: Drive, blocks: [Int]) -> Bool {
+  every block in 0..@chip.geometry.blocks {
+    if before.stage(block) is :withdrawn { @stage(block) is :withdrawn or blocks.has(block) }
+  }
 }
 
 // Apart from this one, each block that's closed or withdrawn is as it was, unless it has filled up.
@@ -210,15 +198,15 @@ spec fn Drive.will_all_erase(self, blocks: [Int]) -> Bool {
 }
 
 // The last of these blocks was tried, and refused.
-spec fn Drive.ends_in_refusal(self, blocks: [Int], skipped: [Int]) -> Bool {
-  blocks.last() is some(block) and not skipped.has(block) and @chip.refuses(block)
+spec fn Drive.ends_in_refusal(self, blocks: [Int]) -> Bool {
+  blocks.last() is some(block) and @stage(block) is not :withdrawn and @chip.refuses(block)
 }
 
 // Three blocks are free, or cleanup can do no more without risking the last free one.
 spec fn Drive.has_regained_room(self) -> Bool {
   opaque
   if @pool.free_blocks() <= 1 {
-    every block in 0..@chip.geometry.blocks { not @fits_in_open_block(block) }
+    every block in 0..@chip.geometry.blocks { not @can_clean_into_open_block(block) }
   } else {
     @pool.free_blocks() >= 3 or @has_only_full_closed_blocks()
   }
@@ -253,7 +241,7 @@ spec fn Drive.tracks_copies_since(self, before: Drive) -> Bool {
   }
 }
 
-// Returns how many pages of this kind fit before another block has to be opened.
+// Returns how many pages of this kind can be programmed before another block has to be opened.
 spec fn Drive.room_for(self, sensitivity: Sensitivity) -> Int {
   if @pool.open_for(sensitivity) is some(block) {
     @pool.pages_per_block - @chip.used(block)
@@ -318,8 +306,8 @@ spec fn Drive.wasteful_blocks(self, blocks: Int) -> Int {
   if blocks <= 0 { 0 } else { @wasteful_blocks(blocks - 1) + Int(@has_waste(blocks - 1)) }
 }
 
-// Emptying the block would gain room, and its live pages fit in the open block of their kind.
-spec fn Drive.fits_in_open_block(self, block: Int) -> Bool {
+// Emptying the block would gain room, and the open block of its kind can take its live pages.
+spec fn Drive.can_clean_into_open_block(self, block: Int) -> Bool {
   @stage(block) is :closed
     and @live_count(block) < @pool.pages_per_block
     and @live_count(block) <= @room_for(@pool.state(block).sensitivity)
