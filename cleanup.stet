@@ -10,9 +10,13 @@ fn Drive.make_room_to_write(edit self, sensitivity: Sensitivity) -> Bool {
   claim if result and @has_none_withdrawn() { @can_afford_write(sensitivity) }
   claim result or @has_none_erasable()
 
+  proof stages_add_up(@pool.states())
+  if not @needs_cleanup(sensitivity) { return true }
+
   @clean_up_to_write(sensitivity)
   if @free_blocks_after_write(sensitivity) < 1 {
     @erase_dead_blocks()
+    prove @only_cleaned(old self, nothing)
     @clean_up_to_write(sensitivity)
   }
 
@@ -23,7 +27,7 @@ fn Drive.clean_up_to_write(edit self, sensitivity: Sensitivity) {
   claim @only_cleaned(old self, nothing) and @has_no_new_waste(old self)
   claim if @pool.free_blocks() > 1 and @has_none_withdrawn() { @can_afford_write(sensitivity) }
 
-  while @free_blocks_after_write(sensitivity) < working_blocks + @unused_spares() {
+  while @needs_cleanup(sensitivity) {
     invariant @only_cleaned(old self, nothing) and @has_no_new_waste(old self)
     decreases @wasteful_blocks(@chip.geometry.blocks)
 
@@ -32,6 +36,10 @@ fn Drive.clean_up_to_write(edit self, sensitivity: Sensitivity) {
 
   proof stages_add_up(@pool.states())
   proof if @has_only_full_closed_blocks() { full_blocks_are_few(self) }
+}
+
+fn Drive.needs_cleanup(self, sensitivity: Sensitivity) -> Bool {
+  @free_blocks_after_write(sensitivity) < working_blocks + @unused_spares()
 }
 
 // A spare stands in for a stuck block once the data needs the room. If the spares took every block
@@ -49,8 +57,7 @@ fn Drive.unused_spares(self) -> Int {
   share.clamp(max(@spare_blocks - stuck, 0), @spare_blocks)
 }
 
-// Returns false if there's nothing to reclaim. It never moves pages into the last free block, since
-// if the emptied block then refused to erase, a purge would have nowhere to work.
+// Reclaims the emptiest closed block that it may, or returns false if there's none.
 fn Drive.clean_one_block(edit self) -> Bool {
   spec blocks = old @chip.geometry.blocks
 
@@ -69,14 +76,23 @@ fn Drive.clean_one_block(edit self) -> Bool {
     identical(self, old self) and every block in 0..blocks { not @can_clean_into_open_block(block) }
   }
 
-  block = @pool.cheapest(
-    state => @pool.free_count() > 1 or state.live_pages <= @open_room(state.sensitivity)
-  ) else return false
-
+  block = @pool.emptiest_closed(@chip, Limits { live: @most_to_clean() }) else return false
   @pool.withdraw(block)
   _ = @reclaim(block)
   proof waste_falls(old self, self, block, blocks)
   true
+}
+
+// Returns the most live pages that cleanup may move out of a block. Emptying one whose pages are
+// all live would gain nothing. Nor does it move pages into the last free block, since if the
+// emptied block then refused to erase, a purge would have nowhere to work.
+fn Drive.most_to_clean(self) -> PageCounts {
+  if @pool.free_count() > 1 {
+    all_but_one = @pool.pages_per_block - 1
+    PageCounts { ordinary: all_but_one, sensitive: all_but_one }
+  } else {
+    PageCounts { ordinary: @open_room(:ordinary), sensitive: @open_room(:sensitive) }
+  }
 }
 
 fn Drive.free_blocks_after_write(self, sensitivity: Sensitivity) -> Int {

@@ -18,7 +18,7 @@ import bitset { BitSet }
 import ./chains { Chains, Place, nothing }
 import ./chip { is_blank }
 import ./image { BlockRecord, Header, PageRecord, Snapshot }
-import ./pool { Pool }
+import ./pool { Limits, PageCounts, Pool }
 
 pub type Geometry = chip.Geometry
 pub type Chip = chip.Chip

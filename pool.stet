@@ -1,8 +1,10 @@
-// Keeps track of what each block is being used for. It never touches the chip.
+// Keeps track of what each block is being used for. It never changes the chip.
 
+part ranks
 part proofs/queues
 
 import ./chains { Chains, nothing, oldest_first }
+import ./chip { Chip }
 
 // The two kinds of write are kept in separate blocks.
 pub type Sensitivity = ordinary | sensitive
@@ -23,7 +25,7 @@ pub type Pool {
   open: [Int?; 2] = [none, none],
 
   // The closed blocks, in a chain for each rank, so that cleanup needn't search through them.
-  pub readonly closed: Chains,
+  closed: Chains,
 
   stuck: Set<Int> = Set(),
   pub readonly pages_per_block: Int,
@@ -209,9 +211,6 @@ fn Pool.take_back(edit self, block: Int, stage: Stage) -> Bool {
   true
 }
 
-// Blocks of one rank need the same room to empty, and those of a lower rank need no more.
-fn Block.rank(self) -> Int { 2 * Int(@live_pages) + Int(@sensitivity) }
-
 // This leaves out the stuck blocks' Set, which is empty on a healthy chip.
 pub fn Pool.size_in_bytes(self) -> Int {
   record_size = 8
@@ -280,14 +279,6 @@ pub fn Pool.sensitivity(self, block: Int) -> Sensitivity {
   @blocks[block].sensitivity
 }
 
-pub fn Pool.rank_count(self) -> Int { 2 * (@pages_per_block + 1) }
-
-pub fn Pool.rank(self, block: Int) -> Int {
-  require 0 <= block < @blocks.size
-
-  @blocks[block].rank()
-}
-
 pub fn Pool.open_block(self, sensitivity: Sensitivity) -> Int? { @open[Int(sensitivity)] }
 
 // Returns the block for the next page of this kind, and opens a free one if there's none.
@@ -339,35 +330,6 @@ pub fn Pool.remove_live_page(edit self, block: Int) {
     @closed.remove(block)
     @closed.push(state.rank(), block)
   }
-}
-
-// Returns the closed block with the fewest live pages, among those that pass the test. A block
-// whose pages are all live is never returned, since emptying it would gain nothing.
-pub fn Pool.cheapest(self, can_be_emptied: fn(Block) -> Bool) -> Int? {
-  claim if result is some(block) {
-    @has_block(block)
-      and @state(block).stage is :closed
-      and @state(block).live_pages < @pages_per_block
-      and can_be_emptied(@state(block))
-  }
-
-  claim if result is none {
-    every state in @blocks {
-      if state.stage is :closed and state.live_pages < @pages_per_block {
-        not can_be_emptied(state)
-      }
-    }
-  }
-
-  for rank in 0..2 * @pages_per_block {
-    invariant every state in @blocks {
-      if state.stage is :closed and state.rank() < rank { not can_be_emptied(state) }
-    }
-
-    if @closed.head(rank) is some(block) and can_be_emptied(@blocks[block]) { return block }
-  }
-
-  none
 }
 
 // Stops a block from taking new pages or being picked by cleanup, so that it can be erased.

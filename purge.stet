@@ -364,11 +364,11 @@ fn Drive.erase_making_room(edit self, edit has_erased_dead_blocks: Bool) {
   }
 
   var withdrawn = @rank_withdrawn_blocks()
-  var donors = [@find_donors(:ordinary), @find_donors(:sensitive)]
+  var donors = Donors { ordinary: @find_donors(:ordinary), sensitive: @find_donors(:sensitive) }
 
-  while @emptiest(withdrawn) is some(emptiest) {
+  while @emptiest_withdrawn(withdrawn) is some(emptiest) {
     invariant @only_tried_withdrawn(old self) and @ranks(withdrawn)
-    invariant @lists(donors[0], :ordinary) and @lists(donors[1], :sensitive)
+    invariant @lists(donors.ordinary, :ordinary) and @lists(donors.sensitive, :sensitive)
     invariant if has_erased_dead_blocks { @has_none_erasable() }
     decreases (@withdrawn_count(), @pool.busy_count())
 
@@ -390,10 +390,10 @@ fn Drive.erase_making_room(edit self, edit has_erased_dead_blocks: Bool) {
     }
 
     prove @are_all_withdrawn_live()
-    @gather(edit donors[0], :ordinary)
-    @gather(edit donors[1], :sensitive)
+    @gather(edit donors.ordinary, :ordinary)
+    @gather(edit donors.sensitive, :sensitive)
     block = @choose_block(withdrawn, donors) else return
-    @erase_by_sharing(block, donors[Int(@pool.sensitivity(block))].ready, edit withdrawn)
+    @erase_by_sharing(block, donors.ready(@pool.sensitivity(block)), edit withdrawn)
     proof withdrawn_count_follows(before, self, block)
   }
 }

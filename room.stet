@@ -6,26 +6,62 @@
 
 part of forgetflash
 
-// Returns the withdrawn block with the fewest live pages.
-fn Drive.emptiest(self, withdrawn: Chains) -> Int? {
-  proved require @ranks(withdrawn)
+// A donor is a block that has blank pages to give, though it isn't the open one of its kind.
+type Donors { ordinary: DonorQueue, sensitive: DonorQueue }
 
-  claim if result is some(block) { @pool.has_block(block) and @stage(block) is :withdrawn }
-  claim every other in 0..@chip.geometry.blocks {
-    if @stage(other) is :withdrawn {
-      result is some(block) and @live_count(block) <= @live_count(other)
-    }
+// Those that are ready are used in order, and then the last in reserve. Either list may have blocks
+// that are no longer donors, but no block becomes one.
+type DonorQueue { ready: List<Int>, reserve: List<Int> }
+
+fn Donors.ready(self, sensitivity: Sensitivity) -> [Int] {
+  match sensitivity {
+    :ordinary => @ordinary.ready
+    :sensitive => @sensitive.ready
+  }
+}
+
+// The withdrawn ones are used last, since whatever moves into them has to move again.
+fn Drive.find_donors(self, sensitivity: Sensitivity) -> DonorQueue {
+  claim @lists(result, sensitivity)
+
+  var blocks = List<Int>()
+  for block in 0..@chip.geometry.blocks {
+    invariant blocks.all_distinct(other => other) and every other in blocks { 0 <= other < block }
+    invariant every other in 0..block { blocks.has(other) == @can_donate(other, sensitivity) }
+
+    if @is_donor(block, sensitivity) { blocks.push(block) }
   }
 
-  for rank in 0..@pool.rank_count() {
-    invariant every other in 0..@chip.geometry.blocks {
-      if @stage(other) is :withdrawn { withdrawn.chain_of(other) >= rank }
-    }
+  DonorQueue { ready: [], reserve: blocks.sorted_by(block => @pool.stage(block) is :closed) }
+}
 
-    if withdrawn.head(rank) is some(block) { return block }
+fn Drive.is_donor(self, block: Int, sensitivity: Sensitivity) -> Bool {
+  require 0 <= block < @chip.geometry.blocks
+
+  claim result == @can_donate(block, sensitivity)
+
+  @pool.stage(block) is :closed | :withdrawn
+    and @pool.sensitivity(block) == sensitivity
+    and @chip.room(block) > 0
+}
+
+// Makes every donor ready, or else one for each page of a block, which is room for any to fit.
+fn Drive.gather(self, edit queue: DonorQueue, sensitivity: Sensitivity) {
+  proved require @lists(queue, sensitivity)
+
+  claim @lists(queue, sensitivity) and @are_enough(queue.ready, sensitivity)
+
+  ready = queue.ready.filter(block => @is_donor(block, sensitivity))
+  prove every block in queue.ready { ready.has(block) == @can_donate(block, sensitivity) }
+  prove ready.size <= queue.ready.size and ready.all_distinct(block => block)
+  queue.ready = ready
+  while queue.ready.size < @pool.pages_per_block {
+    invariant @lists(queue, sensitivity) and @are_donors(queue.ready, sensitivity)
+    decreases queue.reserve.size
+
+    block = queue.reserve.pop() else return
+    if @is_donor(block, sensitivity) { queue.ready.push(block) }
   }
-
-  none
 }
 
 // Returns the withdrawn blocks in a chain for each rank, as the pool keeps the closed ones.
@@ -42,6 +78,108 @@ fn Drive.rank_withdrawn_blocks(self) -> Chains {
   }
 
   ranked
+}
+
+fn Drive.emptiest_withdrawn(self, withdrawn: Chains) -> Int? {
+  proved require @ranks(withdrawn)
+
+  claim if result is some(block) { @pool.has_block(block) and @stage(block) is :withdrawn }
+  claim every other in 0..@chip.geometry.blocks {
+    if @stage(other) is :withdrawn {
+      result is some(block) and @live_count(block) <= @live_count(other)
+    }
+  }
+
+  @pool.emptiest(withdrawn, @chip, Limits {})
+}
+
+// Returns the block to empty next. That's the emptiest of the withdrawn blocks that fit without
+// moving a page twice, or else of the withdrawn ones that fit at all, or else of any others that
+// do.
+fn Drive.choose_block(self, withdrawn: Chains, donors: Donors) -> Int? {
+  proved require @ranks(withdrawn)
+  proved require @are_enough(donors.ordinary.ready, :ordinary)
+    and @are_enough(donors.sensitive.ready, :sensitive)
+
+  claim if result is none { @has_nothing_to_empty() }
+  claim if result is some(block) {
+    @pool.has_block(block) and @is_working(block) and match @pool.state(block).sensitivity {
+      :ordinary => @fits_with(block, donors.ordinary.ready)
+      :sensitive => @fits_with(block, donors.sensitive.ready)
+    }
+  }
+
+  // Another block is only freed if none of the purge's own fits, and no emptier one does.
+  claim if result is some(block) and @stage(block) is not :withdrawn {
+    every other in 0..@chip.geometry.blocks {
+      if @fits(other) {
+        @stage(other) is not :withdrawn and @live_count(block) <= @live_count(other)
+      }
+    }
+  }
+
+  proof donors_have_the_room(self, donors.ordinary.ready, :ordinary)
+  proof donors_have_the_room(self, donors.sensitive.ready, :sensitive)
+  room = PageCounts {
+    ordinary: @room_with(donors.ordinary.ready, :ordinary),
+    sensitive: @room_with(donors.sensitive.ready, :sensitive),
+  }
+
+  lasting_room = PageCounts {
+    ordinary: @lasting_room_with(donors.ordinary.ready, :ordinary),
+    sensitive: @lasting_room_with(donors.sensitive.ready, :sensitive),
+  }
+
+  // The room includes a block's own blank pages, which are no use to it. A search has to step past
+  // each block that those rule out, but few have any, or there would be room for every block.
+  fits = Limits { live: room, live_and_blank: room }
+  fits_moving_once = Limits { ..fits, live: lasting_room }
+
+  if @pool.emptiest(withdrawn, @chip, fits_moving_once) is some(block) { return block }
+  if @pool.emptiest(withdrawn, @chip, fits) is some(block) { return block }
+  @emptiest_closed_or_open(fits)
+}
+
+// Adds up the blank pages of these donors and of the open block.
+fn Drive.room_with(self, donors: [Int], sensitivity: Sensitivity) -> Int {
+  proved require donors.size <= @pool.pages_per_block
+  proved require every block in donors { @pool.has_block(block) }
+
+  claim result == @room_for(sensitivity) + blank_pages_of(@chip, donors)
+
+  @open_room(sensitivity) + donors.sum(block => @chip.room(block))
+}
+
+// This leaves out the withdrawn donors, since a page that moves into one has to move again.
+fn Drive.lasting_room_with(self, donors: [Int], sensitivity: Sensitivity) -> Int {
+  proved require donors.size <= @pool.pages_per_block
+  proved require every block in donors { @pool.has_block(block) }
+
+  @room_with(donors.filter(block => @pool.stage(block) is :closed), sensitivity)
+}
+
+fn Drive.emptiest_closed_or_open(self, limits: Limits) -> Int? {
+  claim if result is some(block) {
+    @pool.has_block(block)
+      and @stage(block) is :closed | :open
+      and @pool.meets(block, @chip, limits)
+  }
+
+  claim every other in 0..@chip.geometry.blocks {
+    if @stage(other) is :closed | :open and @pool.meets(other, @chip, limits) {
+      result is some(block) and @live_count(block) <= @live_count(other)
+    }
+  }
+
+  var best = @pool.emptiest_closed(@chip, limits)
+  for sensitivity in Sensitivity.all {
+    open = @pool.open_block(sensitivity) else continue
+    if not @pool.is_within(open, @chip, limits) { continue }
+    if best is some(block) and @pool.live_pages(block) <= @pool.live_pages(open) { continue }
+    best = open
+  }
+
+  best
 }
 
 // Empties a block that fits, and tries to erase it.
@@ -74,175 +212,6 @@ fn Drive.erase_by_sharing(edit self, block: Int, donors: [Int], edit withdrawn: 
   prove @has_no_new_donors(old self)
   prove if (old self).has_none_erasable() { @has_none_erasable() }
   @rank_again(donors, edit withdrawn)
-}
-
-// A withdrawn block that has taken pages has a new rank.
-fn Drive.rank_again(self, blocks: [Int], edit withdrawn: Chains) {
-  proved require every block in blocks { @pool.has_block(block) }
-  proved require @ranks_all_but(withdrawn, blocks)
-
-  claim @ranks(withdrawn)
-
-  for done, block in blocks {
-    invariant @ranks_all_but(withdrawn, blocks[done..])
-
-    if @pool.stage(block) is not :withdrawn { continue }
-    withdrawn.remove(block)
-    withdrawn.push(@pool.rank(block), block)
-  }
-}
-
-// The donors of one kind. Those that are ready are used in order, and then the last in reserve.
-// Either list may have blocks that are no longer donors, but no block becomes one.
-type Donors { ready: List<Int>, reserve: List<Int> }
-
-// A donor has blank pages, though it isn't the open block of its kind.
-fn Drive.is_donor(self, block: Int, sensitivity: Sensitivity) -> Bool {
-  require 0 <= block < @chip.geometry.blocks
-
-  claim result == @can_donate(block, sensitivity)
-
-  @pool.stage(block) is :closed | :withdrawn
-    and @pool.sensitivity(block) == sensitivity
-    and @chip.room(block) > 0
-}
-
-// The withdrawn ones are used last, since whatever moves into them has to move again.
-fn Drive.find_donors(self, sensitivity: Sensitivity) -> Donors {
-  claim @lists(result, sensitivity)
-
-  var blocks = List<Int>()
-  for block in 0..@chip.geometry.blocks {
-    invariant blocks.all_distinct(other => other) and every other in blocks { 0 <= other < block }
-    invariant every other in 0..block { blocks.has(other) == @can_donate(other, sensitivity) }
-
-    if @is_donor(block, sensitivity) { blocks.push(block) }
-  }
-
-  Donors { ready: [], reserve: blocks.sorted_by(block => @pool.stage(block) is :closed) }
-}
-
-// Makes every donor ready, or else one for each page of a block, which is room for any to fit.
-fn Drive.gather(self, edit donors: Donors, sensitivity: Sensitivity) {
-  proved require @lists(donors, sensitivity)
-
-  claim @lists(donors, sensitivity) and @are_enough(donors.ready, sensitivity)
-
-  ready = donors.ready.filter(block => @is_donor(block, sensitivity))
-  prove every block in donors.ready { ready.has(block) == @can_donate(block, sensitivity) }
-  prove ready.size <= donors.ready.size and ready.all_distinct(block => block)
-  donors.ready = ready
-  while donors.ready.size < @pool.pages_per_block {
-    invariant @lists(donors, sensitivity) and @are_donors(donors.ready, sensitivity)
-    decreases donors.reserve.size
-
-    block = donors.reserve.pop() else return
-    if @is_donor(block, sensitivity) { donors.ready.push(block) }
-  }
-}
-
-// Adds up the blank pages of these donors and of the open block.
-fn Drive.room_with(self, donors: [Int], sensitivity: Sensitivity) -> Int {
-  proved require donors.size <= @pool.pages_per_block
-  proved require every block in donors { @pool.has_block(block) }
-
-  claim result == @room_for(sensitivity) + blank_pages_of(@chip, donors)
-
-  @open_room(sensitivity) + donors.sum(block => @chip.room(block))
-}
-
-// Returns the emptiest of the withdrawn blocks that fit, or else of the others.
-fn Drive.choose_block(self, withdrawn: Chains, donors: [Donors; 2]) -> Int? {
-  proved require @ranks(withdrawn)
-  proved require @are_enough(donors[0].ready, :ordinary)
-    and @are_enough(donors[1].ready, :sensitive)
-
-  claim if result is none { @has_nothing_to_empty() }
-  claim if result is some(block) {
-    @pool.has_block(block)
-      and @is_working(block)
-      and @fits_with(block, donors[Int(@pool.state(block).sensitivity)].ready)
-  }
-
-  // Another block is only freed if none of the purge's own fits, and no emptier one does.
-  claim if result is some(block) and @stage(block) is not :withdrawn {
-    every other in 0..@chip.geometry.blocks {
-      if @fits(other) {
-        @stage(other) is not :withdrawn and @live_count(block) <= @live_count(other)
-      }
-    }
-  }
-
-  proof donors_have_the_room(self, donors[0].ready, :ordinary)
-  proof donors_have_the_room(self, donors[1].ready, :sensitive)
-  room = [@room_with(donors[0].ready, :ordinary), @room_with(donors[1].ready, :sensitive)]
-
-  // It's best if no page has to move into another withdrawn block, and so move twice.
-  lasting_room = [
-    @room_with(donors[0].ready.filter(block => @pool.stage(block) is :closed), :ordinary),
-    @room_with(donors[1].ready.filter(block => @pool.stage(block) is :closed), :sensitive),
-  ]
-
-  if @emptiest_that_fits(withdrawn, room, lasting_room) is some(block) { return block }
-  if @emptiest_that_fits(withdrawn, room, room) is some(block) { return block }
-
-  var best = @emptiest_that_fits(@pool.closed, room, room)
-  for sensitivity in Sensitivity.all {
-    open = @pool.open_block(sensitivity) else continue
-    if not @fits_in(open, room) { continue }
-    if best is some(block) and @pool.live_pages(block) <= @pool.live_pages(open) { continue }
-    best = open
-  }
-
-  best
-}
-
-// The room of each kind includes the block's own blank pages, which are no use to it.
-fn Drive.fits_in(self, block: Int, room: [Int; 2]) -> Bool {
-  require 0 <= block < @chip.geometry.blocks
-
-  @pool.live_pages(block) + @chip.room(block) <= room[Int(@pool.sensitivity(block))]
-}
-
-// Of the ranked blocks that fit, and have at most `most_live` pages, returns the one with fewest.
-fn Drive.emptiest_that_fits(self, ranked: Chains, room: [Int; 2], most_live: [Int; 2]) -> Int? {
-  proved require @is_ranking(ranked)
-
-  claim if result is some(block) {
-    @pool.has_block(block) and @is_candidate(block, ranked, room, most_live)
-  }
-
-  claim every other in 0..@chip.geometry.blocks {
-    if @is_candidate(other, ranked, room, most_live) {
-      result is some(block) and @live_count(block) <= @live_count(other)
-    }
-  }
-
-  for rank in 0..@pool.rank_count() {
-    invariant every other in 0..@chip.geometry.blocks {
-      if @is_candidate(other, ranked, room, most_live) { ranked.chain_of(other) >= rank }
-    }
-
-    var next = ranked.head(rank)
-    while next is some(block) {
-      invariant if next is some(rest) { @pool.has_block(rest) and ranked.chain_of(rest) == rank }
-      invariant every other in 0..@chip.geometry.blocks {
-        if @is_candidate(other, ranked, room, most_live) and ranked.chain_of(other) == rank {
-          next is some(rest) and (other == rest or ranked.is_older(other, rest))
-        }
-      }
-
-      decreases if next is some(rest) { ranked.position(rest) + 1 } else { 0 }
-
-      if @pool.live_pages(block) > most_live[Int(@pool.sensitivity(block))] { break }
-      if @fits_in(block, room) { return block }
-
-      // This one has blank pages. Few do, or there would be room for any block.
-      next = ranked.next_older(block)
-    }
-  }
-
-  none
 }
 
 // Moves a withdrawn block's live pages into the open block, and then into each donor in turn.
@@ -291,10 +260,28 @@ fn Drive.move_into(edit self, donor: Int, block: Int) {
       and @live_count(block)
         == (old self).live_count(block) - (old self).blank_pages_in(donor, sensitivity))
 
+  // Only `append` programs pages, so that none is left out of the chains, and it always uses the
+  // open block of their kind. So the donor has to be that block while it takes them.
   was_withdrawn = @pool.stage(donor) is :withdrawn
   @pool.reopen(donor)
   @move_out_of(block)
 
-  // Otherwise cleanup could move more pages into it, or pick it.
+  // If the purge still has to erase it, cleanup mustn't move more pages into it, or pick it.
   if was_withdrawn { @pool.withdraw(donor) }
+}
+
+// A withdrawn block that has taken pages has a new rank.
+fn Drive.rank_again(self, blocks: [Int], edit withdrawn: Chains) {
+  proved require every block in blocks { @pool.has_block(block) }
+  proved require @ranks_all_but(withdrawn, blocks)
+
+  claim @ranks(withdrawn)
+
+  for done, block in blocks {
+    invariant @ranks_all_but(withdrawn, blocks[done..])
+
+    if @pool.stage(block) is not :withdrawn { continue }
+    withdrawn.remove(block)
+    withdrawn.push(@pool.rank(block), block)
+  }
 }

@@ -3,53 +3,22 @@
 
 part of forgetflash
 
-// This doesn't call `Pool.rank_count`, since an importer can't rule out a panic by a claim that
-// runs code.
-spec fn Drive.has_chain_for_each_rank(self, ranked: Chains) -> Bool {
-  ranked.chain_count() == 2 * (@pool.pages_per_block + 1)
-    and ranked.item_count() == @chip.geometry.blocks
-}
-
-// Each block in these chains is in the one for its rank.
-spec fn Drive.is_ranking(self, ranked: Chains) -> Bool {
-  @has_chain_for_each_rank(ranked) and every block in 0..@chip.geometry.blocks {
-    ranked.chain_of(block) == nothing or ranked.chain_of(block) == @rank_at(block)
-  }
-}
-
-spec fn Drive.rank_at(self, block: Int) -> Int {
-  2 * @live_count(block) + Int(@pool.state(block).sensitivity)
-}
-
 spec fn Drive.withdrawn_rank(self, block: Int) -> Int {
-  if @stage(block) is :withdrawn { @rank_at(block) } else { nothing }
+  if @stage(block) is :withdrawn { @pool.rank_at(block) } else { nothing }
 }
 
 // The chains have just the withdrawn blocks, by rank.
 spec fn Drive.ranks(self, ranked: Chains) -> Bool {
-  @has_chain_for_each_rank(ranked)
+  @pool.has_chain_for_each_rank(ranked)
     and every block in 0..@chip.geometry.blocks { ranked.chain_of(block) == @withdrawn_rank(block) }
 }
 
 // The chains have just the withdrawn blocks, and only these may be in the wrong one.
 spec fn Drive.ranks_all_but(self, ranked: Chains, blocks: [Int]) -> Bool {
-  @has_chain_for_each_rank(ranked) and every block in 0..@chip.geometry.blocks {
+  @pool.has_chain_for_each_rank(ranked) and every block in 0..@chip.geometry.blocks {
     ranked.chain_of(block) == @withdrawn_rank(block)
       or (blocks.has(block) and @stage(block) is :withdrawn and ranked.chain_of(block) != nothing)
   }
-}
-
-spec fn Drive.is_candidate(
-  self,
-  block: Int,
-  ranked: Chains,
-  room: [Int; 2],
-  most_live: [Int; 2],
-) -> Bool {
-  kind = Int(@pool.state(block).sensitivity)
-  ranked.chain_of(block) != nothing
-    and @live_count(block) <= most_live[kind]
-    and @live_count(block) + @room_at(block) <= room[kind]
 }
 
 spec fn Drive.room_at(self, block: Int) -> Int { @pool.pages_per_block - @chip.used(block) }
@@ -66,14 +35,14 @@ spec fn Drive.has_no_new_donors(self, before: Drive) -> Bool {
 }
 
 // Every donor of this kind is listed, and no block is listed twice.
-spec fn Drive.lists(self, donors: Donors, sensitivity: Sensitivity) -> Bool {
-  donors.ready.size <= @pool.pages_per_block
-    and donors.ready.all_distinct(block => block)
-    and donors.reserve.all_distinct(block => block)
-    and (every block in donors.ready { @pool.has_block(block) and not donors.reserve.has(block) })
-    and (every block in donors.reserve { @pool.has_block(block) })
+spec fn Drive.lists(self, queue: DonorQueue, sensitivity: Sensitivity) -> Bool {
+  queue.ready.size <= @pool.pages_per_block
+    and queue.ready.all_distinct(block => block)
+    and queue.reserve.all_distinct(block => block)
+    and (every block in queue.ready { @pool.has_block(block) and not queue.reserve.has(block) })
+    and (every block in queue.reserve { @pool.has_block(block) })
     and every block in 0..@chip.geometry.blocks {
-      if @can_donate(block, sensitivity) { donors.ready.has(block) or donors.reserve.has(block) }
+      if @can_donate(block, sensitivity) { queue.ready.has(block) or queue.reserve.has(block) }
     }
 }
 
