@@ -11,7 +11,7 @@ must not panic
 must terminate
 
 part cleanup, purge, receipt, resizing, room, saving, terms
-part proofs/donors, proofs/lemmas, proofs/snapshots, proofs/steps
+part proofs/donors, proofs/lemmas, proofs/snapshots, proofs/states, proofs/steps
 
 import bitset { BitSet }
 

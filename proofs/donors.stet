@@ -88,56 +88,6 @@ spec fn Drive.fits_with(self, block: Int, donors: [Int]) -> Bool {
     <= @room_for(@pool.state(block).sensitivity) + blank_pages_of(@chip, donors)
 }
 
-spec fn Drive.are_all_withdrawn_live(self) -> Bool {
-  every block in 0..@chip.geometry.blocks {
-    if @stage(block) is :withdrawn { @live_count(block) > 0 }
-  }
-}
-
-// This block has been erased or has refused, and cleanup may have followed.
-spec fn Drive.has_reclaimed(self, before: Drive, block: Int) -> Bool {
-  @only_cleaned(before, block)
-    and @has_no_new_donors(before)
-    and (if before.has_none_erasable() { @has_none_erasable() })
-    and (@has_refused(block) or not @holds_stale_page(block))
-}
-
-spec fn Drive.withdrawn_count(self) -> Int {
-  opaque
-
-  claim result >= 0
-
-  range_list(0, @chip.geometry.blocks).count(block => @stage(block) is :withdrawn)
-}
-
-proof fn reclaiming_adds_up(start: Drive, before: Drive, after: Drive, block: Int) {
-  require before.only_tried_withdrawn(start) and after.only_cleaned(before, block)
-  require block == nothing or after.has_refused(block) or not after.holds_stale_page(block)
-  claim after.only_tried_withdrawn(start)
-}
-
-proof fn passes_add_up(start: Drive, before: Drive, after: Drive, blocks: [Int]) {
-  require before.only_purged(start, blocks) and after.only_tried_withdrawn(before)
-  claim after.only_purged(start, blocks)
-}
-
-proof fn withdrawn_count_follows(before: Drive, after: Drive, tried: Int) {
-  require after.chip.geometry == before.chip.geometry
-  require every block in 0..after.chip.geometry.blocks {
-    (after.stage(block) is :withdrawn) == (block != tried and before.stage(block) is :withdrawn)
-  }
-
-  claim after.withdrawn_count() == before.withdrawn_count() - Int(before.stage(tried) is :withdrawn)
-
-  blocks = range_list(0, after.chip.geometry.blocks)
-  count_differs_at(
-    blocks,
-    if before.pool.has_block(tried) { tried } else { 0 },
-    block => before.stage(block) is :withdrawn,
-    block => after.stage(block) is :withdrawn,
-  )
-}
-
 // A block that fits among all the blocks of its kind fits among just these.
 proof fn donors_have_the_room(drive: Drive, donors: [Int], sensitivity: Sensitivity) {
   require drive.are_enough(donors, sensitivity)
@@ -201,20 +151,4 @@ proof fn live_count_is_bounded(live: BitSet, from: Int, size: Int, used: Int) {
   require 0 <= from <= from + size <= Int.max_value() and 0 <= used
   require every page in from + used..from + size { not live.has(page) }
   claim count_live(live, from, size) <= used
-}
-
-// Opening, closing or withdrawing blocks doesn't change which of them fit.
-proof fn staging_makes_no_room(before: Drive, after: Drive) {
-  require identical(after, Drive { ..before, pool: after.pool }) and before.has_nothing_to_empty()
-  require every block in 0..after.chip.geometry.blocks {
-    after.is_working(block) == before.is_working(block)
-      and after.live_count(block) == before.live_count(block)
-      and after.pool.state(block).sensitivity == before.pool.state(block).sensitivity
-  }
-
-  claim after.has_nothing_to_empty()
-
-  prove every sensitivity: Sensitivity {
-    after.blank_pages(sensitivity) == before.blank_pages(sensitivity)
-  }
 }

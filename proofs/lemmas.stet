@@ -119,3 +119,47 @@ proof fn full_blocks_are_few(drive: Drive) {
     drive.sector_count,
   )
 }
+
+proof fn reclaiming_adds_up(start: Drive, before: Drive, after: Drive, block: Int) {
+  require before.only_tried_withdrawn(start) and after.only_cleaned(before, block)
+  require block == nothing or after.has_refused(block) or not after.holds_stale_page(block)
+  claim after.only_tried_withdrawn(start)
+}
+
+proof fn passes_add_up(start: Drive, before: Drive, after: Drive, blocks: [Int]) {
+  require before.only_purged(start, blocks) and after.only_tried_withdrawn(before)
+  claim after.only_purged(start, blocks)
+}
+
+proof fn withdrawn_count_follows(before: Drive, after: Drive, tried: Int) {
+  require after.chip.geometry == before.chip.geometry
+  require every block in 0..after.chip.geometry.blocks {
+    (after.stage(block) is :withdrawn) == (block != tried and before.stage(block) is :withdrawn)
+  }
+
+  claim after.withdrawn_count() == before.withdrawn_count() - Int(before.stage(tried) is :withdrawn)
+
+  blocks = range_list(0, after.chip.geometry.blocks)
+  count_differs_at(
+    blocks,
+    if before.pool.has_block(tried) { tried } else { 0 },
+    block => before.stage(block) is :withdrawn,
+    block => after.stage(block) is :withdrawn,
+  )
+}
+
+// Opening, closing or withdrawing blocks doesn't change which of them fit.
+proof fn staging_makes_no_room(before: Drive, after: Drive) {
+  require identical(after, Drive { ..before, pool: after.pool }) and before.has_nothing_to_empty()
+  require every block in 0..after.chip.geometry.blocks {
+    after.is_working(block) == before.is_working(block)
+      and after.live_count(block) == before.live_count(block)
+      and after.pool.state(block).sensitivity == before.pool.state(block).sensitivity
+  }
+
+  claim after.has_nothing_to_empty()
+
+  prove every sensitivity: Sensitivity {
+    after.blank_pages(sensitivity) == before.blank_pages(sensitivity)
+  }
+}
