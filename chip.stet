@@ -114,6 +114,9 @@ pub spec fn Chip.used(self, block: Int) -> Int {
   if 0 <= block < @blocks.size { @blocks[block].programmed } else { 0 }
 }
 
+// Returns how many of the block's pages are blank.
+internal spec fn Chip.room_at(self, block: Int) -> Int { @geometry.pages_per_block - @used(block) }
+
 pub spec fn Chip.is_programmed(self, page: Int) -> Bool {
   block = @geometry.block_at(page)
   page < @geometry.start(block) + @used(block)

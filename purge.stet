@@ -367,8 +367,9 @@ fn Drive.erase_making_room(edit self, edit has_erased_dead_blocks: Bool) {
   var donors = Donors { ordinary: @find_donors(:ordinary), sensitive: @find_donors(:sensitive) }
 
   while @emptiest_withdrawn(withdrawn) is some(emptiest) {
-    invariant @only_tried_withdrawn(old self) and @ranks(withdrawn)
-    invariant @lists(donors.ordinary, :ordinary) and @lists(donors.sensitive, :sensitive)
+    invariant @only_tried_withdrawn(old self) and @has_withdrawn_ranked_in(withdrawn)
+    invariant @has_every_donor_in(donors.ordinary, :ordinary)
+      and @has_every_donor_in(donors.sensitive, :sensitive)
     invariant if has_erased_dead_blocks { @has_none_erasable() }
     decreases (@withdrawn_count(), @pool.busy_count())
 

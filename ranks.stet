@@ -45,7 +45,7 @@ pub data Limits { live: PageCounts = any_number, live_and_blank: PageCounts = an
 
 pub spec fn Pool.meets(self, block: Int, chip: Chip, limits: Limits) -> Bool {
   live = Int(@state(block).live_pages)
-  live_and_blank = live + chip.geometry.pages_per_block - chip.used(block)
+  live_and_blank = live + chip.room_at(block)
   match @state(block).sensitivity {
     :ordinary => live <= limits.live.ordinary and live_and_blank <= limits.live_and_blank.ordinary
     :sensitive =>

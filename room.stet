@@ -22,7 +22,7 @@ fn Donors.ready(self, sensitivity: Sensitivity) -> [Int] {
 
 // The withdrawn ones are used last, since whatever moves into them has to move again.
 fn Drive.find_donors(self, sensitivity: Sensitivity) -> DonorQueue {
-  claim @lists(result, sensitivity)
+  claim @has_every_donor_in(result, sensitivity)
 
   var blocks = List<Int>()
   for block in 0..@chip.geometry.blocks {
@@ -47,16 +47,17 @@ fn Drive.is_donor(self, block: Int, sensitivity: Sensitivity) -> Bool {
 
 // Makes every donor ready, or else one for each page of a block, which is room for any to fit.
 fn Drive.gather(self, edit queue: DonorQueue, sensitivity: Sensitivity) {
-  proved require @lists(queue, sensitivity)
+  proved require @has_every_donor_in(queue, sensitivity)
 
-  claim @lists(queue, sensitivity) and @are_enough(queue.ready, sensitivity)
+  claim @has_every_donor_in(queue, sensitivity)
+    and @are_all_donors_or_one_per_page(queue.ready, sensitivity)
 
   ready = queue.ready.filter(block => @is_donor(block, sensitivity))
   prove every block in queue.ready { ready.has(block) == @can_donate(block, sensitivity) }
   prove ready.size <= queue.ready.size and ready.all_distinct(block => block)
   queue.ready = ready
   while queue.ready.size < @pool.pages_per_block {
-    invariant @lists(queue, sensitivity) and @are_donors(queue.ready, sensitivity)
+    invariant @has_every_donor_in(queue, sensitivity) and @are_donors(queue.ready, sensitivity)
     decreases queue.reserve.size
 
     block = queue.reserve.pop() else return
@@ -66,7 +67,7 @@ fn Drive.gather(self, edit queue: DonorQueue, sensitivity: Sensitivity) {
 
 // Returns the withdrawn blocks in a chain for each rank, as the pool keeps the closed ones.
 fn Drive.rank_withdrawn_blocks(self) -> Chains {
-  claim @ranks(result)
+  claim @has_withdrawn_ranked_in(result)
 
   var ranked = Chains(@pool.rank_count(), @chip.geometry.blocks)
   for block in reverse 0..@chip.geometry.blocks {
@@ -81,7 +82,7 @@ fn Drive.rank_withdrawn_blocks(self) -> Chains {
 }
 
 fn Drive.emptiest_withdrawn(self, withdrawn: Chains) -> Int? {
-  proved require @ranks(withdrawn)
+  proved require @has_withdrawn_ranked_in(withdrawn)
 
   claim if result is some(block) { @pool.has_block(block) and @stage(block) is :withdrawn }
   claim every other in 0..@chip.geometry.blocks {
@@ -97,9 +98,9 @@ fn Drive.emptiest_withdrawn(self, withdrawn: Chains) -> Int? {
 // moving a page twice, or else of the withdrawn ones that fit at all, or else of any others that
 // do.
 fn Drive.choose_block(self, withdrawn: Chains, donors: Donors) -> Int? {
-  proved require @ranks(withdrawn)
-  proved require @are_enough(donors.ordinary.ready, :ordinary)
-    and @are_enough(donors.sensitive.ready, :sensitive)
+  proved require @has_withdrawn_ranked_in(withdrawn)
+  proved require @are_all_donors_or_one_per_page(donors.ordinary.ready, :ordinary)
+    and @are_all_donors_or_one_per_page(donors.sensitive.ready, :sensitive)
 
   claim if result is none { @has_nothing_to_empty() }
   claim if result is some(block) {
@@ -147,7 +148,15 @@ fn Drive.room_with(self, donors: [Int], sensitivity: Sensitivity) -> Int {
 
   claim result == @room_for(sensitivity) + blank_pages_of(@chip, donors)
 
-  @open_room(sensitivity) + donors.sum(block => @chip.room(block))
+  var room = @open_room(sensitivity)
+  for done, block in donors {
+    invariant room == @room_for(sensitivity) + blank_pages_of(@chip, donors[..done])
+    invariant 0 <= room <= (done + 1) * (1 << 31)
+
+    room += @chip.room(block)
+  }
+
+  room
 }
 
 // This leaves out the withdrawn donors, since a page that moves into one has to move again.
@@ -188,9 +197,9 @@ fn Drive.erase_by_sharing(edit self, block: Int, donors: [Int], edit withdrawn: 
   proved require not @has_free_block()
   proved require @pool.has_block(block) and @is_working(block) and @fits_with(block, donors)
   proved require @are_donors(donors, @pool.state(block).sensitivity)
-  proved require @ranks(withdrawn) and @are_all_withdrawn_live()
+  proved require @has_withdrawn_ranked_in(withdrawn) and @are_all_withdrawn_live()
 
-  claim @has_reclaimed(old self, block) and @ranks(withdrawn)
+  claim @has_reclaimed(old self, block) and @has_withdrawn_ranked_in(withdrawn)
   claim if (old self).stage(block) is :withdrawn {
     if @chip.refuses(block) { @has_regained_room() }
   } else {
@@ -273,12 +282,12 @@ fn Drive.move_into(edit self, donor: Int, block: Int) {
 // A withdrawn block that has taken pages has a new rank.
 fn Drive.rank_again(self, blocks: [Int], edit withdrawn: Chains) {
   proved require every block in blocks { @pool.has_block(block) }
-  proved require @ranks_all_but(withdrawn, blocks)
+  proved require @has_withdrawn_ranked_except(withdrawn, blocks)
 
-  claim @ranks(withdrawn)
+  claim @has_withdrawn_ranked_in(withdrawn)
 
   for done, block in blocks {
-    invariant @ranks_all_but(withdrawn, blocks[done..])
+    invariant @has_withdrawn_ranked_except(withdrawn, blocks[done..])
 
     if @pool.stage(block) is not :withdrawn { continue }
     withdrawn.remove(block)

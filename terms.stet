@@ -183,7 +183,7 @@ spec fn Drive.is_working(self, block: Int) -> Bool { @stage(block) is not :free 
 // Returns how many pages of this kind the block could take.
 spec fn Drive.blank_pages_in(self, block: Int, sensitivity: Sensitivity) -> Int {
   if @is_working(block) and @pool.state(block).sensitivity == sensitivity {
-    @pool.pages_per_block - @chip.used(block)
+    @chip.room_at(block)
   } else {
     0
   }

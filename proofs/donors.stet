@@ -8,20 +8,18 @@ spec fn Drive.withdrawn_rank(self, block: Int) -> Int {
 }
 
 // The chains have just the withdrawn blocks, by rank.
-spec fn Drive.ranks(self, ranked: Chains) -> Bool {
+spec fn Drive.has_withdrawn_ranked_in(self, ranked: Chains) -> Bool {
   @pool.has_chain_for_each_rank(ranked)
     and every block in 0..@chip.geometry.blocks { ranked.chain_of(block) == @withdrawn_rank(block) }
 }
 
 // The chains have just the withdrawn blocks, and only these may be in the wrong one.
-spec fn Drive.ranks_all_but(self, ranked: Chains, blocks: [Int]) -> Bool {
+spec fn Drive.has_withdrawn_ranked_except(self, ranked: Chains, blocks: [Int]) -> Bool {
   @pool.has_chain_for_each_rank(ranked) and every block in 0..@chip.geometry.blocks {
     ranked.chain_of(block) == @withdrawn_rank(block)
       or (blocks.has(block) and @stage(block) is :withdrawn and ranked.chain_of(block) != nothing)
   }
 }
-
-spec fn Drive.room_at(self, block: Int) -> Int { @pool.pages_per_block - @chip.used(block) }
 
 spec fn Drive.can_donate(self, block: Int, sensitivity: Sensitivity) -> Bool {
   @stage(block) is :closed | :withdrawn and @blank_pages_in(block, sensitivity) > 0
@@ -35,7 +33,7 @@ spec fn Drive.has_no_new_donors(self, before: Drive) -> Bool {
 }
 
 // Every donor of this kind is listed, and no block is listed twice.
-spec fn Drive.lists(self, queue: DonorQueue, sensitivity: Sensitivity) -> Bool {
+spec fn Drive.has_every_donor_in(self, queue: DonorQueue, sensitivity: Sensitivity) -> Bool {
   queue.ready.size <= @pool.pages_per_block
     and queue.ready.all_distinct(block => block)
     and queue.reserve.all_distinct(block => block)
@@ -52,7 +50,11 @@ spec fn Drive.are_donors(self, blocks: [Int], sensitivity: Sensitivity) -> Bool 
 }
 
 // These are all the donors of this kind, or as many as a block has pages.
-spec fn Drive.are_enough(self, blocks: [Int], sensitivity: Sensitivity) -> Bool {
+spec fn Drive.are_all_donors_or_one_per_page(
+  self,
+  blocks: [Int],
+  sensitivity: Sensitivity,
+) -> Bool {
   @are_donors(blocks, sensitivity)
     and blocks.size <= @pool.pages_per_block
     and (blocks.size == @pool.pages_per_block or every block in 0..@chip.geometry.blocks {
@@ -61,21 +63,17 @@ spec fn Drive.are_enough(self, blocks: [Int], sensitivity: Sensitivity) -> Bool 
 }
 
 spec fn blank_pages_of(flash: Chip, blocks: [Int]) -> Int {
-  blocks.sum(block => flash.geometry.pages_per_block - flash.used(block))
+  blocks.sum(block => flash.room_at(block))
 }
 
 spec fn blank_pages_beside(flash: Chip, block: Int, donors: [Int]) -> Int {
-  donors.sum(donor => if donor == block {
-    0
-  } else {
-    flash.geometry.pages_per_block - flash.used(donor)
-  })
+  donors.sum(donor => if donor == block { 0 } else { flash.room_at(donor) })
 }
 
 proof fn own_blank_pages_count_once(flash: Chip, block: Int, donors: [Int]) {
   require donors.all_distinct(donor => donor)
   claim blank_pages_of(flash, donors) - blank_pages_beside(flash, block, donors)
-    == if donors.has(block) { flash.geometry.pages_per_block - flash.used(block) } else { 0 }
+    == if donors.has(block) { flash.room_at(block) } else { 0 }
 
   if donors.size > 0 {
     own_blank_pages_count_once(flash, block, donors[..donors.size - 1])
@@ -84,13 +82,13 @@ proof fn own_blank_pages_count_once(flash: Chip, block: Int, donors: [Int]) {
 
 // The block's live pages fit in the open block and these donors, without its own blank pages.
 spec fn Drive.fits_with(self, block: Int, donors: [Int]) -> Bool {
-  @live_count(block) + @room_at(block)
+  @live_count(block) + @chip.room_at(block)
     <= @room_for(@pool.state(block).sensitivity) + blank_pages_of(@chip, donors)
 }
 
 // A block that fits among all the blocks of its kind fits among just these.
 proof fn donors_have_the_room(drive: Drive, donors: [Int], sensitivity: Sensitivity) {
-  require drive.are_enough(donors, sensitivity)
+  require drive.are_all_donors_or_one_per_page(donors, sensitivity)
   claim every block in 0..drive.chip.geometry.blocks {
     if drive.pool.state(block).sensitivity == sensitivity and drive.fits(block) {
       drive.fits_with(block, donors)

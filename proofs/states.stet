@@ -61,17 +61,12 @@ spec fn Drive.ends_in_refusal(self, blocks: [Int]) -> Bool {
 
 // Returns how many pages of this kind can be programmed before another block has to be opened.
 spec fn Drive.room_for(self, sensitivity: Sensitivity) -> Int {
-  if @pool.open_for(sensitivity) is some(block) {
-    @pool.pages_per_block - @chip.used(block)
-  } else {
-    0
-  }
+  if @pool.open_for(sensitivity) is some(block) { @chip.room_at(block) } else { 0 }
 }
 
 // The block takes no pages, though it has more room than the open block of its kind.
 spec fn Drive.hides_room(self, block: Int) -> Bool {
-  @stage(block) is :closed
-    and @pool.pages_per_block - @chip.used(block) > @room_for(@pool.state(block).sensitivity)
+  @stage(block) is :closed and @chip.room_at(block) > @room_for(@pool.state(block).sensitivity)
 }
 
 spec fn Drive.needs_free_block(self, block: Int) -> Bool {

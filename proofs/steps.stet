@@ -48,6 +48,12 @@ spec fn Drive.keeps_withdrawn_except(self, before: Drive, blocks: [Int]) -> Bool
   }
 }
 
+spec fn Drive.keeps_refusals(self, before: Drive) -> Bool {
+  every block in 0..@chip.geometry.blocks {
+    if before.has_refused(block) { @has_refused(block) }
+  }
+}
+
 // Apart from this one, each block that's closed or withdrawn is as it was, unless it has filled up.
 spec fn Drive.keeps_idle_blocks(self, before: Drive, emptied: Int) -> Bool {
   every block in 0..@chip.geometry.blocks {
@@ -162,18 +168,21 @@ spec fn Drive.only_shared(self, before: Drive, block: Int, donors: [Int]) -> Boo
     and @only_made_stale_in(before, block)
 }
 
-// Steps that erase blocks.
+// Steps that erase blocks. They differ in what they do with the withdrawn ones.
 
-// Cleanup has run. Of the withdrawn blocks, it has only reclaimed this one, which may be `nothing`.
-spec fn Drive.only_cleaned(self, before: Drive, reclaimed: Int) -> Bool {
+// This is true of all of them: no data, room or track of a copy is lost.
+spec fn Drive.erases_safely(self, before: Drive) -> Bool {
   @has_same_data(before)
     and @pool.busy_count() <= before.pool.busy_count()
     and @blames_fairly(before)
     and @tracks_copies_since(before)
-    and every block in 0..@chip.geometry.blocks {
-      (@stage(block) is :withdrawn) == (block != reclaimed and before.stage(block) is :withdrawn)
-        and (if before.has_refused(block) { @has_refused(block) })
-    }
+}
+
+// Cleanup has run. Of the withdrawn blocks, it has only reclaimed this one, which may be `nothing`.
+spec fn Drive.only_cleaned(self, before: Drive, reclaimed: Int) -> Bool {
+  @erases_safely(before) and @keeps_refusals(before) and every block in 0..@chip.geometry.blocks {
+    (@stage(block) is :withdrawn) == (block != reclaimed and before.stage(block) is :withdrawn)
+  }
 }
 
 // This block has been erased or has refused, and cleanup may have followed.
@@ -186,13 +195,10 @@ spec fn Drive.has_reclaimed(self, before: Drive, block: Int) -> Bool {
 
 // Cleanup has run, and each block that's no longer withdrawn has been erased or has refused.
 spec fn Drive.only_tried_withdrawn(self, before: Drive) -> Bool {
-  @has_same_data(before)
-    and @pool.busy_count() <= before.pool.busy_count()
-    and @blames_fairly(before)
-    and @tracks_copies_since(before)
+  @erases_safely(before)
+    and @keeps_refusals(before)
     and (every block in 0..@chip.geometry.blocks {
-      (if @stage(block) is :withdrawn { before.stage(block) is :withdrawn })
-        and (if before.has_refused(block) { @has_refused(block) })
+      if @stage(block) is :withdrawn { before.stage(block) is :withdrawn }
     })
     and every page in 0..@page_count() {
       block = @block_at(page)
@@ -205,10 +211,7 @@ spec fn Drive.only_tried_withdrawn(self, before: Drive) -> Bool {
 // Each of these blocks has been erased or has refused, unless it's still withdrawn. No other block
 // has gained a stale copy without refusing.
 spec fn Drive.only_purged(self, before: Drive, blocks: [Int]) -> Bool {
-  @has_same_data(before)
-    and @pool.busy_count() <= before.pool.busy_count()
-    and @blames_fairly(before)
-    and @tracks_copies_since(before)
+  @erases_safely(before)
     and (every block in 0..@chip.geometry.blocks {
       if @stage(block) is :withdrawn { blocks.has(block) or before.stage(block) is :withdrawn }
     })
