@@ -192,6 +192,14 @@ pub fn Chip.page(self, page: Int) -> [u8] {
   @bytes[start..start + @geometry.page_size]
 }
 
+internal fn Chip.programmed_pages(self, block: Int) -> Int {
+  require 0 <= block < @geometry.blocks
+
+  claim result == @used(block)
+
+  @blocks[block].programmed
+}
+
 // Returns how many more pages the block can take before it has to be erased.
 pub fn Chip.room(self, block: Int) -> Int {
   require 0 <= block < @geometry.blocks

@@ -2,11 +2,11 @@
 
 part of forgetflash
 
-// Cleans up until a write would leave the working blocks and the unused spares free. If stuck
-// blocks make that impossible, it may still go ahead, as long as it leaves one for purges.
+// Cleans up until a write would leave the working blocks and enough spares free. If stuck blocks
+// make that impossible, it may still go ahead, as long as it leaves one for purges.
 fn Drive.make_room_to_write(edit self, sensitivity: Sensitivity) -> Bool {
   claim @only_cleaned(old self, nothing)
-  claim result == (@pool.free_blocks() > Int(@room_for(sensitivity) == 0))
+  claim result == (@pool.free_block_count() > Int(@room_for(sensitivity) == 0))
   claim if result and @has_none_withdrawn() { @can_afford_write(sensitivity) }
   claim result or @has_none_erasable()
 
@@ -25,7 +25,7 @@ fn Drive.make_room_to_write(edit self, sensitivity: Sensitivity) -> Bool {
 
 fn Drive.clean_up_to_write(edit self, sensitivity: Sensitivity) {
   claim @only_cleaned(old self, nothing) and @has_no_new_waste(old self)
-  claim if @pool.free_blocks() > 1 and @has_none_withdrawn() { @can_afford_write(sensitivity) }
+  claim if @pool.free_block_count() > 1 and @has_none_withdrawn() { @can_afford_write(sensitivity) }
 
   while @needs_cleanup(sensitivity) {
     invariant @only_cleaned(old self, nothing) and @has_no_new_waste(old self)
@@ -39,13 +39,13 @@ fn Drive.clean_up_to_write(edit self, sensitivity: Sensitivity) {
 }
 
 fn Drive.needs_cleanup(self, sensitivity: Sensitivity) -> Bool {
-  @free_blocks_after_write(sensitivity) < working_blocks + @unused_spares()
+  @free_blocks_after_write(sensitivity) < working_blocks + @spares_to_keep_free()
 }
 
 // A spare stands in for a stuck block once the data needs the room. If the spares took every block
 // that's left over, cleanup would empty a whole block for each page that goes stale. So beyond the
 // first two, they only get half.
-fn Drive.unused_spares(self) -> Int {
+fn Drive.spares_to_keep_free(self) -> Int {
   claim result >= @spare_blocks - @stuck_count()
 
   stuck = @pool.stuck_count()
@@ -71,7 +71,7 @@ fn Drive.clean_one_block(edit self) -> Bool {
     @pool.busy_count() < (old @pool).busy_count()
   }
 
-  claim if not result and @pool.free_blocks() > 1 { @has_only_full_closed_blocks() }
+  claim if not result and @pool.free_block_count() > 1 { @has_only_full_closed_blocks() }
   claim if not result {
     identical(self, old self) and every block in 0..blocks { not @can_clean_into_open_block(block) }
   }
@@ -172,7 +172,7 @@ fn Drive.erase_emptied(edit self, block: Int) -> Bool {
   claim @has_same_data(old self) and identical(@live, old @live)
   claim if result {
     @pool.only_staged(old @pool, block, :free)
-      and @pool.free_blocks() == (old @pool).free_blocks() + 1
+      and @pool.free_block_count() == (old @pool).free_block_count() + 1
       and (every other in 0..@chip.geometry.blocks {
         other == block or @chip.used(other) == (old @chip).used(other)
       })
@@ -182,7 +182,7 @@ fn Drive.erase_emptied(edit self, block: Int) -> Bool {
   }
 
   first = @chip.geometry.first_page(block)
-  end = first + @chip.geometry.pages_per_block - @chip.room(block)
+  end = first + @chip.programmed_pages(block)
   proof live_count_is_zero(@live, first, @pool.pages_per_block)
   if not @chip.erase(block) { return false }
 
@@ -217,7 +217,7 @@ fn Drive.move_out_of(edit self, block: Int) {
   claim if not (old self).has_free_block() { @only_filled_open_block(old self, block) }
 
   first = @chip.geometry.first_page(block)
-  end = first + @chip.geometry.pages_per_block - @chip.room(block)
+  end = first + @chip.programmed_pages(block)
   for page in first..end {
     invariant @only_moved_from(old self, block) and @only_moved_out_of(old self, [block])
     invariant if (old self).has_room_to_empty(block) { @has_room_to_empty(block) }

@@ -289,7 +289,7 @@ spec fn Drive.contents_of(self, source: Source) -> [u8] {
 // programs the chip, so no page can be left out of the chains.
 inline fn Drive.append(edit self, sector: Int, source: Source, sensitivity: Sensitivity) -> Int {
   require 0 <= sector < @sector_count and @current_page(sector) is none
-  proved require @room_for(sensitivity) > 0 or @pool.free_blocks() > 0
+  proved require @room_for(sensitivity) > 0 or @pool.free_block_count() > 0
   proved require was_written(@writes, sector, @contents_of(source), sensitivity)
   proved require if source is :page(page) { 0 <= page < @page_count() }
   proved require if source is :contents(contents) { contents.size == @chip.geometry.page_size }
@@ -311,8 +311,8 @@ inline fn Drive.append(edit self, sector: Int, source: Source, sensitivity: Sens
   claim @pool.only_set(old @pool, @block_at(result), @pool.state(@block_at(result)))
   claim @chip.took_page(old @chip, @block_at(result), result, (old self).contents_of(source))
 
-  claim @pool.free_blocks()
-    == (old @pool).free_blocks() - Int((old self).room_for(sensitivity) == 0)
+  claim @pool.free_block_count()
+    == (old @pool).free_block_count() - Int((old self).room_for(sensitivity) == 0)
   claim @room_for(sensitivity) + 1
     == if (old self).room_for(sensitivity) == 0 {
       @pool.pages_per_block

@@ -9,8 +9,9 @@ import ./chip { Chip }
 // The two kinds of write are kept in separate blocks.
 pub type Sensitivity = ordinary | sensitive
 
-// A block goes through these in order, and is then free again, or stuck if it wouldn't erase. It
-// only goes back a step for a purge that's short of room or that retries it.
+// A block goes through these in order, and is then free again, or stuck if it wouldn't erase. A
+// write or a purge that retries a stuck block withdraws it again. A purge that's short of room may
+// also reopen a block to use its blank pages, and closes those that it strands.
 pub type Stage = free | open | closed | withdrawn | stuck
 
 pub data Block { stage: Stage = :free, sensitivity: Sensitivity = :ordinary, live_pages: u32 = 0 }
@@ -54,14 +55,14 @@ pub type Pool {
   }
   claim every block in @stuck { @has_block(block) }
   claim every block, state in @blocks { @stuck.has(block) == (state.stage is :stuck) }
-  claim @free_blocks() == @blocks.count(state => state.stage is :free)
+  claim @free_block_count() == @blocks.count(state => state.stage is :free)
   claim @stuck_count() == @blocks.count(state => state.stage is :stuck)
   claim Int(@open[0] is not none) + Int(@open[1] is not none)
     == @blocks.count(state => state.stage is :open)
 
 pub spec fn Pool.block_count(self) -> Int { @blocks.size }
 
-pub spec fn Pool.free_blocks(self) -> Int { @free.items().size }
+pub spec fn Pool.free_block_count(self) -> Int { @free.items().size }
 
 pub spec fn Pool.states(self) -> [Block] { @blocks }
 
@@ -291,7 +292,7 @@ pub fn Pool.destination(edit self, sensitivity: Sensitivity) -> Int {
   } else {
     (old self).state(result).stage is :free
       and @only_set(old self, result, Block { stage: :open, sensitivity })
-      and @free_blocks() == (old self).free_blocks() - 1
+      and @free_block_count() == (old self).free_block_count() - 1
   }
 
   if @open_block(sensitivity) is some(block) { return block }
@@ -308,7 +309,7 @@ pub fn Pool.add_live_page(edit self, block: Int) {
   require @blocks[block].stage is :open and @blocks[block].live_pages < @pages_per_block
 
   claim @only_set(old self, block, Block { ..before, live_pages: before.live_pages + 1 })
-  claim @free_blocks() == (old self).free_blocks()
+  claim @free_block_count() == (old self).free_block_count()
 
   @blocks[block].live_pages += 1
   prove @blocks.sum(state => state.live_pages) <= @blocks.size * @pages_per_block
@@ -336,7 +337,8 @@ pub fn Pool.remove_live_page(edit self, block: Int) {
 pub fn Pool.withdraw(edit self, block: Int) {
   require @blocks[block].stage is not :free
 
-  claim @only_staged(old self, block, :withdrawn) and @free_blocks() == (old self).free_blocks()
+  claim @only_staged(old self, block, :withdrawn)
+    and @free_block_count() == (old self).free_block_count()
   claim (old self).state(block).stage is :open or @has_same_room(old self)
 
   match @blocks[block].stage {
@@ -354,7 +356,8 @@ pub fn Pool.withdraw(edit self, block: Int) {
 pub fn Pool.close(edit self, block: Int) {
   require @blocks[block].stage is :open | :withdrawn
 
-  claim @only_staged(old self, block, :closed) and @free_blocks() == (old self).free_blocks()
+  claim @only_staged(old self, block, :closed)
+    and @free_block_count() == (old self).free_block_count()
 
   @withdraw(block)
   @blocks[block].stage = :closed
@@ -368,7 +371,7 @@ pub fn Pool.reopen(edit self, block: Int) {
   require @blocks[block].stage is :closed | :withdrawn
 
   claim @block_count() == (old self).block_count() and @pages_per_block == old @pages_per_block
-  claim @free_blocks() == (old self).free_blocks()
+  claim @free_block_count() == (old self).free_block_count()
   claim if (old self).state(block).is_busy() { @busy_count() == (old self).busy_count() }
   claim every other in 0..@block_count() {
     before = (old self).state(other)
@@ -391,7 +394,8 @@ pub fn Pool.reopen(edit self, block: Int) {
 pub fn Pool.release(edit self, block: Int) {
   require @blocks[block].stage is :withdrawn and @blocks[block].live_pages == 0
 
-  claim @only_staged(old self, block, :free) and @free_blocks() == (old self).free_blocks() + 1
+  claim @only_staged(old self, block, :free)
+    and @free_block_count() == (old self).free_block_count() + 1
 
   @blocks[block].stage = :free
   @free.push_back(u32(block))
@@ -401,7 +405,8 @@ pub fn Pool.release(edit self, block: Int) {
 pub fn Pool.mark_stuck(edit self, block: Int) {
   require @blocks[block].stage is :withdrawn and @blocks[block].live_pages == 0
 
-  claim @only_staged(old self, block, :stuck) and @free_blocks() == (old self).free_blocks()
+  claim @only_staged(old self, block, :stuck)
+    and @free_block_count() == (old self).free_block_count()
 
   @blocks[block].stage = :stuck
   @stuck.add(block)

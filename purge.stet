@@ -166,7 +166,7 @@ fn Drive.erase_stale_copies(edit self, take sectors: List<Int>) -> Receipt {
 
   prove every block in left.refused { @holds_stale_page(block) and @has_refused(block) }
   prove every block in left.stranded {
-    @holds_stale_page(block) and @pool.free_blocks() == 0 and @has_nothing_to_empty()
+    @holds_stale_page(block) and @pool.free_block_count() == 0 and @has_nothing_to_empty()
   }
 
   prove every block in erased_blocks { not @chip.refuses(block) and not left.has(block) }
@@ -419,7 +419,7 @@ fn Drive.purge_block(edit self, block: Int) {
 fn Drive.regain_room(edit self) {
   claim @only_cleaned(old self, nothing) and @has_regained_room()
   claim @has_no_new_waste(old self) and @keeps_idle_blocks(old self, nothing)
-  claim before Drive.clean_one_block(drive) { drive.pool.free_blocks() < 3 }
+  claim before Drive.clean_one_block(drive) { drive.pool.free_block_count() < 3 }
 
   while @pool.free_count() <= working_blocks {
     invariant @only_cleaned(old self, nothing)

@@ -136,7 +136,7 @@ fn Drive.block_records(self) -> List<BlockRecord> {
     stage: @pool.stage(block),
     sensitivity: if @pool.stage(block) is :free { :ordinary } else { @pool.sensitivity(block) },
     refuses_erase: @chip.has_erase_fault(block),
-    programmed: u32(@chip.geometry.pages_per_block - @chip.room(block)),
+    programmed: u32(@chip.programmed_pages(block)),
     position: positions[block],
   })
 }

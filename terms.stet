@@ -76,7 +76,7 @@ pub spec fn Drive.agrees_with(self, receipt: Receipt, sectors: [Int]) -> Bool {
       @holds_stale_copy(block, sectors) and @chip.refuses(block)
     })
     and (every block in receipt.stranded_blocks {
-      @holds_stale_copy(block, sectors) and @pool.free_blocks() == 0
+      @holds_stale_copy(block, sectors) and @pool.free_block_count() == 0
     })
     and (every block in receipt.erased_blocks {
       not @chip.refuses(block) and not receipt.names(block)
@@ -158,7 +158,7 @@ spec fn Drive.has_none_withdrawn(self) -> Bool {
 
 spec fn Drive.busy_limit(self) -> Int { @chip.geometry.blocks - working_blocks - @spare_blocks }
 
-pub spec fn Drive.has_free_block(self) -> Bool { @pool.free_blocks() > 0 }
+pub spec fn Drive.has_free_block(self) -> Bool { @pool.free_block_count() > 0 }
 
 // Returns the size of `stuck_blocks()`.
 pub spec fn Drive.stuck_count(self) -> Int { @pool.stuck_count() }

@@ -80,7 +80,7 @@ proof fn free_blocks_are_queued(pool: Pool) {
   numbers = range_list(0, pool.blocks.size)
   free = numbers.filter(block => pool.state(block).stage is :free)
   prove numbers.map(block => pool.state(block)) == pool.blocks
-  prove free.size == pool.free_blocks()
+  prove free.size == pool.free_block_count()
   pigeonhole(pool.free.items(), block => Int(block), free)
 }
 

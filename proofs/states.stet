@@ -74,7 +74,7 @@ spec fn Drive.needs_free_block(self, block: Int) -> Bool {
 }
 
 spec fn Drive.has_room_to_empty(self, block: Int) -> Bool {
-  @pool.free_blocks() > 0 or not @needs_free_block(block)
+  @pool.free_block_count() > 0 or not @needs_free_block(block)
 }
 
 // Returns how many blocks will be busy once this withdrawn one is empty.
@@ -119,10 +119,10 @@ spec fn Drive.can_clean_into_open_block(self, block: Int) -> Bool {
 // Three blocks are free, or cleanup can do no more without risking the last free one.
 spec fn Drive.has_regained_room(self) -> Bool {
   opaque
-  if @pool.free_blocks() <= 1 {
+  if @pool.free_block_count() <= 1 {
     every block in 0..@chip.geometry.blocks { not @can_clean_into_open_block(block) }
   } else {
-    @pool.free_blocks() >= 3 or @has_only_full_closed_blocks()
+    @pool.free_block_count() >= 3 or @has_only_full_closed_blocks()
   }
 }
 
@@ -135,4 +135,6 @@ spec fn Drive.has_none_erasable(self) -> Bool {
   every block in 0..@chip.geometry.blocks { not @is_erasable(block) }
 }
 
-spec fn Drive.is_out_of_room(self) -> Bool { @pool.free_blocks() == 0 and @has_none_erasable() }
+spec fn Drive.is_out_of_room(self) -> Bool {
+  @pool.free_block_count() == 0 and @has_none_erasable()
+}

@@ -77,7 +77,7 @@ spec fn Drive.has_no_new_waste(self, before: Drive) -> Bool {
 // These blocks have been given this stage, and nothing else has changed.
 spec fn Drive.only_staged(self, before: Drive, blocks: [Int], stage: pool.Stage) -> Bool {
   identical(self, Drive { ..before, pool: @pool })
-    and @pool.free_blocks() == before.pool.free_blocks()
+    and @pool.free_block_count() == before.pool.free_block_count()
     and @pool.busy_count() <= before.pool.busy_count()
     and every block in 0..@chip.geometry.blocks {
       @stage(block) == (if blocks.has(block) { stage } else { before.stage(block) })
@@ -89,7 +89,7 @@ spec fn Drive.only_staged(self, before: Drive, blocks: [Int], stage: pool.Stage)
 // Other blocks may now be the open ones, and nothing else has changed.
 spec fn Drive.only_reopened(self, before: Drive) -> Bool {
   identical(self, Drive { ..before, pool: @pool })
-    and @pool.free_blocks() == before.pool.free_blocks()
+    and @pool.free_block_count() == before.pool.free_block_count()
     and @pool.busy_count() == before.pool.busy_count()
     and every block in 0..@chip.geometry.blocks {
       @live_count(block) == before.live_count(block)
