@@ -13,11 +13,11 @@ const blocks_at = 16
 const sector_count_at = 32
 const spare_blocks_at = 36
 
-fn chip_page(page: Int) -> Int { 48 + 8 * page }
+fn chip_page_at(page: Int) -> Int { 48 + 8 * page }
 
-fn block_record(block: Int) -> Int { chip_page(48) + 11 * block }
+fn block_record_at(block: Int) -> Int { chip_page_at(48) + 11 * block }
 
-fn page_record(page: Int) -> Int { block_record(12) + 9 * page }
+fn page_record_at(page: Int) -> Int { block_record_at(12) + 9 * page }
 
 fn forged(saved: [u8], at: Int, bytes: [u8]) -> List<u8> {
   var body = copy saved[..saved.size - 4]
@@ -62,8 +62,8 @@ test "another format is reported, whatever follows its number" {
 
 test "data on a blank page is damage, but a forged version can't be noticed" {
   saved = drive_with_drafts().save()
-  expect Drive.open(forged(saved, chip_page(each(3, 47)), "draft #1")) fails :damaged
-  expect text_of(Drive.open(forged(saved, chip_page(2), "draft #3")), 7) == "draft #3"
+  expect Drive.open(forged(saved, chip_page_at(each(3, 47)), "draft #1")) fails :damaged
+  expect text_of(Drive.open(forged(saved, chip_page_at(2), "draft #3")), 7) == "draft #3"
 }
 
 test "sizes that an image only declares are refused before anything is allocated" {
@@ -83,37 +83,37 @@ test "records that describe no sound drive are damaged" {
     (sector_count_at, [0, 0, 0, 33]),
     (spare_blocks_at, [0, 0, 0, 1]),  // That leaves room for 28 sectors.
     (spare_blocks_at, [0xff, 0xff, 0xff, 0xff]),
-    (block_record(0), [0]),  // It's free, but programmed.
-    (block_record(0), [3]),  // It's in the middle of a purge.
-    (block_record(0), [4]),  // It's stuck, but has live pages.
-    (block_record(0), [5]),
-    (block_record(0), [1, 2]),
-    (block_record(0), [1, 1, 2]),
-    (block_record(0), [1, 1, 0, 0, 0, 0, 2]),  // A page of a sector isn't programmed.
-    (block_record(0), [2, 1, 0, 0, 0, 0, 4]),  // A programmed page has no sector.
-    (block_record(0), [2, 1, 0, 0, 0, 0, 5]),
-    (block_record(11), [4, 0, 0, 0, 0, 0, 0, 0, 0, 0, 0]),  // It's stuck, but blank.
-    (page_record(0), [2]),                                  // Sector 7 has two current versions.
-    (page_record(0), [0, 0, 0, 0, 0]),                      // A purge would miss the first draft.
-    (page_record(0), [3]),
-    (page_record(1), [2, 0, 0, 0, 32]),
-    (page_record(3), [1]),
+    (block_record_at(0), [0]),  // It's free, but programmed.
+    (block_record_at(0), [3]),  // It's in the middle of a purge.
+    (block_record_at(0), [4]),  // It's stuck, but has live pages.
+    (block_record_at(0), [5]),
+    (block_record_at(0), [1, 2]),
+    (block_record_at(0), [1, 1, 2]),
+    (block_record_at(0), [1, 1, 0, 0, 0, 0, 2]),  // A page of a sector isn't programmed.
+    (block_record_at(0), [2, 1, 0, 0, 0, 0, 4]),  // A programmed page has no sector.
+    (block_record_at(0), [2, 1, 0, 0, 0, 0, 5]),
+    (block_record_at(11), [4, 0, 0, 0, 0, 0, 0, 0, 0, 0, 0]),  // It's stuck, but blank.
+    (page_record_at(0), [2]),  // Sector 7 has two current versions.
+    (page_record_at(0), [0, 0, 0, 0, 0]),  // A purge would miss the first draft.
+    (page_record_at(0), [3]),
+    (page_record_at(1), [2, 0, 0, 0, 32]),
+    (page_record_at(3), [1]),
   )
 
   expect Drive.open(forged(drive_with_drafts().save(), at, bytes)) fails :damaged
 }
 
 test "a current version with a newer copy is damaged" {
-  saved = forged(drive_with_drafts().save(), page_record(2), [1])
+  saved = forged(drive_with_drafts().save(), page_record_at(2), [1])
   expect Drive.open(saved).read(7) is none
-  expect Drive.open(forged(saved, page_record(0), [2])) fails :damaged
+  expect Drive.open(forged(saved, page_record_at(0), [2])) fails :damaged
 }
 
 test "an image that swaps two versions of a sector opens, and a purge goes by its records" {
   saved = drive_with_drafts().save()
-  first = saved[page_record(0)..page_record(1)]
-  third = saved[page_record(2)..page_record(3)]
-  var drive = Drive.open(forged(forged(saved, page_record(0), third), page_record(2), first))
+  first = saved[page_record_at(0)..page_record_at(1)]
+  third = saved[page_record_at(2)..page_record_at(3)]
+  var drive = Drive.open(forged(forged(saved, page_record_at(0), third), page_record_at(2), first))
   expect text_of(drive, 7) == "draft #1" and drive.stale_pages(7) == [2]
 
   expect "{drive.purge_history([7])}"
@@ -123,14 +123,14 @@ test "an image that swaps two versions of a sector opens, and a purge goes by it
 
 test "a field that the drive doesn't need can't hide anything" {
   at = each(
-    block_record(0) + 10,  // An open block has no position.
-    block_record(1) + 1,   // A free one has no sensitivity.
-    block_record(1) + 10,  // Two free blocks can't share a position.
-    block_record(11) + 9,  // Nor can there be a gap.
-    page_record(0) + 8,
-    page_record(2) + 7,
-    page_record(47) + 4,  // A blank page has no sector.
-    page_record(47) + 8,
+    block_record_at(0) + 10,  // An open block has no position.
+    block_record_at(1) + 1,   // A free one has no sensitivity.
+    block_record_at(1) + 10,  // Two free blocks can't share a position.
+    block_record_at(11) + 9,  // Nor can there be a gap.
+    page_record_at(0) + 8,
+    page_record_at(2) + 7,
+    page_record_at(47) + 4,  // A blank page has no sector.
+    page_record_at(47) + 8,
   )
 
   expect Drive.open(forged(drive_with_drafts().save(), at, [1])) fails :damaged
@@ -139,10 +139,10 @@ test "a field that the drive doesn't need can't hide anything" {
 test "an open block has room, and is the only one of its kind" {
   var drive = drive_with_drafts()
   drive.write(9, "forecast", :ordinary)
-  expect Drive.open(forged(drive.save(), block_record(1), [1, 1])) fails :damaged
+  expect Drive.open(forged(drive.save(), block_record_at(1), [1, 1])) fails :damaged
 
   drive.write(10, "a source", :sensitive)
-  expect Drive.open(forged(drive.save(), block_record(0), [1])) fails :damaged
+  expect Drive.open(forged(drive.save(), block_record_at(0), [1])) fails :damaged
 }
 
 test "an image can't claim spares that its drive hasn't kept free" {
@@ -176,7 +176,7 @@ test "a forgery that opens is saved as the same bytes, and can be wiped" (seed: 
     at = if rng.chance(0.1) {
       rng.between(16, 47)
     } else {
-      rng.between(block_record(0), saved.size - 5)
+      rng.between(block_record_at(0), saved.size - 5)
     }
 
     edited = forged(saved, at, [u8(rng.below(5))])

@@ -3,7 +3,8 @@ import random
 import forgetflash { Drive, Geometry, Sensitivity }
 
 import ./helpers {
-  bytes_of_block, contents, desk_drive, full_desk_drive, full_drive, is_on_chip, text_of,
+  blank_blocks, bytes_of_block, contents, desk_drive, filled, full_desk_drive, full_drive,
+  is_on_chip, text_of,
 }
 
 test "a full drive can be rewritten many times over" {
@@ -101,14 +102,12 @@ test "a drive whose data leaves room keeps its spares free, despite stuck blocks
   for sector in 64..80 { drive.delete(sector) }
   for n in 0..3 * 64 { drive.write(n % 64, "text", :ordinary) }
 
-  blank_blocks = drive.chip.bytes.chunks(8 * 4).filter(block => block.all(byte => byte == 0xff))
-  expect drive.stuck_blocks() == [0, 1] and blank_blocks.size == 2 + drive.spare_blocks
+  expect drive.stuck_blocks() == [0, 1] and blank_blocks(drive).size == 2 + drive.spare_blocks
 }
 
 // Every sector has been written, and the first few blocks are stuck.
 fn drive_with_stuck_blocks(geometry: Geometry, sectors: Int, spares: Int, stuck: Int) -> Drive {
-  var drive = Drive(geometry, sectors, spares)
-  for sector in 0..sectors { drive.write(sector, "text", :sensitive) }
+  var drive = filled(Drive(geometry, sectors, spares))
   for block in 0..stuck { drive.set_erase_fault(block, true) }
 
   purged = List.filled_by(stuck * geometry.pages_per_block, sector => sector)
@@ -157,8 +156,7 @@ test "a worn drive's spares get half of the blocks that are left over" {
   var drive = drive_with_stuck_blocks(geometry, 80, spares, stuck)
   for n in 0..5 * 80 { drive.write(n % 80, "text", :sensitive) }
 
-  blank_blocks = drive.chip.bytes.chunks(4 * 4).filter(block => block.all(byte => byte == 0xff))
-  expect blank_blocks.size == 2 + kept
+  expect blank_blocks(drive).size == 2 + kept
 }
 
 test "a worn-out drive refuses writes, loses nothing, and recovers if its blocks do" {

@@ -5,14 +5,12 @@ import system { FakeLog }
 
 import forgetflash { Drive, Geometry, Receipt }
 
-import ./helpers { desk_drive }
+import ./helpers { desk_drive, filled }
 
 // Block 0 has sectors 0 to 3, and so on. Four more blocks are free.
 fn drive_of_full_blocks(blocks: Int) -> Drive {
   geometry = Geometry { blocks: blocks + 4, pages_per_block: 4, page_size: 4 }
-  var drive = Drive(geometry, 4 * blocks, spare_blocks: 0)
-  for sector in 0..drive.sector_count { drive.write(sector, "text", :sensitive) }
-  drive
+  filled(Drive(geometry, 4 * blocks, spare_blocks: 0))
 }
 
 fn logged(receipt: Receipt) -> Text {

@@ -2,7 +2,7 @@
 
 import forgetflash { Drive, ResizeError, Sensitivity }
 
-import ./helpers { desk_drive, drive_with_drafts, is_on_chip, reopen, text_of }
+import ./helpers { desk_drive, drive_with_drafts, filled, is_on_chip, reopen, text_of }
 
 test "added sectors read as none, and can be written" {
   var drive = drive_with_drafts(sectors: 16)
@@ -73,11 +73,7 @@ test "a purged sector can be dropped, and comes back empty" {
 }
 
 test "a drive with a stuck block can grow as far as a new one, and remembers what's in it" {
-  var drive = desk_drive(16)
-  for sector in 0..16 {
-    drive.write(sector, "sector{sector.zero_pad(2)}", :sensitive)
-  }
-
+  var drive = filled(desk_drive(16))
   drive.set_erase_fault(0, true)
   expect not drive.purge([0]).is_success()
 

@@ -5,7 +5,8 @@ import random
 import forgetflash { Drive, Geometry }
 
 import ./helpers {
-  bytes_of_block, contents, drive_with_faults, full_desk_drive, is_on_chip, text_of,
+  blank_blocks, bytes_of_block, contents, drive_with_faults, filled, full_desk_drive, is_on_chip,
+  text_of,
 }
 
 // Blocks 0 to 4 are stuck, none is free, and block 11 has room for one sensitive page.
@@ -144,8 +145,8 @@ fn numbers(first: Int, last: Int) -> List<Int> { List.filled_by(last + 1 - first
 // No block is free. Block 10 has sectors 20 to 23 and three blank pages, and block 11 has 29 to 31,
 // 37 to 39 and two blank pages. Block 5 has 40 to 47, and block 6 has 48 to 55.
 fn drive_with_room_in_two_blocks() -> Drive {
-  var drive = Drive(Geometry { blocks: 12, pages_per_block: 8, page_size: 4 }, 64, spare_blocks: 0)
-  for sector in 0..64 { drive.write(sector, "a{sector.zero_pad(3)}", :sensitive) }
+  var drive =
+    filled(Drive(Geometry { blocks: 12, pages_per_block: 8, page_size: 4 }, 64, spare_blocks: 0))
   for block in 0..5 { drive.set_erase_fault(block, true) }
   _ = drive.purge([0, 8, 16])
   _ = drive.purge([19] + numbers(24, 28) + numbers(32, 36))
@@ -232,12 +233,6 @@ test "the cleanup after a refusal can spend the last room on a block that refuse
   expect twin.stuck_blocks() == [0, 1, 2, 3, 4]
 }
 
-fn blank_blocks(drive: Drive) -> List<Int> {
-  List
-    .filled_by(drive.chip.geometry.blocks, block => block)
-    .filter(block => bytes_of_block(drive, block).all(byte => byte == 0xff))
-}
-
 test "after its last block refuses, a purge cleans up until three blocks are free" {
   var drive = drive_with_faults(2)
   for sector in [20, 21, 24, 25, 26] { drive.delete(sector) }
@@ -279,8 +274,7 @@ test "the cleanup after each refusal moves and frees just what a plain count doe
   used_blocks = rng.between(8, 16)
   pages_per_block = rng.between(2, 8)
   geometry = Geometry { blocks: used_blocks + spares + 4, pages_per_block, page_size: 4 }
-  var drive = Drive(geometry, used_blocks * pages_per_block, spares)
-  for sector in 0..drive.sector_count { drive.write(sector, "text", :sensitive) }
+  var drive = filled(Drive(geometry, used_blocks * pages_per_block, spares))
 
   // The purge takes a sector from each of the first few blocks, too few to use up every free one.
   targets = rng.between(2, spares + 3)
