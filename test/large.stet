@@ -4,14 +4,10 @@
 
 import forgetflash { Drive, Geometry }
 
+import ./checks { check_that }
+
 const geometry = Geometry { blocks: 16_384, pages_per_block: 64, page_size: 4 }
 const sectors = (16_384 - 6) * 64
-
-data CheckFailed { what: Text }
-
-fn check_that(is_true: Bool, what: Str) {
-  if not is_true { fail CheckFailed { what } }
-}
 
 fn reopen(edit drive: Drive) {
   image = drive.save()

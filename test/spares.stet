@@ -5,7 +5,7 @@ import random
 
 import forgetflash { Drive, Geometry }
 
-data TooManyMoves { pages_moved: Int }
+import ./checks { check_that }
 
 fn main() {
   write_with_every_spare_needed()
@@ -20,7 +20,7 @@ fn write_with_every_spare_needed() {
   write_in_order(edit drive, 12_800)
 
   write_at_random(edit drive, 300_000)
-  if drive.pages_moved >= 3_000_000 { fail TooManyMoves { pages_moved: drive.pages_moved } }
+  check_that(drive.pages_moved < 3_000_000, "{drive.pages_moved} moves are under 3 million")
 }
 
 fn write_while_a_tenth_refuse() {

@@ -5,10 +5,8 @@ import random
 
 import forgetflash { Drive, Geometry, Receipt, Sensitivity }
 
+import ./checks { check_that }
 import ./forge { Block, Page, image_of }
-
-data TooSlow { what: Text, elapsed: Duration }
-data WrongReceipt { text: Text }
 
 fn main() {
   for seed in 0..100 { purge_drawn_drive(seed) }
@@ -19,7 +17,7 @@ fn timed_purge(edit drive: Drive, sectors: [Int], what: Str) -> Receipt {
   started = Clock.monotonic()
   receipt = drive.purge(sectors)
   elapsed = Clock.monotonic() - started
-  if elapsed > 3s { fail TooSlow { what, elapsed } }
+  check_that(elapsed <= 3s, "{what}: a purge that took {elapsed} is within 3s")
   receipt
 }
 
@@ -43,9 +41,8 @@ fn purge_past_faulty_blocks() {
 
   var drive = Drive.open(image_of(geometry, last + 4, blocks))
   receipt = timed_purge(edit drive, [last], "faulty blocks")
-  if receipt.erased_blocks + receipt.refused_blocks != [] or receipt.stranded_blocks != [last] {
-    fail WrongReceipt { text: "{receipt}" }
-  }
+  check_that(receipt.erased_blocks + receipt.refused_blocks == [], "no block is tried: {receipt}")
+  check_that(receipt.stranded_blocks == [last], "the last block is stranded: {receipt}")
 }
 
 // What many blocks of a drawn drive have in common. One with no live page is stuck.
