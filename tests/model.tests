@@ -6,6 +6,7 @@ import random
 import forgetflash { Drive, Geometry, Receipt, Sensitivity }
 
 import ../test/forge
+import ./drawing { Call, draw_calls, draw_drive, draw_sectors }
 import ./helpers { reopen }
 
 const stamp_size = 5
@@ -38,19 +39,17 @@ type World {
   serial: Int = 0,
 }
 
-fn World.new(blocks: Int, pages_per_block: Int, sectors: Int, spares: Int) -> World {
-  World {
-    drive: Drive(Geometry { blocks, pages_per_block, page_size: stamp_size }, sectors, spares),
-  }
+fn World.block_count(self) -> Int { @drive.chip.geometry.blocks }
+
+fn World.most_sectors(self) -> Int {
+  (@block_count() - 4 - @drive.spare_blocks) * @drive.chip.geometry.pages_per_block
 }
 
 fn World.is_current(self, found: Found) -> Bool {
   @current.get(found.sector) is some(contents) and contents == found.contents
 }
 
-fn World.has_blank_block(self) -> Bool {
-  blocks_of(scan(@drive)).size < @drive.chip.geometry.blocks
-}
+fn World.has_blank_block(self) -> Bool { blocks_of(scan(@drive)).size < @block_count() }
 
 // Returns the blocks that are programmed, and hold no sector's current version.
 fn World.dead_blocks(self, copies: [Found], stuck: [Int]) -> List<Int> {
@@ -118,8 +117,7 @@ fn World.set_fault(edit self, block: Int, refuses: Bool) {
 }
 
 fn World.set_sector_count(edit self, count: Int) {
-  geometry = @drive.chip.geometry
-  most = (geometry.blocks - 4 - @drive.spare_blocks) * geometry.pages_per_block
+  most = @most_sectors()
   in_use = @current.keys().filter(sector => sector >= count).min()
   on_chip = scan(@drive).map(page => page.sector).filter(sector => sector >= count).min()
   saved = @drive.save()
@@ -184,7 +182,7 @@ fn World.check_purge(self, receipt: Receipt, sectors: [Int], before: [Found], st
 
   // A purge may move more than neighbors after a refusal, or if that's its only way to a free
   // block.
-  needs_room = not affected.is_empty() and blocks_of(before).size == @drive.chip.geometry.blocks
+  needs_room = not affected.is_empty() and blocks_of(before).size == @block_count()
   erasable = @dead_blocks(before, stuck_before).filter(block => not @faulty.has(block))
   may_make_room = needs_room
     and erasable.is_empty()
@@ -225,31 +223,25 @@ fn World.check(self) {
   }
 }
 
-type Sector = Int where 0 <= it < 6
-type Block = Int where 0 <= it < 7
-type Sectors = List<Sector> where it.size <= 4
+// A generated call can have any numbers, so they count round the drive's sectors or blocks.
+fn World.perform(edit self, call: Call) {
+  count = @drive.sector_count
+  match call {
+    :write(sector, sensitivity) => @write(sector.floor_mod(count), sensitivity)
+    :delete(sector) => @delete(sector.floor_mod(count))
+    :purge(sectors) => @purge(sectors.map(sector => sector.floor_mod(count)))
+    :purge_history(sectors) => @purge_history(sectors.map(sector => sector.floor_mod(count)))
+    :set_fault(block, refuses) => @set_fault(block.floor_mod(@block_count()), refuses)
+    :reopen => reopen(edit @drive)
+  }
+}
 
-type Step =
-  | write(Sector, Sensitivity)
-  | delete(Sector)
-  | purge(Sectors)
-  | purge_history(Sectors)
-  | set_fault(Block, Bool)
-  | reopen
-
-test "a small full drive agrees with a scan of its chip" (steps: List<Step>) {
-  var world = World(7, 2, 6, 0)
+test "a small full drive agrees with a scan of its chip" (calls: List<Call>) {
+  geometry = Geometry { blocks: 7, pages_per_block: 2, page_size: stamp_size }
+  var world = World { drive: Drive(geometry, 6, spare_blocks: 0) }
   for sector in 0..6 { world.write(sector, :sensitive) }
-  for step in steps {
-    match step {
-      :write(sector, sensitivity) => world.write(sector, sensitivity)
-      :delete(sector) => world.delete(sector)
-      :purge(sectors) => world.purge(sectors)
-      :purge_history(sectors) => world.purge_history(sectors)
-      :set_fault(block, refuses) => world.set_fault(block, refuses)
-      :reopen => reopen(edit world.drive)
-    }
-
+  for call in calls {
+    world.perform(call)
     world.check()
   }
 }
@@ -258,25 +250,10 @@ test "a small full drive agrees with a scan of its chip" (steps: List<Step>) {
 test "a drive agrees with a scan of its chip through a long life" (seed: u32) {
   set_time_limit(120s)
   var rng = random.new(seed)
-  spares = rng.between(0, 2)
-  usable_blocks = rng.between(1, 6)
-  pages_per_block = rng.between(1, 6)
-  blocks = usable_blocks + spares + 4
-  most = usable_blocks * pages_per_block
-  sectors = if rng.chance(0.5) { most } else { rng.between(1, most) }
-  fault_rate = [0.0, 0.15, 0.5][rng.below(3)]
-
-  var world = World(blocks, pages_per_block, sectors, spares)
-  for _ in 0..300 {
-    sector = rng.below(sectors)
-    match rng.below(20) {
-      0 => world.delete(sector)
-      1 => world.purge(List.filled_by(rng.between(1, 4), _ => rng.below(sectors)))
-      2 => world.purge_history(List.filled_by(rng.between(1, 4), _ => rng.below(sectors)))
-      3 | 4 => world.set_fault(rng.below(blocks), rng.chance(fault_rate))
-      else => world.write(sector, if rng.chance(0.4) { :sensitive } else { :ordinary })
-    }
-
+  drive = draw_drive(edit rng, most_usable_blocks: 6, full_rate: 0.5, page_size: stamp_size)
+  var world = World { drive }
+  for call in draw_calls(edit rng, world.drive) {
+    world.perform(call)
     world.check()
   }
 }
@@ -284,19 +261,15 @@ test "a drive agrees with a scan of its chip through a long life" (seed: u32) {
 test "a drive that grows and shrinks agrees with a scan of its chip" (seed: u32) {
   set_time_limit(120s)
   var rng = random.new(seed)
-  spares = rng.between(0, 2)
-  usable_blocks = rng.between(1, 6)
-  pages_per_block = rng.between(1, 6)
-  blocks = usable_blocks + spares + 4
-  most = usable_blocks * pages_per_block
+  drive = draw_drive(edit rng, most_usable_blocks: 6, full_rate: 0.0, page_size: stamp_size)
   fault_rate = [0.0, 0.15, 0.5][rng.below(3)]
 
-  var world = World(blocks, pages_per_block, rng.between(1, most), spares)
+  var world = World { drive }
   for _ in 0..300 {
     sector = rng.below(world.drive.sector_count)
     highest = List.filled_by(world.drive.sector_count - sector, n => sector + n)
     match rng.below(30) {
-      0 | 1 => world.set_sector_count(rng.between(-1, most + 1))
+      0 | 1 => world.set_sector_count(rng.between(-1, world.most_sectors() + 1))
       2 => {
         for dropped in highest { world.delete(dropped) }
         world.set_sector_count(sector)
@@ -307,7 +280,7 @@ test "a drive that grows and shrinks agrees with a scan of its chip" (seed: u32)
       }
       4 => world.purge_history([sector])
       5 => reopen(edit world.drive)
-      6 | 7 => world.set_fault(rng.below(blocks), rng.chance(fault_rate))
+      6 | 7 => world.set_fault(rng.below(world.block_count()), rng.chance(fault_rate))
       else => world.write(sector, if rng.chance(0.4) { :sensitive } else { :ordinary })
     }
 
@@ -323,7 +296,8 @@ fn worn_world(edit rng: random.Rng) -> World {
   sectors = (blocks - 4) * pages_per_block - rng.below(pages_per_block)
   ordinary_rate = [0.0, 0.5][rng.below(2)]
 
-  var world = World(blocks, pages_per_block, sectors, 0)
+  geometry = Geometry { blocks, pages_per_block, page_size: stamp_size }
+  var world = World { drive: Drive(geometry, sectors, spare_blocks: 0) }
   for sector in 0..sectors {
     world.write(sector, if rng.chance(ordinary_rate) { :ordinary } else { :sensitive })
   }
@@ -348,7 +322,7 @@ test "a drive with no blank block agrees with a scan of its chip" (seed: u32) {
   var rng = random.new(seed)
   var world = worn_world(edit rng)
   for _ in 0..6 {
-    sectors = List.filled_by(rng.between(1, 4), _ => rng.below(world.drive.sector_count))
+    sectors = draw_sectors(edit rng, world.drive, most: 4)
     if rng.chance(0.5) { world.purge(sectors) } else { world.purge_history(sectors) }
     world.check()
     if rng.chance(0.5) { reopen(edit world.drive) }
@@ -359,12 +333,12 @@ test "purging the history finishes any failed purge, and keeps what was written 
   set_time_limit(120s)
   var rng = random.new(seed)
   var world = worn_world(edit rng)
-  sectors = List.filled_by(rng.between(1, 4), _ => rng.below(world.drive.sector_count))
+  sectors = draw_sectors(edit rng, world.drive, most: 4)
   if rng.chance(0.5) { world.purge(sectors) } else { world.purge_history(sectors) }
 
   // The new work comes before or after the faults clear, and a worn drive may refuse it.
   world.write(sectors[0], :sensitive)
-  for block in 0..world.drive.chip.geometry.blocks { world.set_fault(block, false) }
+  for block in 0..world.block_count() { world.set_fault(block, false) }
   for sector in sectors {
     if rng.chance(0.5) { world.write(sector, :sensitive) }
   }
@@ -467,13 +441,11 @@ test "a drive whose blank pages are scattered agrees with a scan of its chip" (s
   var rng = random.new(seed)
   var world = forged_world(edit rng, fault_rate: [0.2, 0.6, 0.9][rng.below(3)])
   for _ in 0..6 {
-    sectors = List.filled_by(rng.between(1, 6), _ => rng.below(world.drive.sector_count))
+    sectors = draw_sectors(edit rng, world.drive, most: 6)
     if rng.chance(0.5) { world.purge(sectors) } else { world.purge_history(sectors) }
     world.check()
     if rng.chance(0.3) { world.write(sectors[0], :sensitive) }
-    if rng.chance(0.3) {
-      world.set_fault(rng.below(world.drive.chip.geometry.blocks), false)
-    }
+    if rng.chance(0.3) { world.set_fault(rng.below(world.block_count()), false) }
 
     if rng.chance(0.5) { reopen(edit world.drive) }
   }
@@ -485,7 +457,7 @@ test "a purge starts from its own block if one fits, and else from the emptiest"
   var world = forged_world(edit rng, fault_rate: 0.0)
   copies = scan(world.drive)
   stuck = world.drive.stuck_blocks()
-  sectors = List.filled_by(rng.between(1, 3), _ => rng.below(world.drive.sector_count))
+  sectors = draw_sectors(edit rng, world.drive, most: 3)
 
   // Nothing refuses but the stuck blocks, so one freed block is all that the purge needs.
   affected = blocks_of(world.unwanted(copies, sectors, stuck))

@@ -2,40 +2,16 @@
 
 import random
 
-import forgetflash { Drive, Geometry, Sensitivity }
+import forgetflash { Drive }
 
+import ./drawing { Call, draw_calls, draw_drive }
 import ./helpers { reopen }
-
-type Call =
-  | write(Int, Sensitivity)
-  | delete(Int)
-  | purge(List<Int>)
-  | purge_history(List<Int>)
-  | set_fault(Int, Bool)
 
 // Returns two drives of one shape.
 fn draw_twins(edit rng: random.Rng) -> (Drive, Drive) {
-  spares = rng.between(0, 2)
-  usable_blocks = rng.between(1, 10)
-  pages_per_block = rng.between(1, 6)
-  geometry = Geometry { blocks: usable_blocks + spares + 4, pages_per_block, page_size: 4 }
-  most = usable_blocks * pages_per_block
-  sectors = if rng.chance(0.7) { most } else { rng.between(1, most) }
-  (Drive(geometry, sectors, spares), Drive(geometry, sectors, spares))
-}
-
-fn draw_calls(edit rng: random.Rng, drive: Drive) -> List<Call> {
-  fault_rate = [0.0, 0.15, 0.5, 0.9][rng.below(4)]
-  List.filled_by(300, _ => {
-    sectors = List.filled_by(rng.between(1, 3), _ => rng.below(drive.sector_count))
-    match rng.below(20) {
-      0 => Call.delete(sectors[0])
-      1 => :purge(sectors)
-      2 => :purge_history(sectors)
-      3 | 4 => :set_fault(rng.below(drive.chip.geometry.blocks), rng.chance(fault_rate))
-      else => :write(sectors[0], if rng.chance(0.6) { :sensitive } else { :ordinary })
-    }
-  })
+  drive = draw_drive(edit rng, most_usable_blocks: 10, full_rate: 0.7, page_size: 4)
+  twin = Drive(drive.chip.geometry, drive.sector_count, drive.spare_blocks)
+  (drive, twin)
 }
 
 // Returns the call's answer.
@@ -46,6 +22,7 @@ fn perform(edit drive: Drive, call: Call, contents: u32) -> Text {
     :purge(sectors) => return "{drive.purge(sectors)}"
     :purge_history(sectors) => return "{drive.purge_history(sectors)}"
     :set_fault(block, refuses) => drive.set_erase_fault(block, refuses)
+    :reopen => reopen(edit drive)
   }
 
   "done"
