@@ -161,47 +161,65 @@ fn World.unwanted(self, copies: [Found], sectors: [Int], stuck: [Int]) -> List<F
 }
 
 fn World.check_purge(self, receipt: Receipt, sectors: [Int], before: [Found], stuck_before: [Int]) {
-  after = scan(@drive)
   unwanted = @unwanted(before, sectors, stuck_before)
-  left = @unwanted(after, sectors, @drive.stuck_blocks())
-  affected = blocks_of(unwanted)
+  @check_receipt(receipt, unwanted, left: @unwanted(scan(@drive), sectors, @drive.stuck_blocks()))
 
+  stuck_count = Set.of(stuck_before + @drive.stuck_blocks()).size
+  if not receipt.stranded_blocks.is_empty() {
+    expect stuck_count >= @drive.spare_blocks + 2
+    @check_out_of_room()
+  }
+
+  // A purge may clean up after a refusal, once the spares are used up.
+  if not receipt.refused_blocks.is_empty() and stuck_count >= @drive.spare_blocks { return }
+
+  needed_room = not unwanted.is_empty() and blocks_of(before).size == @block_count()
+  if not needed_room {
+    @check_only_neighbors_moved(receipt, before, stuck_before, also_erased: [])
+    return
+  }
+
+  // One that needs room erases the dead blocks. Only if none erases may it empty one that fits.
+  erasable = @dead_blocks(before, stuck_before).filter(block => not @faulty.has(block))
+  if erasable.is_empty() and not blocks_that_fit(@usages(before, stuck_before)).is_empty() {
+    return
+  }
+
+  @check_only_neighbors_moved(receipt, before, stuck_before, also_erased: erasable)
+}
+
+fn World.check_receipt(self, receipt: Receipt, unwanted: [Found], left: [Found]) {
   expect receipt.is_success() == left.is_empty()
   expect receipt.copies_found == unwanted.size
   expect (receipt.refused_blocks + receipt.stranded_blocks).sorted() == blocks_of(left)
   expect receipt.refused_blocks.all(block => @faulty.has(block))
-  expect receipt.erased_blocks == affected.filter(block => not blocks_of(left).has(block))
+  expect receipt.erased_blocks
+    == blocks_of(unwanted).filter(block => not blocks_of(left).has(block))
+}
 
-  if not receipt.stranded_blocks.is_empty() {
-    expect not @has_blank_block() and @has_nothing_to_erase()
-    expect blocks_that_fit(@usages(after, @drive.stuck_blocks())).is_empty()
-  }
+fn World.check_out_of_room(self) {
+  expect not @has_blank_block() and @has_nothing_to_erase()
+  expect blocks_that_fit(@usages(scan(@drive), @drive.stuck_blocks())).is_empty()
+}
 
-  stuck_count = Set.of(stuck_before + @drive.stuck_blocks()).size
-  if stuck_count <= @drive.spare_blocks + 1 { expect receipt.stranded_blocks.is_empty() }
+fn World.check_only_neighbors_moved(
+  self,
+  receipt: Receipt,
+  before: [Found],
+  stuck_before: [Int],
+  also_erased: [Int],
+) {
+  emptied = receipt.erased_blocks + receipt.refused_blocks
+  neighbors = before.count(
+    page => emptied.has(page.block) and @is_current(page) and not stuck_before.has(page.block)
+  )
 
-  // A purge may move more than neighbors after a refusal, or if that's its only way to a free
-  // block.
-  needs_room = not affected.is_empty() and blocks_of(before).size == @block_count()
-  erasable = @dead_blocks(before, stuck_before).filter(block => not @faulty.has(block))
-  may_make_room = needs_room
-    and erasable.is_empty()
-    and not blocks_that_fit(@usages(before, stuck_before)).is_empty()
-  if (receipt.refused_blocks.is_empty() or stuck_count < @drive.spare_blocks)
-      and not may_make_room {
-    emptied = receipt.erased_blocks + receipt.refused_blocks
-    neighbors = before.count(
-      page => emptied.has(page.block) and @is_current(page) and not stuck_before.has(page.block)
-    )
+  expect receipt.pages_moved == neighbors
 
-    expect receipt.pages_moved == neighbors
-
-    // Nothing else is programmed. Dead blocks are erased too, but only if the purge needs room.
-    freed = erasable.filter(_ => needs_room)
-    kept = before.filter(page => not (receipt.erased_blocks + freed).has(page.block))
-    expect kept.all(page => @drive.chip.page(page.number) == page.contents)
-    expect after.size == kept.size + neighbors
-  }
+  // Nothing else is erased or programmed.
+  kept = before.filter(page => not (receipt.erased_blocks + also_erased).has(page.block))
+  expect kept.all(page => @drive.chip.page(page.number) == page.contents)
+  expect scan(@drive).size == kept.size + neighbors
 }
 
 fn World.check(self) {
