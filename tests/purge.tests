@@ -1,8 +1,6 @@
-import forgetflash { Drive, Geometry }
+import forgetflash { Drive }
 
-import ./helpers {
-  contents, desk_drive, drive_with_faults, full_drive, is_on_chip, small_drive, text_of,
-}
+import ./helpers { contents, desk_drive, full_drive, is_on_chip, small_drive, text_of }
 
 test "a purge erases every version, and moves only the neighbors" {
   var drive = small_drive()
@@ -135,93 +133,4 @@ test "one bad sector number stops a purge before it deletes anything" {
   expect drive.purge([0, each(-1, 16)]) fails :no_such_sector(_)
   expect drive.purge_history([0, 16]) fails :no_such_sector(16)
   expect text_of(drive, 0) == "a000"
-}
-
-test "a purge that runs out of room says so, and loses nothing" {
-  var drive = full_drive(), expected = contents(drive)
-  for sector in 0..8 { drive.write(sector, "a{sector.zero_pad(3)}", :sensitive) }
-  for block in 0..8 { drive.set_erase_fault(block, true) }
-
-  receipt = drive.purge([0, 4, 8, 12])
-  expect not receipt.is_success()
-  expect receipt.refused_blocks == [0, 1, 2, 3] and receipt.stranded_blocks == [4, 5]
-  expect "{receipt}"
-    == "FAILED to purge 4 sectors: blocks [0, 1, 2, 3] refused to erase; "
-      + "no room to empty blocks [4, 5]; found 6 copies, moved 6 pages, erased blocks []"
-
-  for sector in receipt.sectors { expected[sector] = none }
-  expect contents(drive) == expected
-}
-
-test "a purge with no room gets some from a stuck block that has recovered" {
-  var drive = full_drive()
-  for block in 0..8 { drive.set_erase_fault(block, true) }
-  for sector in 0..8 { drive.write(sector, "next", :sensitive) }
-  _ = drive.purge([8, 12])
-  expect drive.purge([0, 4]).stranded_blocks == [4, 5]
-
-  for block in [2, 4, 5] { drive.set_erase_fault(block, false) }
-  receipt = drive.purge([0, 4])
-  expect receipt.erased_blocks == [4, 5] and receipt.refused_blocks == [0, 1]
-}
-
-test "a purge cleans up other blocks to outlast more refusals than there are spares" {
-  var drive = Drive(Geometry { blocks: 20, pages_per_block: 4, page_size: 4 }, 48)
-  for sector in 0..32 { drive.write(sector, "a{sector.zero_pad(3)}", :sensitive) }
-
-  // The other blocks are either wholly stale, or half live.
-  stride = each(0, 1)
-  for n in 0..32 { drive.write(32 + stride * n / 2, "next", :ordinary) }
-  for block in 0..6 { drive.set_erase_fault(block, true) }
-
-  receipt = drive.purge([0, 4, 8, 12, 16, 20, 24])
-  expect receipt.refused_blocks == [0, 1, 2, 3, 4, 5] and receipt.erased_blocks == [6]
-}
-
-test "the emptiest block gets the last free one, before a fuller block can waste it" {
-  var drive = full_drive()
-  for block in 0..4 { drive.set_erase_fault(block, true) }
-  for sector in 0..4 { drive.write(sector, "next", :ordinary) }
-  for sector in 4..8 { drive.write(sector, "next", :sensitive) }
-  _ = drive.purge([8])
-
-  receipt = drive.purge([0, 1, 12])
-  expect receipt.erased_blocks == [4] and receipt.refused_blocks == [0, 3]
-}
-
-test "a block that had no room is tried again once another has been erased" {
-  var drive = full_drive()
-  for block in 0..4 { drive.set_erase_fault(block, true) }
-  for sector in 8..13 { drive.write(sector, "next", :ordinary) }
-  _ = drive.purge([0, 4])
-
-  // Nothing is free, but block 4's pages fit in the open ordinary block.
-  receipt = drive.purge([6, 8])
-  expect receipt.erased_blocks == [4, 7] and receipt.stranded_blocks.is_empty()
-}
-
-test "a purge with no room gets some from a block whose sectors have all been deleted" {
-  var drive = drive_with_faults(5)
-  _ = drive.purge([0, 4, 8, 12, 16])
-  for sector in 24..28 { drive.delete(sector) }
-
-  receipt = drive.purge([28])
-  expect receipt.is_success() and receipt.pages_moved == 3 and not is_on_chip(drive, "a028")
-}
-
-test "a purge with no room gets some from an open block that has nothing live" {
-  var drive = drive_with_faults(5)
-  drive.write(31, "gone", :ordinary)
-  drive.delete(31)
-  _ = drive.purge([0, 4, 8, 12])
-  expect drive.purge([28]).is_success() and not is_on_chip(drive, "a028")
-}
-
-test "a purge that runs out of room partway gets some from a stuck block that has recovered" {
-  var drive = drive_with_faults(5)
-  _ = drive.purge([0, 4, 8, 12])
-  drive.set_erase_fault(0, false)
-
-  receipt = drive.purge([16, 20])
-  expect receipt.refused_blocks == [4] and receipt.erased_blocks == [5]
 }

@@ -1,13 +1,99 @@
-// How a purge on a worn drive makes room by cleaning up blocks that hold none of its copies.
+// How a purge on a worn drive finds room: by the order of its blocks, by erasing dead ones, by
+// emptying one that fits, and by cleaning up after a refusal.
 
 import random
 
 import forgetflash { Drive, Geometry }
 
+import ./drawing { draw_sectors }
 import ./helpers {
-  blank_blocks, bytes_of_block, contents, drive_with_faults, filled, full_desk_drive, is_on_chip,
-  text_of,
+  blank_blocks, bytes_of_block, contents, drive_with_faults, filled, full_desk_drive, full_drive,
+  is_on_chip, text_of,
 }
+import ./model { blocks_of, blocks_that_fit, room_beside, scan, total_room }
+import ./worn_worlds { forged_world, worn_world }
+
+// Using the room that there is.
+
+test "a purge that runs out of room says so, and loses nothing" {
+  var drive = full_drive(), expected = contents(drive)
+  for sector in 0..8 { drive.write(sector, "a{sector.zero_pad(3)}", :sensitive) }
+  for block in 0..8 { drive.set_erase_fault(block, true) }
+
+  receipt = drive.purge([0, 4, 8, 12])
+  expect not receipt.is_success()
+  expect receipt.refused_blocks == [0, 1, 2, 3] and receipt.stranded_blocks == [4, 5]
+  expect "{receipt}"
+    == "FAILED to purge 4 sectors: blocks [0, 1, 2, 3] refused to erase; "
+      + "no room to empty blocks [4, 5]; found 6 copies, moved 6 pages, erased blocks []"
+
+  for sector in receipt.sectors { expected[sector] = none }
+  expect contents(drive) == expected
+}
+
+test "the emptiest block gets the last free one, before a fuller block can waste it" {
+  var drive = full_drive()
+  for block in 0..4 { drive.set_erase_fault(block, true) }
+  for sector in 0..4 { drive.write(sector, "next", :ordinary) }
+  for sector in 4..8 { drive.write(sector, "next", :sensitive) }
+  _ = drive.purge([8])
+
+  receipt = drive.purge([0, 1, 12])
+  expect receipt.erased_blocks == [4] and receipt.refused_blocks == [0, 3]
+}
+
+test "a block that had no room is tried again once another has been erased" {
+  var drive = full_drive()
+  for block in 0..4 { drive.set_erase_fault(block, true) }
+  for sector in 8..13 { drive.write(sector, "next", :ordinary) }
+  _ = drive.purge([0, 4])
+
+  // Nothing is free, but block 4's pages fit in the open ordinary block.
+  receipt = drive.purge([6, 8])
+  expect receipt.erased_blocks == [4, 7] and receipt.stranded_blocks.is_empty()
+}
+
+// Erasing dead blocks.
+
+test "a purge with no room gets some from a stuck block that has recovered" {
+  var drive = full_drive()
+  for block in 0..8 { drive.set_erase_fault(block, true) }
+  for sector in 0..8 { drive.write(sector, "next", :sensitive) }
+  _ = drive.purge([8, 12])
+  expect drive.purge([0, 4]).stranded_blocks == [4, 5]
+
+  for block in [2, 4, 5] { drive.set_erase_fault(block, false) }
+  receipt = drive.purge([0, 4])
+  expect receipt.erased_blocks == [4, 5] and receipt.refused_blocks == [0, 1]
+}
+
+test "a purge with no room gets some from a block whose sectors have all been deleted" {
+  var drive = drive_with_faults(5)
+  _ = drive.purge([0, 4, 8, 12, 16])
+  for sector in 24..28 { drive.delete(sector) }
+
+  receipt = drive.purge([28])
+  expect receipt.is_success() and receipt.pages_moved == 3 and not is_on_chip(drive, "a028")
+}
+
+test "a purge with no room gets some from an open block that has nothing live" {
+  var drive = drive_with_faults(5)
+  drive.write(31, "gone", :ordinary)
+  drive.delete(31)
+  _ = drive.purge([0, 4, 8, 12])
+  expect drive.purge([28]).is_success() and not is_on_chip(drive, "a028")
+}
+
+test "a purge that runs out of room partway gets some from a stuck block that has recovered" {
+  var drive = drive_with_faults(5)
+  _ = drive.purge([0, 4, 8, 12])
+  drive.set_erase_fault(0, false)
+
+  receipt = drive.purge([16, 20])
+  expect receipt.refused_blocks == [4] and receipt.erased_blocks == [5]
+}
+
+// Emptying a block that fits.
 
 // Blocks 0 to 4 are stuck, none is free, and block 11 has room for one sensitive page.
 fn worn_drive(deleted: [Int], ordinary: [Int] = []) -> Drive {
@@ -213,6 +299,110 @@ test "a purge can spend its last room on a block that refuses, and strand a heal
   expect delete_and_purge(edit drive, [20, 21, 22, 40, 41], [42, 48])
     == "FAILED to purge 2 sectors: blocks [5] refused to erase; no room to empty blocks [6]; "
       + "found 2 copies, moved 5 pages, erased blocks []"
+}
+
+test "a purge with no room empties the cheapest blocks that fit, until one erases" (seed: u32) {
+  set_time_limit(120s)
+  var rng = random.new(seed)
+  var world = worn_world(edit rng)
+  copies = scan(world.drive)
+  stuck_before = world.drive.stuck_blocks()
+  usages = world.usages(copies, stuck_before)
+  if world.has_blank_block() or usages.any(usage => usage.live == 0) { return }
+
+  // The sector's only copy is in the fullest of the blocks that have no room.
+  target = usages.filter(usage => usage.room == 0).max_by(usage => usage.live) else return
+  sector = copies.first_where(page => {
+    page.block == target.block
+      and world.is_current(page)
+      and copies.count(other => other.sector == page.sector) == 1
+  })?.sector else return
+
+  world.set_fault(target.block, false)
+  moved_before = world.drive.pages_moved
+  world.purge([sector])
+  world.check()
+
+  // A tie may go either way, so tied blocks are taken in the order that the drive took them.
+  stuck = world.drive.stuck_blocks()
+  changed = blocks_of(copies.filter(page => world.drive.chip.page(page.number) != page.contents))
+  others = usages
+    .filter(usage => usage.room == 0 and usage.block != target.block)
+    .sorted_by(usage => (usage.live, not stuck.has(usage.block), not changed.has(usage.block)))
+
+  var room = [total_room(usages, 0), total_room(usages, 1)]
+  var has_room = target.live - 1 <= room[target.kind], moves = 0
+  var erased = List<Int>(), refused = List<Int>()
+  for other in others {
+    if has_room or other.live > room[other.kind] { continue }
+    room[other.kind] -= other.live
+    moves += other.live
+    has_room = not world.faulty.has(other.block)
+    if has_room { erased.push(other.block) } else { refused.push(other.block) }
+  }
+
+  if has_room {
+    moves += target.live - 1
+    erased.push(target.block)
+  }
+
+  expect changed == erased.sorted() and stuck == (stuck_before + refused).sorted()
+  expect world.drive.pages_moved - moved_before == moves
+}
+
+test "a purge starts from its own block if one fits, and else from the emptiest" (seed: u32) {
+  set_time_limit(120s)
+  var rng = random.new(seed)
+  var world = forged_world(edit rng, fault_rate: 0.0)
+  copies = scan(world.drive)
+  stuck = world.drive.stuck_blocks()
+  sectors = draw_sectors(edit rng, world.drive, most: 3)
+
+  // Nothing refuses but the stuck blocks, so one freed block is all that the purge needs.
+  affected = blocks_of(world.unwanted(copies, sectors, stuck))
+  if affected.any(block => stuck.has(block)) { return }
+
+  usages = world.usages(copies, stuck)
+  own = usages.filter(usage => affected.has(usage.block))
+  others = usages.filter(usage => not affected.has(usage.block))
+  fitting = blocks_that_fit(usages).filter(_ => not own.is_empty())
+  own_fitting = fitting.filter(usage => affected.has(usage.block))
+
+  // The pages that don't fit in a block that stays have to move twice.
+  own_moving_once = own_fitting.filter(usage => usage.live <= room_beside(usage, others))
+  allowed = [own_moving_once, own_fitting].first_where(list => not list.is_empty()) else fitting
+  starts = allowed.filter(usage => allowed.all(other => usage.live <= other.live))
+  moves = starts.map(start => {
+    twice = max(start.live - room_beside(start, others), 0)
+    own.sum(usage => usage.live) + twice + if own_fitting.is_empty() { start.live } else { 0 }
+  })
+
+  world.purge_history(sectors)
+  world.check()
+  expect if starts.is_empty() {
+    world.drive.pages_moved == 0
+  } else {
+    moves.has(world.drive.pages_moved)
+  }
+
+  changed = blocks_of(copies.filter(page => world.drive.chip.page(page.number) != page.contents))
+  freed = changed.filter(block => not affected.has(block))
+  expect freed.size <= 1 and freed.all(block => starts.any(start => start.block == block))
+}
+
+// Cleaning up after a refusal.
+
+test "a purge cleans up other blocks to outlast more refusals than there are spares" {
+  var drive = Drive(Geometry { blocks: 20, pages_per_block: 4, page_size: 4 }, 48)
+  for sector in 0..32 { drive.write(sector, "a{sector.zero_pad(3)}", :sensitive) }
+
+  // The other blocks are either wholly stale, or half live.
+  stride = each(0, 1)
+  for n in 0..32 { drive.write(32 + stride * n / 2, "next", :ordinary) }
+  for block in 0..6 { drive.set_erase_fault(block, true) }
+
+  receipt = drive.purge([0, 4, 8, 12, 16, 20, 24])
+  expect receipt.refused_blocks == [0, 1, 2, 3, 4, 5] and receipt.erased_blocks == [6]
 }
 
 test "the cleanup after a refusal can spend the last room on a block that refuses too" {
