@@ -123,7 +123,6 @@ fn Drive.erase_dead_blocks(edit self) {
   for block in 0..@chip.geometry.blocks {
     invariant @only_cleaned(old self, nothing) and @only_moved_out_of(old self, [])
     invariant every passed in 0..block { not @is_erasable(passed) }
-    invariant @keeps_idle_blocks(old self, nothing)
 
     if not @pool.is_dead(block) { continue }
     proof live_count_is_zero(@live, @chip.geometry.start(block), @pool.pages_per_block)

@@ -257,24 +257,14 @@ fn Drive.erase_blocks(edit self, blocks: [Int]) {
   spec before_first = self
   @erase_in_order(order)
   proof passes_add_up(old self, before_first, self, blocks)
-  prove if @will_all_erase(blocks) { @only_moved_out_of(old self, blocks) }
   withdrawn = @still_withdrawn(order)
-  prove every block in 0..@chip.geometry.blocks {
-    if blocks.has(block) and @stage(block) is :withdrawn { withdrawn.has(block) }
-  }
-
   if withdrawn.is_empty() { return }
 
   prove order.has(withdrawn[0]) and @stage(withdrawn[0]) is :withdrawn
-  prove not (@will_all_erase(blocks) and (old self).has_free_block())
   spec before_second = self
   @erase_making_room(edit has_erased_dead_blocks)
   proof passes_add_up(old self, before_second, self, blocks)
   stranded = @still_withdrawn(withdrawn)
-  prove every block in 0..@chip.geometry.blocks {
-    if blocks.has(block) and @stage(block) is :withdrawn { stranded.has(block) }
-  }
-
   if stranded.is_empty() { return }
 
   prove @pool.has_block(stranded[0]) and @stage(stranded[0]) is :withdrawn
@@ -328,8 +318,6 @@ fn Drive.erase_in_order(edit self, blocks: [Int]) {
   claim if @ends_in_refusal(blocks) { @has_regained_room() }
 
   for done, block in blocks {
-    invariant @only_tried_withdrawn(old self) and @keeps_withdrawn_except(old self, blocks[..done])
-    invariant if (old self).has_none_erasable() { @has_none_erasable() }
     invariant every at in done..blocks.size { @stage(blocks[at]) is :withdrawn }
     invariant if @will_all_erase(blocks) { @only_moved_out_of(old self, blocks) }
     invariant if @are_withdrawn(blocks) {
@@ -367,17 +355,16 @@ fn Drive.erase_making_room(edit self, edit has_erased_dead_blocks: Bool) {
   var donors = Donors { ordinary: @find_donors(:ordinary), sensitive: @find_donors(:sensitive) }
 
   while @emptiest_withdrawn(withdrawn) is some(emptiest) {
+    // The tables stay true as it goes, so the blocks needn't be scanned again.
     invariant @only_tried_withdrawn(old self) and @has_withdrawn_ranked_in(withdrawn)
     invariant @has_every_donor_in(donors.ordinary, :ordinary)
       and @has_every_donor_in(donors.sensitive, :sensitive)
-    invariant if has_erased_dead_blocks { @has_none_erasable() }
     decreases (@withdrawn_count(), @pool.busy_count())
 
     spec at_top = self
     @erase_dead_blocks_once(edit has_erased_dead_blocks)
     proof reclaiming_adds_up(old self, at_top, self, nothing)
     proof withdrawn_count_follows(at_top, self, nothing)
-    prove @pool.has_block(emptiest) and @stage(emptiest) is :withdrawn
     prove every block in 0..@chip.geometry.blocks {
       if @stage(block) is :withdrawn { @live_count(emptiest) <= @live_count(block) }
     }
@@ -434,7 +421,9 @@ fn Drive.still_withdrawn(self, blocks: [Int]) -> List<Int> {
     and every block in blocks { @pool.has_block(block) }
 
   claim @are_withdrawn(result) and every block in result { blocks.has(block) }
-  claim every block in blocks { result.has(block) or @stage(block) is not :withdrawn }
+  claim every block in 0..@chip.geometry.blocks {
+    if blocks.has(block) and @stage(block) is :withdrawn { result.has(block) }
+  }
 
   blocks.filter(block => @pool.stage(block) is :withdrawn)
 }

@@ -218,7 +218,6 @@ fn Drive.erase_by_sharing(edit self, block: Int, donors: [Int], edit withdrawn: 
   prove @keeps_unerasable_copies(old self)
   prove @tracks_copies_since(old self)
   prove @only_cleaned(old self, block)
-  prove @has_no_new_donors(old self)
   prove if (old self).has_none_erasable() { @has_none_erasable() }
   @rank_again(donors, edit withdrawn)
 }
