@@ -225,6 +225,7 @@ fn Drive.find_stale_copies(self, sectors: [Int]) -> StaleCopies {
 // Erases as many of the blocks as it can, in two passes. The first just goes through them, which is
 // all that a drive needs until it's badly worn. The second can make room for any that are left, but
 // it has to build tables of all the chip's blocks, so only a purge that needs it pays for that.
+// They also break ties differently, so using just the second would change which page goes where.
 fn Drive.erase_blocks(edit self, blocks: [Int]) {
   proved require @are_in_use(blocks)
 
@@ -283,8 +284,8 @@ fn Drive.withdraw_all(edit self, blocks: [Int]) {
   }
 }
 
-// Erases the dead blocks if no block is free. Once in a purge is enough, since every block that's
-// emptied afterward is tried there and then.
+// If no block is free, erases those that have nothing live. Once in a purge is enough, since every
+// block that's emptied afterward is tried there and then.
 fn Drive.erase_dead_blocks_once(edit self, edit is_done: Bool) {
   proved require if is_done { @has_none_erasable() }
 
